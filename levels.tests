@@ -1,0 +1,53 @@
+import ./grid { max_level }
+
+test "empty buckets at the ends are dropped, and those between are kept" {
+  report = Histogram(300, 10, [u8(0), 0, 7, 0, 5, 0])
+  expect report.start() == 320 and report.width() == 10 and report.size() == 3
+  expect report.counts() == [7, 0, 5]
+  expect report.total_seconds() == 12
+}
+
+test "every report with no seconds is the empty histogram" {
+  expect Histogram(300, 10, [u16(0), 0]) == Histogram.empty()
+  expect Histogram(-7, 3, List<u8>()) == Histogram.empty()
+  expect Histogram.empty().counts().is_empty()
+}
+
+fn bits_for(count: u64) -> Int {
+  Histogram(0, 1, [count]).counter_bits() catch _ { 0 }
+}
+
+test bits_for {
+  255           => 8
+  256           => 16
+  65_535        => 16
+  65_536        => 32
+  4_294_967_295 => 32
+  4_294_967_296 => 64
+}
+
+test "a histogram doesn't depend on the type that its counts came in" (counts: List<u8>) {
+  report = Histogram(-40, 5, counts)
+  expect report.total_seconds() == counts.sum(count => u64(count))
+  expect Histogram(-40, 5, counts.map(count => u16(count))) == report
+  expect Histogram(-40, 5, counts.map(count => u32(count))) == report
+  expect Histogram(-40, 5, counts.map(count => u64(count))) == report
+  expect Histogram(report.start(), report.width(), report.counts()) == report
+}
+
+test "a width has to be positive" {
+  expect Histogram(0, each(0, -1, Int.min_value()), [u8(1)]) fails :width_not_positive
+}
+
+test "buckets can reach the ends of the range of levels, and no further" {
+  expect Histogram(-max_level, max_level, [u8(1), 1]).size() == 2
+  expect Histogram(-max_level - 1, 1, [u8(0), 1]).start() == -max_level
+  expect Histogram(-max_level - 1, 1, [u8(1)]) fails :level_out_of_range
+  expect Histogram(max_level - 1, 1, [u8(1), 1]) fails :level_out_of_range
+  expect Histogram(Int.max_value(), Int.max_value(), [u8(0), 1]) fails :level_out_of_range
+}
+
+test "a total can fill 64 bits, and no more" {
+  expect Histogram(0, 1, [u64.max_value() - 1, 1]).total_seconds() == u64.max_value()
+  expect Histogram(0, 1, [u64.max_value(), 1]) fails :too_many_seconds
+}
