@@ -41,3 +41,13 @@ pub fn Counters.get(self, index: Size) -> u64 {
     :bits64(counts) => counts[index]
   }
 }
+
+// Adds up the counters in `from..to`, whose total has to fit in 64 bits.
+pub simd fn Counters.sum(self, from: Size, to: Size) -> u64 {
+  match self {
+    :bits8(counts) => rows.sum(counts[from..to])
+    :bits16(counts) => rows.sum(counts[from..to])
+    :bits32(counts) => rows.sum(counts[from..to])
+    :bits64(counts) => rows.sum(counts[from..to])
+  }
+}

@@ -68,3 +68,14 @@ pub fn Histogram.counts(self) -> List<u64> { List.filled_by(@grid.size, i => @co
 
 // The size of each stored counter: 8, 16, 32 or 64.
 pub fn Histogram.counter_bits(self) -> Int { @counters.bits() }
+
+// The true number of seconds is from `at_least` to `at_most`, and could be either.
+pub data TimeBounds { at_least: u64, at_most: u64 }
+
+// Bounds the time spent at or above a level. The two bounds differ by the seconds of the bucket
+// that the threshold falls inside, so they're equal if it's on an edge.
+pub fn Histogram.seconds_at_or_above(self, threshold: Int) -> TimeBounds {
+  cut = @grid.cut_at(threshold)
+  at_least = @counters.sum(cut.surely, @grid.size)
+  TimeBounds { at_least, at_most: at_least + @counters.sum(cut.possibly, cut.surely) }
+}

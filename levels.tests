@@ -51,3 +51,46 @@ test "a total can fill 64 bits, and no more" {
   expect Histogram(0, 1, [u64.max_value() - 1, 1]).total_seconds() == u64.max_value()
   expect Histogram(0, 1, [u64.max_value(), 1]) fails :too_many_seconds
 }
+
+fn time_from(threshold: Int) -> (u64, u64) {
+  bounds = Histogram(-10, 10, [u8(1), 20, 0, 200]).seconds_at_or_above(threshold)
+  (bounds.at_least, bounds.at_most)
+}
+
+test time_from {
+  Int.min_value() => (221, 221)
+  -10             => (221, 221)
+  -9              => (220, 221)
+  0               => (220, 220)
+  9               => (200, 220)
+  15              => (200, 200)
+  29              => (0, 200)
+  30              => (0, 0)
+  Int.max_value() => (0, 0)
+}
+
+test "the empty histogram has no time above any level" (threshold: Int) {
+  expect Histogram.empty().seconds_at_or_above(threshold) == TimeBounds { at_least: 0, at_most: 0 }
+}
+
+type SmallWidth = Int where 1 <= it <= 40
+
+// Measures one level each second, as a monitor does. Every level is above `start`.
+fn record(readings: [u8], start: Int, width: Int) -> Histogram {
+  var counts = List.filled((256 - start) / width + 1, u32(0))
+  for level in readings { counts[(level - start) / width] += 1 }
+  Histogram(start, width, counts)
+}
+
+test "the true time above a threshold is within its bounds" (
+  readings: List<u8>,
+  width: SmallWidth,
+) {
+  report = record(readings, -3, width)
+  for threshold in -5..260 {
+    bounds = report.seconds_at_or_above(threshold)
+    truth = u64(readings.count(level => level >= threshold))
+    expect bounds.at_least <= truth <= bounds.at_most
+    if (threshold + 3) % width == 0 { expect bounds.at_least == bounds.at_most }
+  }
+}
