@@ -51,3 +51,13 @@ pub simd fn Counters.sum(self, from: Size, to: Size) -> u64 {
     :bits64(counts) => rows.sum(counts[from..to])
   }
 }
+
+// Returns the index of the counter that holds the second with this rank, counting from 1.
+pub simd fn Counters.find_rank(self, rank: u64) -> Size? {
+  match self {
+    :bits8(counts) => rows.find_rank(counts, rank)
+    :bits16(counts) => rows.find_rank(counts, rank)
+    :bits32(counts) => rows.find_rank(counts, rank)
+    :bits64(counts) => rows.find_rank(counts, rank)
+  }
+}

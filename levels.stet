@@ -79,3 +79,35 @@ pub fn Histogram.seconds_at_or_above(self, threshold: Int) -> TimeBounds {
   at_least = @counters.sum(cut.surely, @grid.size)
   TimeBounds { at_least, at_most: at_least + @counters.sum(cut.possibly, cut.surely) }
 }
+
+// From 0 to 100, with up to six decimal places.
+pub type Percent = Decimal(6) where 0 <= it <= 100
+
+// The true level is at least `at_least`, and is less than `below`.
+pub data LevelBounds { at_least: Level, below: Level }
+
+// Bounds the lowest level that at least this share of the seconds didn't exceed. Percentile 0 is
+// the quietest second, and 100 is the loudest. Returns none if there are no seconds.
+pub fn Histogram.percentile(self, percent: Percent) -> LevelBounds? {
+  if @total == 0 { return none }
+
+  bucket = @counters.find_rank(nearest_rank(percent, @total))
+    else panic("the counters add up to the total")
+
+  at_least = @grid.start + bucket * @grid.width
+  LevelBounds { at_least, below: at_least + @grid.width }
+}
+
+const units_in_100_percent = 100_000_000
+
+// The fewest seconds, and at least one, that make up this share of the total.
+fn nearest_rank(percent: Percent, total: u64) -> u64 {
+  require total >= 1
+  claim never panics
+  claim 1 <= result <= total
+  claim result * 100_000_000 >= total * percent.units
+  claim result == 1 or (result - 1) * 100_000_000 < total * percent.units
+
+  share = i128(total) * percent.units
+  max(1, u64((share + units_in_100_percent - 1) / units_in_100_percent))
+}

@@ -94,3 +94,51 @@ test "the true time above a threshold is within its bounds" (
     if (threshold + 3) % width == 0 { expect bounds.at_least == bounds.at_most }
   }
 }
+
+fn percentile_edge(percent: Percent) -> Int? {
+  Histogram(-10, 10, [u16(1), 499, 0, 499, 1]).percentile(percent)?.at_least
+}
+
+test percentile_edge {
+  0         => -10
+  0.1       => -10
+  0.100001  => 0
+  50        => 0
+  50.000001 => 20
+  99.9      => 20
+  99.900001 => 30
+  100       => 30
+}
+
+test "the empty histogram has no percentiles" (percent: Percent) {
+  expect Histogram.empty().percentile(percent) is none
+}
+
+test "a percentile is exact for the largest total" {
+  report = Histogram(0, 1, [u64(1) << 63, (1 << 63) - 2, 1])
+  expect report.percentile(50) == LevelBounds { at_least: 0, below: 1 }
+  expect report.percentile(99.999999) == LevelBounds { at_least: 1, below: 2 }
+  expect report.percentile(100) == LevelBounds { at_least: 2, below: 3 }
+}
+
+test "each second is found among many buckets, with counters of every size" {
+  count = each(u64(1), 1 << 8, 1 << 16, 1 << 32)
+  report = Histogram(0, 1, List.filled(200, count))
+  for bucket in 0..200 {
+    expect report.percentile(Percent.units((bucket + 1) * 500_000))?.at_least == bucket
+    expect report.percentile(Percent.units(bucket * 500_000 + 1))?.at_least == bucket
+    expect report.seconds_at_or_above(bucket).at_least == u64(200 - bucket) * count
+  }
+}
+
+test "the true percentile is within its bounds" (readings: List<u8>, width: SmallWidth) {
+  report = record(readings, -3, width)
+  for percent in 0..=100 {
+    truth = readings.sorted().first_where(level => {
+      readings.count(other => other <= level) * 100 >= percent * readings.size
+    }) else return
+
+    bounds = report.percentile(Percent(percent)) else panic("there are readings")
+    expect bounds.at_least <= truth < bounds.below and bounds.below - bounds.at_least == width
+  }
+}

@@ -54,3 +54,24 @@ pub inline fn sum<C: Counter>(counts: [C]) -> u64 {
   for count in counts { total = total +% count.to_u64() }
   total
 }
+
+// Returns the index at which the running total first reaches `rank`, or none if it never does. The
+// total of the counts has to fit in 64 bits.
+pub inline fn find_rank<C: Counter>(counts: [C], rank: u64) -> Size? {
+  block = 4 * lanes
+  var left = rank, at: Size = 0
+  while at + block <= counts.size {
+    in_block = sum(counts[at..at + block])
+    if in_block >= left { break }
+    left -= in_block
+    at += block
+  }
+
+  for i in at..counts.size {
+    count = counts[i].to_u64()
+    if count >= left { return i }
+    left -= count
+  }
+
+  none
+}
