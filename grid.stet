@@ -7,8 +7,8 @@ pub type Level = Int where -max_level <= it <= max_level
 pub type Width = Int where 1 <= it <= 2 * max_level
 
 // Bucket i holds the levels from `start + i * width` up to, but not including, the next bucket's.
-pub data Grid { start: Level, width: Width, end: Level, size: Size }
-  where end - start == size * width
+pub data Grid { start: Level, width: Width, end: Level, size: Int }
+  where size >= 0 and end - start == size * width
 
 // Returns none if an edge would be out of range.
 pub fn Grid.checked(start: i128, width: Int, size: Size) -> Grid? {
@@ -25,10 +25,10 @@ pub fn Grid.checked(start: i128, width: Int, size: Size) -> Grid? {
 
 // The buckets from `surely` on are wholly at or above a threshold, and those from `possibly` on are
 // at least partly so.
-pub data Cut { possibly: Size, surely: Size }
+pub data Cut { possibly: Int, surely: Int }
 
 pub fn Grid.cut_at(self, threshold: Int) -> Cut {
-  claim result.possibly <= result.surely <= @size
+  claim 0 <= result.possibly <= result.surely <= @size
   claim every i in 0..@size { (i >= result.surely) == (@start + i * @width >= threshold) }
   claim every i in 0..@size {
     (i >= result.possibly) == (@start + (i + 1) * @width > threshold)
@@ -45,4 +45,106 @@ pub fn Grid.cut_at(self, threshold: Int) -> Cut {
 
   distance = threshold - @start
   Cut { possibly: distance / @width, surely: distance.ceil_div(@width) }
+}
+
+// A number of buckets.
+pub type Limit = Int where it >= 1
+
+// What a merged histogram's grid has to do: hold the levels `low..high` in at most `limit` buckets,
+// whose edges line up with `origin`.
+pub data Needs { low: Level, high: Level, origin: Level, limit: Limit } where low < high
+
+spec fn Grid.covers(self, needs: Needs) -> Bool {
+  @start <= needs.low and needs.high <= @end and (@start - needs.origin) % @width == 0
+}
+
+spec fn Grid.meets(self, needs: Needs) -> Bool { @covers(needs) and @size <= needs.limit }
+
+// Finds the finest grid that meets the needs, among those whose width is `width` doubled any number
+// of times. Returns none if there's no such grid within the range of levels.
+pub fn finest_grid(needs: Needs, width: Width) -> Grid? {
+  claim if result is some(found) {
+    found.meets(needs) and any folds in 0..62 { found.width == width << folds }
+  }
+
+  claim every other: Grid {
+    every folds in 0..62 {
+      if other.meets(needs) and other.width == width << folds {
+        result is some(found) and found.width <= other.width
+      }
+    }
+  }
+
+  spec var done = 0
+  var next: Int = width
+  loop {
+    invariant 0 <= done < 62 and next == width << done and 1 <= next <= 4 * max_level
+    invariant every other: Grid {
+      every folds in 0..done { not (other.meets(needs) and other.width == width << folds) }
+    }
+
+    decreases 62 - done
+
+    prove every folds in done..62 { (width << folds) % next == 0 } by {
+      doubling_gives_a_multiple(width, done, folds)
+    }
+
+    found = try tightest_grid(needs, next)
+    if found.size <= needs.limit { return found }
+    next *= 2
+    spec done += 1
+  }
+}
+
+// The grid of this width that covers the levels with no bucket to spare, whatever the limit.
+fn tightest_grid(needs: Needs, width: Int) -> Grid? {
+  require 1 <= width <= 4 * max_level
+  claim if result is some(found) { found.covers(needs) and found.width == width }
+  claim every other: Grid {
+    if other.covers(needs) and other.width % width == 0 {
+      result is some(found) and other.start <= found.start and found.end <= other.end
+    }
+  }
+
+  start = needs.low - (needs.low - needs.origin).floor_mod(width)
+  end = needs.high + (needs.origin - needs.high).floor_mod(width)
+  prove every other: Grid {
+    if other.covers(needs) and other.width % width == 0 {
+      other.start <= start and end <= other.end
+    }
+  } by {
+    shares_edges(other, needs.origin, width)
+    edges_are_a_width_apart(other.start, start, needs.origin, width)
+    edges_are_a_width_apart(end, other.end, needs.origin, width)
+  }
+
+  if start < -max_level or end > max_level { return none }
+  Grid { start, width, end, size: (end - start) / width }
+}
+
+proof fn doubling_gives_a_multiple(width: Width, fewer: Int, more: Int) {
+  require 0 <= fewer <= more < 62
+  claim (width << more) % (width << fewer) == 0
+
+  prove width << more == (width << fewer) * (1 << (more - fewer))
+}
+
+// A coarse grid's ends are also edges of each finer grid that has the same origin.
+proof fn shares_edges(coarse: Grid, origin: Int, width: Int) {
+  require width >= 1
+  claim if (coarse.start - origin) % coarse.width == 0 and coarse.width % width == 0 {
+    (coarse.start - origin) % width == 0 and (coarse.end - origin) % width == 0
+  }
+
+  if (coarse.start - origin) % coarse.width == 0 and coarse.width % width == 0 {
+    before = (coarse.start - origin) / coarse.width
+    ratio = coarse.width / width
+    prove coarse.start - origin == before * ratio * width
+    prove coarse.end - origin == (before + coarse.size) * ratio * width
+  }
+}
+
+proof fn edges_are_a_width_apart(a: Int, b: Int, origin: Int, width: Int) {
+  require width >= 1
+  claim if (a - origin) % width == 0 and (b - origin) % width == 0 { a <= b or a >= b + width }
 }
