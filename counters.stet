@@ -61,3 +61,39 @@ pub simd fn Counters.find_rank(self, rank: u64) -> Size? {
     :bits64(counts) => rows.find_rank(counts, rank)
   }
 }
+
+pub fn zeros(size: Size) -> Counters { :bits8(List.filled(size.round_up(lanes), u8(0))) }
+
+// Adds `more`'s counts to those from `at` on, where there has to be room for all but its padding.
+// The counters are widened first if a sum wouldn't fit, or if `more`'s are wider. `ceiling` is any
+// number that no sum is above, and a low one saves looking for an overflow.
+pub inline fn Counters.add(edit self, more: Counters, at: Size, ceiling: u64) {
+  while not @try_add(more, at, ceiling) { self = @widened() }
+}
+
+simd fn Counters.try_add(edit self, more: Counters, at: Size, ceiling: u64) -> Bool {
+  match edit self {
+    :bits8(counts) => more.try_add_to(edit counts, at, ceiling)
+    :bits16(counts) => more.try_add_to(edit counts, at, ceiling)
+    :bits32(counts) => more.try_add_to(edit counts, at, ceiling)
+    :bits64(counts) => more.try_add_to(edit counts, at, ceiling)
+  }
+}
+
+inline fn Counters.try_add_to<C: Counter>(self, edit to: [C], at: Size, ceiling: u64) -> Bool {
+  match self {
+    :bits8(counts) => rows.try_add(edit to, counts, at, ceiling)
+    :bits16(counts) => rows.try_add(edit to, counts, at, ceiling)
+    :bits32(counts) => rows.try_add(edit to, counts, at, ceiling)
+    :bits64(counts) => rows.try_add(edit to, counts, at, ceiling)
+  }
+}
+
+simd fn Counters.widened(self) -> Counters {
+  match self {
+    :bits8(counts) => :bits16(rows.converted<u8, u16>(counts))
+    :bits16(counts) => :bits32(rows.converted<u16, u32>(counts))
+    :bits32(counts) => :bits64(rows.converted<u32, u64>(counts))
+    :bits64(_) => panic("a sum that's no more than a u64 ceiling fits in 64 bits")
+  }
+}

@@ -7,28 +7,38 @@ pub const lanes = 16
 
 // An unsigned integer that counts seconds.
 pub trait Counter: Number {
+  const max_count: u64
   to_u64(self) -> u64
   from_low_bits(count: u64) -> Self
+  wrapping_add(self, other: Self) -> Self
 }
 
 u8 is Counter {
+  max_count = 0xff
   fn to_u64(self) -> u64 { self }
   fn from_low_bits(count: u64) -> u8 { u8.wrap(count) }
+  fn wrapping_add(self, other: u8) -> u8 { self +% other }
 }
 
 u16 is Counter {
+  max_count = 0xffff
   fn to_u64(self) -> u64 { self }
   fn from_low_bits(count: u64) -> u16 { u16.wrap(count) }
+  fn wrapping_add(self, other: u16) -> u16 { self +% other }
 }
 
 u32 is Counter {
+  max_count = 0xffff_ffff
   fn to_u64(self) -> u64 { self }
   fn from_low_bits(count: u64) -> u32 { u32.wrap(count) }
+  fn wrapping_add(self, other: u32) -> u32 { self +% other }
 }
 
 u64 is Counter {
+  max_count = 0xffff_ffff_ffff_ffff
   fn to_u64(self) -> u64 { self }
   fn from_low_bits(count: u64) -> u64 { count }
+  fn wrapping_add(self, other: u64) -> u64 { self +% other }
 }
 
 // Copies counts into whole rows of another type, which has to be able to hold each of them.
@@ -74,4 +84,89 @@ pub inline fn find_rank<C: Counter>(counts: [C], rank: u64) -> Size? {
   }
 
   none
+}
+
+// Adds `from[i]` to `to[at + i]`, or returns false and changes nothing if `to`'s counters are too
+// small. No sum can be above `ceiling`, so the sums are only tried out first if that doesn't fit.
+// Only zeros may fall past the end of `to`.
+pub inline fn try_add<From: Counter, To: Counter>(
+  edit to: [To],
+  from: [From],
+  at: Size,
+  ceiling: u64,
+) -> Bool {
+  if From.max_count > To.max_count { return false }
+
+  edit target = to[at - at % lanes..]
+  shift = u8(at % lanes)
+  if ceiling > To.max_count {
+    zero: To = 0
+    var lost = [zero; lanes]
+    each_shifted_row(from, shift, target.size, (start, row) => {
+      for k in 0..lanes {
+        count = To.from_low_bits(row[k].to_u64())
+        lost[k] = if target[start + k].wrapping_add(count) < count { count } else { lost[k] }
+      }
+    })
+
+    if largest(lost) != 0 { return false }
+  }
+
+  each_shifted_row(from, shift, target.size, (start, row) => {
+    for k in 0..lanes {
+      target[start + k] = target[start + k].wrapping_add(To.from_low_bits(row[k].to_u64()))
+    }
+  })
+
+  true
+}
+
+// Visits the rows that `counts` would have with `shift` zeros in front, up to the index `end`.
+//
+// Shifting the source keeps every store on a row of the target, where the next report's load can
+// take it straight from the store buffer. The first and last rows are made by a shuffle. Those
+// between are just loaded from further back, which is faster than shuffling each one.
+inline fn each_shifted_row<C: Counter>(
+  counts: [C],
+  shift: u8,
+  end: Size,
+  visit: fn(Size, [C; lanes]),
+) {
+  require shift < lanes, lanes <= counts.size <= end
+
+  zero: C = 0
+  var row = rotated(counts[..lanes], shift)
+  for k in 0..lanes {
+    row[k] = if u8(k) < shift { zero } else { row[k] }
+  }
+
+  visit(0, row)
+
+  var start: Size = lanes
+  while start + lanes <= counts.size {
+    for k in 0..lanes { row[k] = counts[start - shift + k] }
+    visit(start, row)
+    start += lanes
+  }
+
+  if counts.size + lanes <= end {
+    row = rotated(counts[counts.size - lanes..], shift)
+    for k in 0..lanes {
+      row[k] = if u8(k) < shift { row[k] } else { zero }
+    }
+
+    visit(counts.size, row)
+  }
+}
+
+// Moves each lane of a row up by `shift`, and those at the top around to the bottom.
+inline fn rotated<C: Counter>(counts: [C], shift: u8) -> [C; lanes] {
+  require counts.size == lanes
+
+  zero: C = 0
+  var row = [zero; lanes], picks = [u8(0); lanes], out = [zero; lanes]
+  for k in 0..lanes { row[k] = counts[k] }
+  for k in 0..lanes { picks[k] = u8(k) -% shift }
+  for k in 0..lanes { out[k] = row[Int(picks[k] & (lanes - 1))] }
+  out
 }

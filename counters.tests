@@ -1,0 +1,46 @@
+// The largest count of each size of counter, except that the last leaves room for a total.
+const tops: [u64; 4] = [0xff, 0xffff, 0xffff_ffff, 1 << 50]
+
+// Counts that differ from their neighbors, so that one in the wrong lane is noticed.
+fn ramp(size: Size, top: u64) -> List<u64> { List.filled_by(size, i => top - u64(i)) }
+
+fn check_add(counts: [u64], more: [u64], at: Size) {
+  var expected = copy counts
+  for i, count in more { expected[at + i] += count }
+  for ceiling in [expected.max() else 0, u64.max_value()] {
+    var actual = narrowest(counts)
+    actual.add(narrowest(more), at, ceiling)
+    expect actual == narrowest(expected)
+  }
+}
+
+test "counts are added at every shift, between counters of every size" {
+  top = each(tops) / 2
+  more_top = each(tops) / 2
+  for size in [1, 15, 16, 17, 32, 49] {
+    for at in 0..34 {
+      for spare in [0, 20] {
+        check_add(ramp(at + size + spare, top), ramp(size, more_top), at)
+      }
+    }
+  }
+}
+
+test "counters are widened if any one lane would overflow, and not if it's just full" {
+  top = each(tops)
+  for at in [0, 5, 31] {
+    for lane in 0..40 {
+      var counts = List.filled(at + 40, top - 1), more = List.filled(40, u64(1))
+      check_add(counts, more, at)
+      more[lane] = 2
+      check_add(counts, more, at)
+    }
+  }
+}
+
+test "large counts in different places don't widen the counters" {
+  var counts = zeros(2)
+  counts.add(narrowest([u8(255)]), 0, 255)
+  counts.add(narrowest([u8(255)]), 1, 510)
+  expect counts == narrowest([u8(255), 255])
+}
