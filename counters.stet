@@ -97,3 +97,27 @@ simd fn Counters.widened(self) -> Counters {
     :bits64(_) => panic("a sum that's no more than a u64 ceiling fits in 64 bits")
   }
 }
+
+// Adds up counters 0 and 1, 2 and 3, and so on, into wider ones if a sum wouldn't fit. Every sum
+// has to fit in 64 bits.
+pub simd fn Counters.folded(self) -> Counters {
+  match self {
+    :bits8(counts) => {
+      if rows.try_fold<u8, u8>(counts) is some(sums) { return :bits8(sums) }
+      :bits16(fold_with_room<u8, u16>(counts))
+    }
+    :bits16(counts) => {
+      if rows.try_fold<u16, u16>(counts) is some(sums) { return :bits16(sums) }
+      :bits32(fold_with_room<u16, u32>(counts))
+    }
+    :bits32(counts) => {
+      if rows.try_fold<u32, u32>(counts) is some(sums) { return :bits32(sums) }
+      :bits64(fold_with_room<u32, u64>(counts))
+    }
+    :bits64(counts) => :bits64(fold_with_room<u64, u64>(counts))
+  }
+}
+
+inline fn fold_with_room<From: Counter, To: Counter>(counts: [From]) -> List<To> {
+  rows.try_fold<From, To>(counts) else panic("these counters have room for any pair's sum")
+}

@@ -44,3 +44,25 @@ test "large counts in different places don't widen the counters" {
   counts.add(narrowest([u8(255)]), 1, 510)
   expect counts == narrowest([u8(255), 255])
 }
+
+fn check_fold(counts: [u64]) {
+  expect narrowest(counts).folded() == narrowest(counts.chunks(2).map(pair => pair.sum()))
+}
+
+test "neighbors are folded for every length and size of counter" {
+  top = each(tops)
+  for size in 0..100 {
+    check_fold(ramp(size, top))
+    check_fold(ramp(size, top / 2))
+  }
+}
+
+test "folding widens the counters if any one pair would overflow, and not if it's just full" {
+  top = each(tops)
+  for lane in 0..80 {
+    var counts = List.filled_by(80, i => if i % 2 == 0 { top - 1 } else { 1 })
+    check_fold(counts)
+    counts[lane] += 1
+    check_fold(counts)
+  }
+}

@@ -170,3 +170,45 @@ inline fn rotated<C: Counter>(counts: [C], shift: u8) -> [C; lanes] {
   for k in 0..lanes { out[k] = row[Int(picks[k] & (lanes - 1))] }
   out
 }
+
+// Adds up each pair of neighbors, or returns none if a sum doesn't fit in a `To`, which has to be
+// at least as wide as a `From`.
+pub inline fn try_fold<From: Counter, To: Counter>(counts: [From]) -> List<To>? {
+  zero: To = 0
+  var out = List.filled((counts.size / 2).round_up(lanes), zero), lost = [zero; lanes]
+  pairs_of_rows = counts.size / (2 * lanes)
+  for i in 0..pairs_of_rows {
+    fold_two_rows(counts[2 * lanes * i..][..2 * lanes], edit out[lanes * i..][..lanes], edit lost)
+  }
+
+  if counts.size % (2 * lanes) != 0 {
+    padding: From = 0
+    var last = [padding; 2 * lanes]
+    last[..lanes].copy_from(counts[counts.size - lanes..])
+    fold_two_rows(last, edit out[lanes * pairs_of_rows..], edit lost)
+  }
+
+  if largest(lost) != 0 { none } else { out }
+}
+
+// Shuffles the even lanes apart from the odd ones, and adds the two. A lane of `lost` is set to
+// something other than zero if its sum overflows.
+inline fn fold_two_rows<From: Counter, To: Counter>(
+  counts: [From],
+  edit out: [To],
+  edit lost: [To; lanes],
+) {
+  require counts.size == 2 * lanes, out.size == lanes
+
+  padding: From = 0
+  zero: To = 0
+  var both = [padding; 2 * lanes], even = [zero; lanes], odd = [zero; lanes]
+  for k in 0..2 * lanes { both[k] = counts[k] }
+  for k in 0..lanes { even[k] = To.from_low_bits(both[2 * k].to_u64()) }
+  for k in 0..lanes { odd[k] = To.from_low_bits(both[2 * k + 1].to_u64()) }
+  for k in 0..lanes {
+    lost[k] = if even[k].wrapping_add(odd[k]) < odd[k] { odd[k] } else { lost[k] }
+  }
+
+  for k in 0..lanes { out[k] = even[k].wrapping_add(odd[k]) }
+}
