@@ -5,12 +5,17 @@
 
 pub module
 
+part merging
+
 import ./counters { Counters }
-import ./grid { Grid }
+import ./grid { Grid, Needs, Width }
 import ./rows { Counter }
 
 // A level from -10^18 to 10^18.
 pub type Level = grid.Level
+
+// The most buckets that a merged histogram may have, which is at least 1.
+pub type Limit = grid.Limit
 
 // Why counts can't be made into a histogram.
 pub type ReportError = width_not_positive | level_out_of_range | too_many_seconds

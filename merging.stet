@@ -1,0 +1,104 @@
+part of levels
+
+// Why reports can't be merged exactly. A number is a position in the list of reports.
+pub type MergeError =
+  // The two reports' widths don't differ by a power of two.
+  | incompatible_widths(Int, Int)
+  // The origin isn't a whole number of this report's buckets away from its start.
+  | off_grid(Int)
+  | too_many_seconds
+  // The limit is 1 and there are seconds on both sides of the origin, or else buckets that are wide
+  // enough would reach past the range of levels.
+  | no_grid_fits
+
+MergeError is Shown {
+  fn text(self) -> LogLine {
+    match self {
+      :incompatible_widths(first, second) =>
+        "the bucket widths of reports {first} and {second} don't differ by a power of two"
+      :off_grid(index) => "the bucket edges of report {index} don't line up with the origin"
+      :too_many_seconds => "the reports' total doesn't fit in 64 bits"
+      :no_grid_fits => "no bucket width that lines up with the origin fits the limit"
+    }
+  }
+}
+
+// Combines reports into one histogram of at most `limit` buckets. Its width is the widest report's,
+// doubled as few times as it takes to fit. The order of the reports doesn't matter, and nor does
+// merging some of them first, with the same limit and origin.
+//
+// Bucket edges are a whole number of buckets away from `origin`, in the result and in each report.
+// Reports with no seconds are ignored.
+pub fn merge(reports: [Histogram], limit: Limit, origin: Level = 0) -> Histogram fails MergeError {
+  claim if succeeds { result.size() <= limit }
+
+  found = survey(reports, origin) else return Histogram.empty()
+  needs = Needs { low: found.low, high: found.high, origin, limit }
+  target = grid.finest_grid(needs, found.widest) else fail :no_grid_fits
+  sums = add_up(reports, target, found.total)
+  if sums.sum(0, target.size) != found.total { panic("a merge keeps every second") }
+  Histogram { grid: target, counters: sums, total: found.total }
+}
+
+// What the reports that have any seconds come to, between them.
+data Survey { low: Level, high: Level, widest: Width, total: u64 }
+
+// Checks that the reports can be merged, without reading their counters. Returns none if none of
+// them has any seconds.
+fn survey(reports: [Histogram], origin: Level) -> Survey? fails MergeError {
+  first = try reports.find_where(report => report.total != 0)
+  model = reports[first].grid
+  var found = Survey { low: model.start, high: model.end, widest: model.width, total: 0 }
+  for index, report in reports {
+    if report.total == 0 { continue }
+
+    span = report.grid
+    if odd_part(span.width) != odd_part(model.width) { fail :incompatible_widths(first, index) }
+    if (span.start - origin) % span.width != 0 { fail :off_grid(index) }
+    found.low = min(found.low, span.start)
+    found.high = max(found.high, span.end)
+    found.widest = max(found.widest, span.width)
+    found.total = found.total.checked_add(report.total) else fail :too_many_seconds
+  }
+
+  found
+}
+
+// Two widths differ by a power of two exactly when these are equal.
+fn odd_part(width: Width) -> Int { width >> width.trailing_zeros() }
+
+// How many times buckets of one width have to be folded to reach a compatible, wider one.
+fn folds_between(narrow: Width, wide: Width) -> Int {
+  wide.trailing_zeros() - narrow.trailing_zeros()
+}
+
+// The seconds in each of the target's buckets. A counter is only widened for a count that's part of
+// one of those, so they end up as small as they can be.
+fn add_up(reports: [Histogram], target: Grid, total: u64) -> Counters {
+  var sums = counters.zeros(target.size)
+  for report in reports {
+    if report.total == 0 { continue }
+
+    folds = folds_between(report.grid.width, target.width)
+    at = (report.grid.start - target.start) / report.grid.width
+    if folds == 0 {
+      sums.add(report.counters, at, total)
+    } else {
+      sums.add(report.sums_of_runs(at, folds), at >> folds, total)
+    }
+  }
+
+  sums
+}
+
+// Does all of a report's folds at once, by adding up the run of its buckets that goes in each wide
+// one. Its first bucket is `at` of its own widths past the edge of some wide bucket.
+fn Histogram.sums_of_runs(self, at: Int, folds: Int) -> Counters {
+  run = 1 << folds
+  skipped = at & (run - 1)
+  sums = List.filled_by(((skipped + @grid.size - 1) >> folds) + 1, i => {
+    @counters.sum(max(i * run - skipped, 0), min((i + 1) * run - skipped, @grid.size))
+  })
+
+  counters.narrowest(sums)
+}

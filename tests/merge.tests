@@ -1,0 +1,68 @@
+import levels { Histogram, merge }
+
+const max_level = 1_000_000_000_000_000_000
+
+fn buckets(histogram: Histogram) -> (Int, Int, List<u64>) {
+  (histogram.start(), histogram.width(), histogram.counts())
+}
+
+test "reports of one width are shifted into line" {
+  merged = merge([Histogram(30, 5, [u8(1), 2, 3]), Histogram(40, 5, [u8(10), 0, 0, 20])], 100)
+  expect buckets(merged) == (30, 5, [1, 2, 13, 0, 0, 20])
+}
+
+test "a finer report is folded to the widest one's buckets" {
+  merged = merge([Histogram(35, 5, [u8(1), 2, 3, 4, 5, 6]), Histogram(40, 20, [u8(100)])], 100)
+  expect buckets(merged) == (20, 20, [1, 114, 6])
+}
+
+test "buckets are only folded as far as the limit needs" {
+  reports = [Histogram(-3, 1, [u8(1), 2, 3, 4, 5, 6])]
+  expect merge(reports, 6) == reports[0]
+  expect buckets(merge(reports, 5)) == (-4, 2, [1, 5, 9, 6])
+  expect buckets(merge(reports, 3)) == (-4, 4, [6, 15])
+}
+
+test "reports with no seconds have no effect" {
+  report = Histogram(10, 10, [u8(1), 2])
+  expect merge([Histogram(1, 7000, [u8(0)]), report, Histogram.empty()], 2) == report
+  expect merge([Histogram.empty()], 1) == Histogram.empty()
+  expect merge([], 1) == Histogram.empty()
+}
+
+test "counters grow only when a bucket needs it" {
+  report = Histogram(0, 1, [u8(200), 55, 200, 56])
+  expect merge([report, Histogram(4, 1, [u8(255)])], 5).counter_bits() == 8
+  expect merge([report, report], 4).counter_bits() == 16
+  expect merge([Histogram(0, 1, [u8(200), 55])], 1).counter_bits() == 8
+  expect merge([report], 2).counter_bits() == 16
+  expect merge(List.filled(328, report), 4).counter_bits() == 32
+}
+
+test "widths that don't differ by a power of two are refused" {
+  reports = [Histogram.empty(), Histogram(0, 10, [u8(1)]), Histogram(0, each(15, 30, 2), [u8(1)])]
+  expect merge(reports, 100) fails :incompatible_widths(1, 2)
+}
+
+test "a report that doesn't line up with the origin is refused" {
+  reports = [Histogram(31, 1, [u8(1), 2, 3, 4]), Histogram(30, 4, [u8(10)])]
+  expect merge(reports, 100) fails :off_grid(1)
+  expect buckets(merge(reports, 100, origin: 30)) == (30, 4, [16, 4])
+}
+
+test "a total can fill 64 bits, and no more" {
+  large = Histogram(0, 1, [u64(1) << 63, (1 << 63) - 2])
+  one = Histogram(1, 1, [u8(1)])
+  expect merge([large, one], 1).counts() == [u64.max_value()]
+  expect merge([large, one, one], 2) fails :too_many_seconds
+}
+
+test "one bucket can't reach across the origin" {
+  expect merge([Histogram(-1, 1, [u8(1), 1])], 1) fails :no_grid_fits
+}
+
+test "reports that are far apart take no more room than the limit" {
+  reports = [Histogram(-(1 << 59), 1, [u8(1), 2]), Histogram((1 << 59) - 1, 1, [u8(4)])]
+  expect buckets(merge(reports, 4)) == (-(1 << 59), 1 << 58, [3, 0, 0, 4])
+  expect merge([Histogram(max_level - 1, 1, [u8(1)]), reports[0]], 2) fails :no_grid_fits
+}
