@@ -1,0 +1,106 @@
+// Compares the package with a slow version that's written from the spec, and shares no code with
+// it.
+
+import levels { Histogram, merge }
+import random
+
+data Report { start: Int, width: Int, counts: List<u64> }
+
+// Tries each width in turn, and drops every count into the bucket that holds its level.
+fn plain_merge(reports: [Report], limit: Int, origin: Int) -> Report {
+  used = reports.filter(report => report.counts.any(count => count > 0))
+  var width = used.map(report => report.width).max()
+    else return Report { start: 0, width: 1, counts: [] }
+
+  loop {
+    var seconds = Map<Int, u64>()
+    for report in used {
+      for i, count in report.counts {
+        level = report.start + i * report.width
+        if count > 0 {
+          seconds.get_or_insert((level - origin).floor_div(width), 0) += count
+        }
+      }
+    }
+
+    first = seconds.keys().min() else panic("some report has seconds")
+    last = seconds.keys().max() else panic("some report has seconds")
+    if last - first < limit {
+      counts = List.filled_by(last - first + 1, i => seconds.get(first + i) else 0)
+      return Report { start: origin + first * width, width, counts }
+    }
+
+    width *= 2
+  }
+}
+
+fn bits_needed(counts: [u64]) -> Int {
+  [8, 16, 32].first_where(bits => counts.all(count => count < 1 << bits)) else 64
+}
+
+data Festival { reports: List<Report>, limit: Int, origin: Int }
+
+// Reports that can be merged. They may overlap or be far apart, and their counts are often near
+// the most that a counter holds. A limit of 1 can fail, so merge.tests has that case.
+fn any_festival(seed: Int) -> Festival {
+  var rng = random.new(seed)
+  origin = pick(edit rng, [0, 0, 7, -1000])
+  unit = pick(edit rng, [1, 3, 5])
+  spread = pick(edit rng, [1, 40, 300, 1 << 30])
+  doublings = pick(edit rng, [1, 3, 8])
+  top_bits = pick(edit rng, [2, 8, 16, 32, 48])
+  reports = List.filled_by(rng.below(9), _ => {
+    width = unit << rng.below(doublings)
+    top = 1 << pick(edit rng, [1, top_bits / 2, top_bits - 1, top_bits])
+    size = rng.below(pick(edit rng, [4, 40, 200]))
+    Report {
+      start: origin + (rng.below(2 * spread) - spread) * width,
+      width,
+      counts: List.filled_by(size, _ => u64(pick(edit rng, [0, top - 1, rng.below(top)]))),
+    }
+  })
+
+  Festival { reports, limit: 2 + rng.below(pick(edit rng, [3, 40, 1000])), origin }
+}
+
+fn pick<n>(edit rng: random.Rng, choices: [Int; n]) -> Int { choices[rng.below(n)] }
+
+fn Festival.histograms(self) -> List<Histogram> {
+  @reports.map(report => Histogram(report.start, report.width, report.counts))
+}
+
+test "a merge gives the plain version's buckets, in the smallest counters" (seed: Int) {
+  festival = any_festival(seed)
+  merged = merge(festival.histograms(), festival.limit, festival.origin)
+  expected = plain_merge(festival.reports, festival.limit, festival.origin)
+  expect Report { start: merged.start(), width: merged.width(), counts: merged.counts() }
+    == expected
+  expect merged.total_seconds() == festival.reports.sum(report => report.counts.sum())
+  expect merged.counter_bits() == bits_needed(expected.counts)
+}
+
+test "any order and any grouping give the same histogram" (seed: Int, shuffle_seed: Int) {
+  festival = any_festival(seed)
+  var pile = festival.histograms(), rng = random.new(shuffle_seed)
+  all_at_once = merge(pile, festival.limit, festival.origin)
+  while pile.size > 1 {
+    rng.shuffle(edit pile)
+    group = pile.split_off(rng.below(pile.size - 1))
+    pile.push(merge(group, festival.limit, festival.origin))
+  }
+
+  expect merge(pile, festival.limit, festival.origin) == all_at_once
+}
+
+test "a merge never makes a threshold's bounds tighter than its reports allow" (seed: Int) {
+  festival = any_festival(seed)
+  reports = festival.histograms()
+  merged = merge(reports, festival.limit, festival.origin)
+  for report in festival.reports {
+    threshold = report.start + report.width * report.counts.size / 2
+    bounds = merged.seconds_at_or_above(threshold)
+    parts = reports.map(each_one => each_one.seconds_at_or_above(threshold))
+    expect bounds.at_least <= parts.sum(piece => piece.at_least)
+    expect bounds.at_most >= parts.sum(piece => piece.at_most)
+  }
+}
