@@ -1,0 +1,79 @@
+// Times the package beside a scalar loop, and checks that the two agree.
+
+import levels { Histogram, merge }
+import random
+import extra/timing
+
+// `counts` has the reports' counts again, as the scalar loop reads them.
+data Load { name: Text, reports: List<Histogram>, counts: List<List<u16>>, limit: Int }
+
+// Reports of 1 to 8 units a bucket, which each cover about `range` units somewhere in `0..spread`.
+fn make_load(name: Str, reports: Int, range: Int, spread: Int, limit: Int) -> Load {
+  var rng = random.new(1), load = Load { name, reports: [], counts: [], limit }
+  for _ in 0..reports {
+    width = 1 << rng.below(4)
+    top = if rng.below(4) == 0 { 1000 } else { 30 }
+    size = (range / 2 + rng.below(range)) / width
+    counts = List.filled_by(size, _ => u16(1 + rng.below(top)))
+    load.reports.push(Histogram(rng.below(spread / width) * width, width, counts))
+    load.counts.push(counts)
+  }
+
+  load
+}
+
+// This is told which buckets to use, so it has less to do than `merge`.
+fn scalar_merge(load: Load, like: Histogram) -> List<u64> {
+  var sums = List.filled(like.size(), u64(0))
+  shift = like.width().trailing_zeros()
+  for index, report in load.reports {
+    var level = report.start() - like.start()
+    for count in load.counts[index] {
+      sums[level >> shift] += count
+      level += report.width()
+    }
+  }
+
+  sums
+}
+
+fn time(load: Load) {
+  merged = merge(load.reports, load.limit)
+  if merged.counts() != scalar_merge(load, merged) { panic("the two merges disagree") }
+
+  limits = timing.inputs([load.limit])
+  targets = timing.inputs([merged])
+  report = timing.run(timing.Options { rounds: 20 }, (edit bench) => {
+    bench.time("scalar", targets, target => scalar_merge(load, target))
+    bench.time("merge", limits, limit => merge(load.reports, limit))
+  })
+
+  buckets = load.counts.sum(counts => counts.size)
+  Console.print("{load.name}: {buckets.with_commas()} buckets into {merged.size().with_commas()}")
+  Console.print(report.comparison_text("scalar"))
+}
+
+fn time_other_calls() {
+  counts = List.filled_by(1000, i => u16(1 + i % 300))
+  histograms = timing.inputs([Histogram(300, 1, counts)])
+  lists = timing.inputs([counts])
+  report = timing.run(timing.Options { rounds: 20 }, (edit bench) => {
+    bench.time("new", lists, list => Histogram(300, 1, list))
+    bench.time("percentile", histograms, histogram => histogram.percentile(90))
+    bench.time("threshold", histograms, histogram => histogram.seconds_at_or_above(400))
+  })
+
+  Console.print("One histogram of 1,000 buckets")
+  Console.print(report.text())
+}
+
+fn main() {
+  time(make_load("2 reports", 2, 600, 400, 64))
+  time(make_load("1,000 reports", 1000, 600, 400, 64))
+  time(make_load("1,000 reports, coarsely", 1000, 600, 400, 4))
+  time(make_load("1,000,000 reports", 1_000_000, 600, 400, 64))
+  time(make_load("8 long reports", 8, 4_000_000, 1_000_000, 1_000_000))
+  time(make_load("8 long reports, coarsely", 8, 4_000_000, 1_000_000, 64))
+  time(make_load("100,000 scattered reports", 100_000, 600, 1 << 40, 64))
+  time_other_calls()
+}
