@@ -35,20 +35,28 @@ pub fn merge(reports: [Histogram], limit: Limit, origin: Level = 0) -> Histogram
   found = survey(reports, origin) else return Histogram.empty()
   needs = Needs { low: found.low, high: found.high, origin, limit }
   target = grid.finest_grid(needs, found.widest) else fail :no_grid_fits
-  sums = add_up(reports, target, found.total)
+  sums = add_up(reports, target, found)
   if sums.sum(0, target.size) != found.total { panic("a merge keeps every second") }
   Histogram { grid: target, counters: sums, total: found.total }
 }
 
 // What the reports that have any seconds come to, between them.
-data Survey { low: Level, high: Level, widest: Width, total: u64 }
+data Survey { low: Level, high: Level, narrowest: Width, widest: Width, buckets: Int, total: u64 }
 
 // Checks that the reports can be merged, without reading their counters. Returns none if none of
 // them has any seconds.
 fn survey(reports: [Histogram], origin: Level) -> Survey? fails MergeError {
   first = try reports.find_where(report => report.total != 0)
   model = reports[first].grid
-  var found = Survey { low: model.start, high: model.end, widest: model.width, total: 0 }
+  var found = Survey {
+    low: model.start,
+    high: model.end,
+    narrowest: model.width,
+    widest: model.width,
+    buckets: 0,
+    total: 0,
+  }
+
   for index, report in reports {
     if report.total == 0 { continue }
 
@@ -57,7 +65,9 @@ fn survey(reports: [Histogram], origin: Level) -> Survey? fails MergeError {
     if (span.start - origin) % span.width != 0 { fail :off_grid(index) }
     found.low = min(found.low, span.start)
     found.high = max(found.high, span.end)
+    found.narrowest = min(found.narrowest, span.width)
     found.widest = max(found.widest, span.width)
+    found.buckets += span.size
     found.total = found.total.checked_add(report.total) else fail :too_many_seconds
   }
 
@@ -74,21 +84,52 @@ fn folds_between(narrow: Width, wide: Width) -> Int {
 
 // The seconds in each of the target's buckets. A counter is only widened for a count that's part of
 // one of those, so they end up as small as they can be.
-fn add_up(reports: [Histogram], target: Grid, total: u64) -> Counters {
-  var sums = counters.zeros(target.size)
+//
+// Reports of one width are added up before they're folded. `tallies[n]` covers the whole target at
+// the width that's n folds away from it, and in the end each tally is folded into the one before.
+fn add_up(reports: [Histogram], target: Grid, found: Survey) -> Counters {
+  var deepest = folds_between(found.narrowest, target.width)
+  while not is_worth_a_tally(deepest, target.size, found.buckets) { deepest -= 1 }
+
+  var tallies = List<Counters?>.filled(deepest + 1, none)
   for report in reports {
     if report.total == 0 { continue }
 
     folds = folds_between(report.grid.width, target.width)
     at = (report.grid.start - target.start) / report.grid.width
-    if folds == 0 {
-      sums.add(report.counters, at, total)
+    if folds <= deepest {
+      add_to(edit tallies[folds], target.size << folds, report.counters, at, found.total)
     } else {
-      sums.add(report.sums_of_runs(at, folds), at >> folds, total)
+      add_to(edit tallies[0], target.size, report.sums_of_runs(at, folds), at >> folds, found.total)
     }
   }
 
-  sums
+  for folds in reverse 0..deepest {
+    finer = tallies[folds + 1].take() else continue
+    if edit tallies[folds] is some(tally) {
+      tally.add(finer.folded(), 0, found.total)
+    } else {
+      tallies[folds] = finer.folded()
+    }
+  }
+
+  tallies[0].take() else panic("some report has seconds")
+}
+
+inline fn add_to(edit tally: Counters?, size: Size, more: Counters, at: Size, ceiling: u64) {
+  if tally is none { tally = counters.zeros(size) }
+  if edit tally is some(sums) { sums.add(more, at, ceiling) }
+}
+
+// About what stays in a processor's second cache.
+const cached_counters = 1 << 16
+
+// A tally is mostly zeros if the reports are far apart, so it's never allowed to be much larger
+// than they are. And once a run fills a couple of rows, summing it beats a trip through main
+// memory.
+fn is_worth_a_tally(folds: Int, target_size: Int, report_buckets: Int) -> Bool {
+  size = target_size << folds
+  folds == 0 or size <= 4 * report_buckets and (folds <= 4 or size <= cached_counters)
 }
 
 // Does all of a report's folds at once, by adding up the run of its buckets that goes in each wide
