@@ -121,3 +121,17 @@ pub simd fn Counters.folded(self) -> Counters {
 inline fn fold_with_room<From: Counter, To: Counter>(counts: [From]) -> List<To> {
   rows.try_fold<From, To>(counts) else panic("these counters have room for any pair's sum")
 }
+
+// Starts loading the first few cache lines. After those, the processor reads ahead by itself.
+pub inline fn Counters.prefetch(self) {
+  match self {
+    :bits8(counts) => prefetch_start(counts, 1)
+    :bits16(counts) => prefetch_start(counts, 2)
+    :bits32(counts) => prefetch_start(counts, 4)
+    :bits64(counts) => prefetch_start(counts, 8)
+  }
+}
+
+inline fn prefetch_start<C: Counter>(counts: [C], bytes_each: Int) {
+  for line in 0..8 { counts.prefetch(line * 64 / bytes_each) }
+}

@@ -92,7 +92,8 @@ fn add_up(reports: [Histogram], target: Grid, found: Survey) -> Counters {
   while not is_worth_a_tally(deepest, target.size, found.buckets) { deepest -= 1 }
 
   var tallies = List<Counters?>.filled(deepest + 1, none)
-  for report in reports {
+  for index, report in reports {
+    if reports.get(index + 4) is some(upcoming) { upcoming.counters.prefetch() }
     if report.total == 0 { continue }
 
     folds = folds_between(report.grid.width, target.width)
