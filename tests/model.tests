@@ -1,7 +1,7 @@
 // Compares the package with a slow version that's written from the spec, and shares no code with
 // it.
 
-import levels { Histogram, merge }
+import levels { Histogram, Level, merge }
 import random
 
 data Report { start: Int, width: Int, counts: List<u64> }
@@ -103,4 +103,36 @@ test "a merge never makes a threshold's bounds tighter than its reports allow" (
     expect bounds.at_least <= parts.sum(piece => piece.at_least)
     expect bounds.at_most >= parts.sum(piece => piece.at_most)
   }
+}
+
+type Doublings = Int where 0 <= it < 60
+data FarReport { near: Level, doublings: Doublings, counts: [u8; 3] }
+type FewBuckets = Int where 2 <= it <= 40
+
+test "extreme levels and widths are merged, or refused only if the result is out of range" (
+  far: List<FarReport>,
+  limit: FewBuckets,
+  origin: Level,
+) {
+  var reports = List<Report>()
+  for one in far {
+    width = 1 << one.doublings
+    start = one.near - (one.near - origin).floor_mod(width)
+    report = Report { start, width, counts: one.counts.map(count => u64(count)) }
+    if is_in_range(report) { reports.push(report) }
+  }
+
+  histograms = Festival { reports, limit, origin }.histograms()
+  expected = plain_merge(reports, limit, origin)
+  if is_in_range(expected) {
+    expect merge(histograms, limit, origin)
+      == Histogram(expected.start, expected.width, expected.counts)
+  } else {
+    expect merge(histograms, limit, origin) fails :no_grid_fits
+  }
+}
+
+fn is_in_range(report: Report) -> Bool {
+  Level.of(report.start) is not none
+    and Level.of(report.start + report.width * report.counts.size) is not none
 }
