@@ -68,10 +68,16 @@ pub fn zeros(size: Size) -> Counters { :bits8(List.filled(size.round_up(lanes), 
 // The counters are widened first if a sum wouldn't fit, or if `more`'s are wider. `ceiling` is any
 // number that no sum is above, and a low one saves looking for an overflow.
 pub inline fn Counters.add(edit self, more: Counters, at: Size, ceiling: u64) {
-  while not @try_add(more, at, ceiling) { self = @widened() }
+  while not @try_add(more, at, ceiling) {
+    decreases 64 - @bits()
+
+    self = @widened()
+  }
 }
 
 simd fn Counters.try_add(edit self, more: Counters, at: Size, ceiling: u64) -> Bool {
+  claim @bits() == (old self).bits()
+
   match edit self {
     :bits8(counts) => more.try_add_to(edit counts, at, ceiling)
     :bits16(counts) => more.try_add_to(edit counts, at, ceiling)
@@ -90,6 +96,8 @@ inline fn Counters.try_add_to<C: Counter>(self, edit to: [C], at: Size, ceiling:
 }
 
 simd fn Counters.widened(self) -> Counters {
+  claim result.bits() == 2 * @bits()
+
   match self {
     :bits8(counts) => :bits16(rows.converted<u8, u16>(counts))
     :bits16(counts) => :bits32(rows.converted<u16, u32>(counts))

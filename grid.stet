@@ -83,7 +83,7 @@ pub fn finest_grid(needs: Needs, width: Width) -> Grid? {
       every folds in 0..done { not (other.meets(needs) and other.width == width << folds) }
     }
 
-    decreases 62 - done
+    decreases 4 * max_level - next
 
     prove every folds in done..62 { (width << folds) % next == 0 } by {
       doubling_gives_a_multiple(width, done, folds)

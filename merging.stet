@@ -89,7 +89,7 @@ fn folds_between(narrow: Width, wide: Width) -> Int {
 // the width that's n folds away from it, and in the end each tally is folded into the one before.
 fn add_up(reports: [Histogram], target: Grid, found: Survey) -> Counters {
   var deepest = folds_between(found.narrowest, target.width)
-  while not is_worth_a_tally(deepest, target.size, found.buckets) { deepest -= 1 }
+  while deepest > 0 and not is_worth_a_tally(deepest, target.size, found.buckets) { deepest -= 1 }
 
   var tallies = List<Counters?>.filled(deepest + 1, none)
   for index, report in reports {
@@ -130,7 +130,7 @@ const cached_counters = 1 << 16
 // memory.
 fn is_worth_a_tally(folds: Int, target_size: Int, report_buckets: Int) -> Bool {
   size = target_size << folds
-  folds == 0 or size <= 4 * report_buckets and (folds <= 4 or size <= cached_counters)
+  size <= 4 * report_buckets and (folds <= 4 or size <= cached_counters)
 }
 
 // Does all of a report's folds at once, by adding up the run of its buckets that goes in each wide

@@ -66,3 +66,17 @@ test "reports that are far apart take no more room than the limit" {
   expect buckets(merge(reports, 4)) == (-(1 << 59), 1 << 58, [3, 0, 0, 4])
   expect merge([Histogram(max_level - 1, 1, [u8(1)]), reports[0]], 2) fails :no_grid_fits
 }
+
+fn refusal(reports: [Histogram]) -> Text {
+  _ = merge(reports, 1) catch e { return "{e}" }
+  "merged"
+}
+
+test "a refusal says which reports are at fault" {
+  report = Histogram(0, 2, [u8(1)])
+  expect refusal([report, Histogram(0, 3, [u8(1)])])
+    == "the bucket widths of reports 0 and 1 don't differ by a power of two"
+
+  expect refusal([report, report, Histogram(1, 2, [u8(1)])])
+    == "the bucket edges of report 2 don't line up with the origin"
+}
