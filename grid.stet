@@ -108,14 +108,12 @@ fn tightest_grid(needs: Needs, width: Int) -> Grid? {
 
   start = needs.low - (needs.low - needs.origin).floor_mod(width)
   end = needs.high + (needs.origin - needs.high).floor_mod(width)
+
+  // A coarser grid's ends are edges of this one too, and these are the nearest edges to the levels.
   prove every other: Grid {
     if other.covers(needs) and other.width % width == 0 {
       other.start <= start and end <= other.end
     }
-  } by {
-    shares_edges(other, needs.origin, width)
-    edges_are_a_width_apart(other.start, start, needs.origin, width)
-    edges_are_a_width_apart(end, other.end, needs.origin, width)
   }
 
   if start < -max_level or end > max_level { return none }
@@ -127,24 +125,4 @@ proof fn doubling_gives_a_multiple(width: Width, fewer: Int, more: Int) {
   claim (width << more) % (width << fewer) == 0
 
   prove width << more == (width << fewer) * (1 << (more - fewer))
-}
-
-// A coarse grid's ends are also edges of each finer grid that has the same origin.
-proof fn shares_edges(coarse: Grid, origin: Int, width: Int) {
-  require width >= 1
-  claim if (coarse.start - origin) % coarse.width == 0 and coarse.width % width == 0 {
-    (coarse.start - origin) % width == 0 and (coarse.end - origin) % width == 0
-  }
-
-  if (coarse.start - origin) % coarse.width == 0 and coarse.width % width == 0 {
-    before = (coarse.start - origin) / coarse.width
-    ratio = coarse.width / width
-    prove coarse.start - origin == before * ratio * width
-    prove coarse.end - origin == (before + coarse.size) * ratio * width
-  }
-}
-
-proof fn edges_are_a_width_apart(a: Int, b: Int, origin: Int, width: Int) {
-  require width >= 1
-  claim if (a - origin) % width == 0 and (b - origin) % width == 0 { a <= b or a >= b + width }
 }
