@@ -43,9 +43,8 @@ pub fn Histogram.new<C: Counter>(start: Int, width: Int, counts: [C]) -> Histogr
     fails ReportError {
   if width < 1 { fail ReportError.width_not_positive }
 
-  first = counts.find_where(count => count != 0) else return Histogram.empty()
-  last = counts.find_last_where(count => count != 0) else panic("one count isn't zero")
-  used = counts[first..last + 1]
+  (first, end) = counters.used_range(counts) else return Histogram.empty()
+  used = counts[first..end]
   span = Grid.checked(i128(start) + i128(first) * width, width, used.size)
     else fail ReportError.level_out_of_range
 

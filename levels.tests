@@ -7,6 +7,20 @@ test "empty buckets at the ends are dropped, and those between are kept" {
   expect report.total_seconds() == 12
 }
 
+test "the first and last seconds are found wherever they are" {
+  size = each(1, 31, 32, 33, 63, 64, 65, 128, 150)
+  for first in 0..size {
+    for last in first..size by 7 {
+      var counts = List.filled(size, u16(0))
+      (counts[first], counts[last]) = (256, 1)
+      report = Histogram(0, 1, counts)
+      expect report.start() == first and report.size() == last + 1 - first
+    }
+  }
+
+  expect Histogram(0, 1, List.filled(size, u16(0))) == Histogram.empty()
+}
+
 test "every report with no seconds is the empty histogram" {
   expect Histogram(300, 10, [u16(0), 0]) == Histogram.empty()
   expect Histogram(-7, 3, List<u8>()) == Histogram.empty()

@@ -30,7 +30,7 @@ MergeError is Shown {
 // Bucket edges are a whole number of buckets away from `origin`, in the result and in each report.
 // Reports with no seconds are ignored.
 pub fn merge(reports: [Histogram], limit: Limit, origin: Level = 0) -> Histogram fails MergeError {
-  claim if succeeds { result.size() <= limit }
+  tested claim if succeeds { result.size() <= limit }
 
   found = survey(reports, origin) else return Histogram.empty()
   needs = Needs { low: found.low, high: found.high, origin, limit }

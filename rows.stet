@@ -1,6 +1,8 @@
 // Vector loops over lists of counters. Each is generic, and is inlined into a `simd` function of
 // counters.stet once for each size of counter.
 
+import masks
+
 // A row is the counters that a loop handles at once. Lists are padded with zeros to whole rows, so
 // that no loop needs a scalar tail.
 pub const lanes = 16
@@ -39,6 +41,41 @@ u64 is Counter {
   fn to_u64(self) -> u64 { self }
   fn from_low_bits(count: u64) -> u64 { count }
   fn wrapping_add(self, other: u64) -> u64 { self +% other }
+}
+
+// Returns where the counts that aren't zero begin and end, or none if they're all zero.
+//
+// It reads every count, and has no branch that depends on one. Stopping at the first from each end
+// would read fewer, but the processor can't predict where that is.
+pub inline fn used_range<C: Counter>(counts: [C]) -> (Size, Size)? {
+  if counts.size >= 64 { return used_range_by<C, 64>(counts) }
+  if counts.size >= 32 { return used_range_by<C, 32>(counts) }
+
+  first = try counts.find_where(count => count != 0)
+  last = counts.find_last_where(count => count != 0) else first
+  (first, last + 1)
+}
+
+inline fn used_range_by<C: Counter, n>(counts: [C]) -> (Size, Size)? {
+  require counts.size >= n
+
+  // `before` and `end` are distances from opposite ends, so that 0 stands for no count in both.
+  var before = 0, end = 0
+  for next in 0..counts.size by n {
+    at = min(next, counts.size - n)
+    block = counts[at..at + n]
+    used = if n == 64 {
+      masks.bitmask_x64(k => block[k] != 0)
+    } else {
+      u64(masks.bitmask_x32(k => block[k] != 0))
+    }
+
+    if_any = -Int(used != 0)
+    before = max(before, (counts.size - at - used.trailing_zeros()) & if_any)
+    end = max(end, (at + used.bit_width()) & if_any)
+  }
+
+  if end == 0 { none } else { (counts.size - before, end) }
 }
 
 // Copies counts into whole rows of another type, which has to be able to hold each of them.
