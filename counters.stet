@@ -5,8 +5,6 @@ import ./rows { Counter, lanes }
 // The list is padded with zeros to whole rows.
 pub type Counters = bits8(List<u8>) | bits16(List<u16>) | bits32(List<u32>) | bits64(List<u64>)
 
-pub simd fn used_range<C: Counter>(counts: [C]) -> (Size, Size)? { rows.used_range(counts) }
-
 // Stores counts in the smallest counters that hold them all.
 pub simd fn narrowest<C: Counter>(counts: [C]) -> Counters {
   match rows.largest(counts) {

@@ -9,6 +9,7 @@ part merging
 
 import ./counters { Counters }
 import ./grid { Grid, Needs, Width }
+import ./packed { Packed }
 import ./rows { Counter }
 
 // A level from -10^18 to 10^18.
@@ -31,47 +32,119 @@ ReportError is Shown {
 }
 
 // Buckets of equal width, each with a count of seconds. The first and last buckets are never empty,
-// and the counters are as small as they can be, so histograms with the same buckets are equal.
-pub type Histogram { grid: Grid, counters: Counters, total: u64 }
+// it's packed if it can be, and otherwise its counters are as small as they can be. So histograms
+// with the same buckets are equal.
+pub type Histogram { form: Form }
+
+type Form = packed(Packed) | listed(Listed)
+
+// It leaves out the grid's end, so as to be no larger than a Packed.
+data Listed { start: Level, width: Width, size: Size, total: u64, counters: Counters }
 
 pub Histogram is Equal
 
 // Makes a histogram in which `counts[i]` is the seconds spent from level `start + i * width` up to,
 // but not including, the next bucket's. The counts can be u8s, u16s, u32s or u64s. Empty buckets at
 // either end are dropped.
-pub fn Histogram.new<C: Counter>(start: Int, width: Int, counts: [C]) -> Histogram
+pub simd fn Histogram.new<C: Counter>(start: Int, width: Int, counts: [C]) -> Histogram
     fails ReportError {
   if width < 1 { fail ReportError.width_not_positive }
 
-  (first, end) = counters.used_range(counts) else return Histogram.empty()
-  used = counts[first..end]
-  span = Grid.checked(i128(start) + i128(first) * width, width, used.size)
-    else fail ReportError.level_out_of_range
+  (first, end) = rows.used_range(counts) else return Histogram.empty()
+  low = i128(start) + i128(first) * width
+  if packed.pack(low, width, counts, first, end) is some(short) {
+    return Histogram { form: :packed(short) }
+  }
 
+  used = counts[first..end]
+  span = Grid.checked(low, width, used.size) else fail ReportError.level_out_of_range
   total = counters.checked_total(used) else fail ReportError.too_many_seconds
-  Histogram { grid: span, counters: counters.narrowest(used), total }
+  Histogram.listed(span, counters.narrowest(used), total)
+}
+
+fn Histogram.listed(span: Grid, take counts: Counters, total: u64) -> Histogram {
+  tested claim result.size() == span.size
+
+  listed = Listed { start: span.start, width: span.width, size: span.size, total, counters: counts }
+  Histogram { form: :listed(listed) }
 }
 
 // The histogram with no seconds. It has no buckets, a start of 0 and a width of 1.
 pub fn Histogram.empty() -> Histogram {
-  Histogram { grid: Grid { start: 0, width: 1, end: 0, size: 0 }, counters: :bits8([]), total: 0 }
+  Histogram.listed(Grid { start: 0, width: 1, end: 0, size: 0 }, :bits8([]), 0)
+}
+
+inline fn Histogram.grid(self) -> Grid {
+  match @form {
+    :packed(short) => short.grid()
+    :listed(Listed { start, width, size, .. }) => Grid {
+      start,
+      width,
+      end: start + size * width,
+      size,
+    }
+  }
+}
+
+// Passes the counters to `use`, and unpacks them first if it has to.
+inline fn Histogram.with_counters<R: Owned>(self, use: fn(Counters) -> R) -> R {
+  match @form {
+    :packed(short) => use(:bits8(copy short.unpacked()[..short.size().round_up(rows.lanes)]))
+    :listed(listed) => use(listed.counters)
+  }
 }
 
 // The lower edge of the first bucket.
-pub fn Histogram.start(self) -> Level { @grid.start }
+pub fn Histogram.start(self) -> Level { @grid().start }
 
-pub fn Histogram.width(self) -> Int { @grid.width }
+pub fn Histogram.width(self) -> Int { @grid().width }
 
 // The number of buckets.
-pub fn Histogram.size(self) -> Int { @grid.size }
+pub fn Histogram.size(self) -> Int {
+  match @form {
+    :packed(short) => short.size()
+    :listed(listed) => listed.size
+  }
+}
 
-pub fn Histogram.total_seconds(self) -> u64 { @total }
+pub fn Histogram.total_seconds(self) -> u64 {
+  match @form {
+    :packed(short) => short.total()
+    :listed(listed) => listed.total
+  }
+}
 
 // The seconds in each bucket, from the quietest up.
-pub fn Histogram.counts(self) -> List<u64> { List.filled_by(@grid.size, i => @counters.get(i)) }
+pub fn Histogram.counts(self) -> List<u64> {
+  match @form {
+    :packed(short) => short.unpacked()[..short.size()].map(count => u64(count))
+    :listed(listed) => List.filled_by(listed.size, i => listed.counters.get(i))
+  }
+}
 
-// The size of each stored counter: 8, 16, 32 or 64.
-pub fn Histogram.counter_bits(self) -> Int { @counters.bits() }
+// The smallest size of counter that holds every count: 8, 16, 32 or 64. None is stored in more.
+pub fn Histogram.counter_bits(self) -> Int {
+  match @form {
+    :packed(_) => 8
+    :listed(listed) => listed.counters.bits()
+  }
+}
+
+// The seconds in the buckets `from..to`.
+fn Histogram.seconds_in(self, from: Size, to: Size) -> u64 {
+  match @form {
+    :packed(short) => short.sum(from, to)
+    :listed(listed) => listed.counters.sum(from, to)
+  }
+}
+
+// The bucket that holds the second with this rank, counting from 1.
+fn Histogram.find_rank(self, rank: u64) -> Size? {
+  match @form {
+    :packed(short) => short.find_rank(rank)
+    :listed(listed) => listed.counters.find_rank(rank)
+  }
+}
 
 // The true number of seconds is from `at_least` to `at_most`, and could be either.
 pub data TimeBounds { at_least: u64, at_most: u64 }
@@ -79,9 +152,9 @@ pub data TimeBounds { at_least: u64, at_most: u64 }
 // Bounds the time spent at or above a level. The two bounds differ by the seconds of the bucket
 // that the threshold falls inside, so they're equal if it's on an edge.
 pub fn Histogram.seconds_at_or_above(self, threshold: Int) -> TimeBounds {
-  cut = @grid.cut_at(threshold)
-  at_least = @counters.sum(cut.surely, @grid.size)
-  TimeBounds { at_least, at_most: at_least + @counters.sum(cut.possibly, cut.surely) }
+  cut = @grid().cut_at(threshold)
+  at_least = @seconds_in(cut.surely, @size())
+  TimeBounds { at_least, at_most: at_least + @seconds_in(cut.possibly, cut.surely) }
 }
 
 // From 0 to 100, with up to six decimal places.
@@ -93,13 +166,13 @@ pub data LevelBounds { at_least: Level, below: Level }
 // Bounds the lowest level that at least this share of the seconds didn't exceed. Percentile 0 is
 // the quietest second, and 100 is the loudest. Returns none if there are no seconds.
 pub fn Histogram.percentile(self, percent: Percent) -> LevelBounds? {
-  if @total == 0 { return none }
+  if @total_seconds() == 0 { return none }
 
-  bucket = @counters.find_rank(nearest_rank(percent, @total))
+  bucket = @find_rank(nearest_rank(percent, @total_seconds()))
     else panic("the counters add up to the total")
 
-  at_least = @grid.start + bucket * @grid.width
-  LevelBounds { at_least, below: at_least + @grid.width }
+  at_least = @start() + bucket * @width()
+  LevelBounds { at_least, below: at_least + @width() }
 }
 
 const units_in_100_percent = 100_000_000

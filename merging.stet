@@ -37,7 +37,19 @@ pub fn merge(reports: [Histogram], limit: Limit, origin: Level = 0) -> Histogram
   target = grid.finest_grid(needs, found.widest) else fail :no_grid_fits
   sums = add_up(reports, target, found)
   if sums.sum(0, target.size) != found.total { panic("a merge keeps every second") }
-  Histogram { grid: target, counters: sums, total: found.total }
+  Histogram.of_sums(target, sums, found.total)
+}
+
+simd fn Histogram.of_sums(span: Grid, take sums: Counters, total: u64) -> Histogram {
+  tested claim result.size() == span.size
+
+  if total <= packed.max_total
+      and sums is :bits8(counts)
+      and packed.pack(span.start, span.width, counts, 0, span.size) is some(short) {
+    return Histogram { form: :packed(short) }
+  }
+
+  Histogram.listed(span, sums, total)
 }
 
 // What the reports that have any seconds come to, between them.
@@ -46,8 +58,8 @@ data Survey { low: Level, high: Level, narrowest: Width, widest: Width, buckets:
 // Checks that the reports can be merged, without reading their counters. Returns none if none of
 // them has any seconds.
 fn survey(reports: [Histogram], origin: Level) -> Survey? fails MergeError {
-  first = try reports.find_where(report => report.total != 0)
-  model = reports[first].grid
+  first = try reports.find_where(report => report.total_seconds() != 0)
+  model = reports[first].grid()
   var found = Survey {
     low: model.start,
     high: model.end,
@@ -58,9 +70,9 @@ fn survey(reports: [Histogram], origin: Level) -> Survey? fails MergeError {
   }
 
   for index, report in reports {
-    if report.total == 0 { continue }
+    if report.total_seconds() == 0 { continue }
 
-    span = report.grid
+    span = report.grid()
     if odd_part(span.width) != odd_part(model.width) { fail :incompatible_widths(first, index) }
     if (span.start - origin) % span.width != 0 { fail :off_grid(index) }
     found.low = min(found.low, span.start)
@@ -68,7 +80,7 @@ fn survey(reports: [Histogram], origin: Level) -> Survey? fails MergeError {
     found.narrowest = min(found.narrowest, span.width)
     found.widest = max(found.widest, span.width)
     found.buckets += span.size
-    found.total = found.total.checked_add(report.total) else fail :too_many_seconds
+    found.total = found.total.checked_add(report.total_seconds()) else fail :too_many_seconds
   }
 
   found
@@ -93,16 +105,20 @@ fn add_up(reports: [Histogram], target: Grid, found: Survey) -> Counters {
 
   var tallies = List<Counters?>.filled(deepest + 1, none)
   for index, report in reports {
-    if reports.get(index + 4) is some(upcoming) { upcoming.counters.prefetch() }
-    if report.total == 0 { continue }
+    if reports.get(index + 4)?.form is some(:listed(upcoming)) { upcoming.counters.prefetch() }
+    if report.total_seconds() == 0 { continue }
 
-    folds = folds_between(report.grid.width, target.width)
-    at = (report.grid.start - target.start) / report.grid.width
-    if folds <= deepest {
-      add_to(edit tallies[folds], target.size << folds, report.counters, at, found.total)
-    } else {
-      add_to(edit tallies[0], target.size, report.sums_of_runs(at, folds), at >> folds, found.total)
-    }
+    span = report.grid()
+    folds = folds_between(span.width, target.width)
+    at = (span.start - target.start) / span.width
+    report.with_counters(counts => {
+      if folds <= deepest {
+        add_to(edit tallies[folds], target.size << folds, counts, at, found.total)
+      } else {
+        sums = sums_of_runs(counts, span.size, at, folds)
+        add_to(edit tallies[0], target.size, sums, at >> folds, found.total)
+      }
+    })
   }
 
   for folds in reverse 0..deepest {
@@ -135,11 +151,11 @@ fn is_worth_a_tally(folds: Int, target_size: Int, report_buckets: Int) -> Bool {
 
 // Does all of a report's folds at once, by adding up the run of its buckets that goes in each wide
 // one. Its first bucket is `at` of its own widths past the edge of some wide bucket.
-fn Histogram.sums_of_runs(self, at: Int, folds: Int) -> Counters {
+fn sums_of_runs(counts: Counters, size: Size, at: Int, folds: Int) -> Counters {
   run = 1 << folds
   skipped = at & (run - 1)
-  sums = List.filled_by(((skipped + @grid.size - 1) >> folds) + 1, i => {
-    @counters.sum(max(i * run - skipped, 0), min((i + 1) * run - skipped, @grid.size))
+  sums = List.filled_by(((skipped + size - 1) >> folds) + 1, i => {
+    counts.sum(max(i * run - skipped, 0), min((i + 1) * run - skipped, size))
   })
 
   counters.narrowest(sums)

@@ -11,6 +11,9 @@ pub const lanes = 16
 pub trait Counter: Number {
   const max_count: u64
   to_u64(self) -> u64
+
+  // Returns 255 for any count that's larger.
+  to_byte(self) -> u8
   from_low_bits(count: u64) -> Self
   wrapping_add(self, other: Self) -> Self
 }
@@ -18,6 +21,7 @@ pub trait Counter: Number {
 u8 is Counter {
   max_count = 0xff
   fn to_u64(self) -> u64 { self }
+  fn to_byte(self) -> u8 { self }
   fn from_low_bits(count: u64) -> u8 { u8.wrap(count) }
   fn wrapping_add(self, other: u8) -> u8 { self +% other }
 }
@@ -25,6 +29,7 @@ u8 is Counter {
 u16 is Counter {
   max_count = 0xffff
   fn to_u64(self) -> u64 { self }
+  fn to_byte(self) -> u8 { u8(min(self, 0xff)) }
   fn from_low_bits(count: u64) -> u16 { u16.wrap(count) }
   fn wrapping_add(self, other: u16) -> u16 { self +% other }
 }
@@ -32,6 +37,7 @@ u16 is Counter {
 u32 is Counter {
   max_count = 0xffff_ffff
   fn to_u64(self) -> u64 { self }
+  fn to_byte(self) -> u8 { u8(min(self, 0xff)) }
   fn from_low_bits(count: u64) -> u32 { u32.wrap(count) }
   fn wrapping_add(self, other: u32) -> u32 { self +% other }
 }
@@ -39,6 +45,7 @@ u32 is Counter {
 u64 is Counter {
   max_count = 0xffff_ffff_ffff_ffff
   fn to_u64(self) -> u64 { self }
+  fn to_byte(self) -> u8 { u8(min(self, 0xff)) }
   fn from_low_bits(count: u64) -> u64 { count }
   fn wrapping_add(self, other: u64) -> u64 { self +% other }
 }

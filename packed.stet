@@ -1,0 +1,122 @@
+// A short histogram that's stored in place, with no memory of its own to allocate, follow or free.
+//
+// A minute's report has few seconds, so the more buckets they're scattered over, the smaller its
+// counts are. One block of 64 bytes holds up to 64 counts of 8 bits, 128 of 4 or 256 of 2.
+
+import ./blocks { Block, block_size }
+import ./grid { Grid }
+import ./rows { Counter }
+
+pub const max_size = 4 * block_size
+
+// Any sum of the counts fits in a byte. 255 is left to stand for a count that doesn't.
+pub const max_total = 254
+
+const max_start = (1 << 23) - 1
+const max_width = 0xffff
+
+// Count `i` is in byte `i % 64`, and those that share a byte go from its low bits up, so that each
+// 64 neighbors come out with one shift and one mask.
+//
+// The other fields take 7 bytes and need no alignment, which leaves a variant's tag room in 72.
+// `place` is 2 bytes of width and then 3 of start.
+pub type Packed { place: [u8; 5], last: u8, total: u8, block: Block }
+
+pub Packed is Equal
+
+// Packs the counts in `first..end`, or returns none if they don't fit. The others have to be zeros.
+// `start` is the lower edge of bucket `first`.
+pub inline fn pack<C: Counter>(
+  start: i128,
+  width: Int,
+  counts: [C],
+  first: Size,
+  end: Size,
+) -> Packed? {
+  require width >= 1, first < end <= counts.size
+  tested claim if result is some(packed) { packed.size() == end - first }
+
+  size = end - first
+  if size > max_size or width > max_width or not (-max_start <= start <= max_start) { return none }
+
+  (block, total) = try if size <= block_size {
+    interleave<C, 1>(counts, first)
+  } else if size <= 2 * block_size {
+    interleave<C, 2>(counts, first)
+  } else {
+    interleave<C, 4>(counts, first)
+  }
+
+  var place = [u8(0); 5]
+  place.store_le32(1, u32.wrap(Int(start) << 8))
+  place.store_le16(0, u16(width))
+  Packed { place, last: u8(size - 1), total, block }
+}
+
+// Puts `n` blocks of counts into one. Returns it and their total, or none if either doesn't fit.
+inline fn interleave<C: Counter, n>(counts: [C], first: Size) -> (Block, u8)? {
+  bits = 8 / n
+  var block = blocks.zeros, peaks = blocks.zeros, sums = blocks.zeros
+  for layer in 0..n {
+    next = blocks.load(counts, first + layer * block_size)
+
+    // These only wrap if a count has too many bits, which `peaks` then shows.
+    for k in 0..block_size {
+      peaks[k] |= next[k]
+      sums[k] = sums[k] +% next[k]
+      block[k] |= next[k] <<% (layer * bits)
+    }
+  }
+
+  total = rows.sum(sums)
+  if total > max_total or blocks.has_count_above(peaks, u8((1 << bits) - 1)) { return none }
+  (block, u8(total))
+}
+
+pub fn Packed.size(self) -> Size { Int(@last) + 1 }
+
+pub fn Packed.total(self) -> u64 { @total }
+
+pub inline fn Packed.grid(self) -> Grid {
+  start = Int(i32.wrap(@place.load_le32(1)) >> 8)
+  width = Int(@place.load_le16(0))
+  Grid { start, width, end: start + @size() * width, size: @size() }
+}
+
+pub simd fn Packed.sum(self, from: Size, to: Size) -> u64 { rows.sum(@unpacked()[from..to]) }
+
+// Returns the index of the count that holds the second with this rank, counting from 1.
+pub simd fn Packed.find_rank(self, rank: u64) -> Size? { rows.find_rank(@unpacked(), rank) }
+
+// The counts, and then zeros.
+pub simd fn Packed.unpacked(self) -> [u8; max_size] {
+  var counts = [u8(0); max_size]
+  if @size() <= block_size {
+    unpack<1>(@block, edit counts)
+  } else if @size() <= 2 * block_size {
+    unpack<2>(@block, edit counts)
+  } else {
+    unpack<4>(@block, edit counts)
+  }
+
+  counts
+}
+
+inline fn unpack<n>(block: Block, edit counts: [u8; max_size]) {
+  for layer in 0..n {
+    next = layer_of<n>(block, layer)
+    for k in 0..block_size { counts[layer * block_size + k] = next[k] }
+  }
+}
+
+inline fn layer_of<n>(block: Block, layer: Int) -> Block {
+  require 0 <= layer < n
+
+  bits = 8 / n
+  var counts = blocks.zeros
+  for k in 0..block_size {
+    counts[k] = (block[k] >> (layer * bits)) & u8((1 << bits) - 1)
+  }
+
+  counts
+}
