@@ -54,3 +54,84 @@ inline fn load_few<C: Counter>(counts: [C]) -> Block {
 pub inline fn has_count_above(block: Block, most: u8) -> Bool {
   masks.bitmask_x64(k => block[k] > most) != 0
 }
+
+// How far counts are moved up, to line them up with something.
+pub type Shift = Int where 0 <= it < block_size
+
+// Moves each lane up by `shift`, and those at the top around to the bottom.
+pub inline fn rotated(block: Block, shift: Shift) -> Block {
+  var source = zeros, picks = zeros, out = zeros
+  for k in 0..block_size { source[k] = block[k] }
+  for k in 0..block_size { picks[k] = u8(k) -% u8(shift) }
+  for k in 0..block_size { out[k] = source[Int(picks[k] & (block_size - 1))] }
+  out
+}
+
+// Visits the `n + 1` blocks that `n` blocks make with `shift` zeros in front. `rotated_block`
+// returns each of the `n`, already rotated by `shift`.
+pub inline fn each_shifted<n>(
+  shift: Shift,
+  rotated_block: fn(Int) -> Block,
+  visit: fn(Int, Block),
+) {
+  var previous = zeros
+  for index in 0..n {
+    next = rotated_block(index)
+    visit(index, spliced(previous, next, shift))
+    previous = next
+  }
+
+  visit(n, spliced(previous, zeros, shift))
+}
+
+inline fn spliced(low: Block, high: Block, at: Shift) -> Block {
+  var block = zeros
+  for k in 0..block_size {
+    block[k] = if u8(k) < u8(at) { low[k] } else { high[k] }
+  }
+
+  block
+}
+
+// Shuffles two blocks' even lanes apart from their odd ones, and adds the two. The caller has to
+// know that the sums fit, since a guard here would slow down every lane.
+pub inline fn folded(low: Block, high: Block) -> Block {
+  var both = [u8(0); 2 * block_size], sums = zeros
+  for k in 0..block_size { both[k] = low[k] }
+  for k in 0..block_size { both[block_size + k] = high[k] }
+  for k in 0..block_size { sums[k] = both[2 * k] +% both[2 * k + 1] }
+  sums
+}
+
+// Adds a block to the counters from `at` on, or returns false and changes nothing if a sum wouldn't
+// fit. The counters are in whole rows, and only zeros may fall past their end.
+pub inline fn try_add<C: Counter>(edit counts: [C], at: Size, block: Block) -> Bool {
+  require at < counts.size
+
+  start = max(0, min(at, counts.size - block_size))
+  edit target = counts[start..]
+  shifted = rotated(block, at - start)
+  if target.size >= block_size { return try_add_lanes<C, 64>(edit target, shifted) }
+  if target.size >= 48 { return try_add_lanes<C, 48>(edit target, shifted) }
+  if target.size >= 32 { return try_add_lanes<C, 32>(edit target, shifted) }
+  try_add_lanes<C, 16>(edit target, shifted)
+}
+
+inline fn try_add_lanes<C: Counter, n>(edit counts: [C], block: Block) -> Bool {
+  require n <= counts.size, n <= block_size
+
+  zero: C = 0
+  var sums = [zero; n]
+  for k in 0..n { sums[k] = counts[k].wrapping_add(C.from_low_bits(block[k])) }
+  if has_any<n>(k => sums[k] < counts[k]) { return false }
+  for k in 0..n { counts[k] = sums[k] }
+  true
+}
+
+inline fn has_any<n>(is_set: fn(Int) -> Bool) -> Bool {
+  if n == 64 { return masks.bitmask_x64(k => is_set(k)) != 0 }
+  if n == 32 { return masks.bitmask_x32(k => is_set(k)) != 0 }
+  var found: u16 = 0
+  for row in 0..n / 16 { found |= masks.bitmask_x16(k => is_set(16 * row + k)) }
+  found != 0
+}

@@ -1,5 +1,7 @@
 // A list of counts, stored in counters of 8, 16, 32 or 64 bits.
 
+import hint
+import ./blocks { Block }
 import ./rows { Counter, lanes }
 
 // The list is padded with zeros to whole rows.
@@ -72,6 +74,28 @@ pub inline fn Counters.add(edit self, more: Counters, at: Size, ceiling: u64) {
     decreases 64 - @bits()
 
     self = @widened()
+  }
+}
+
+// Adds a block of counts to those from `at` on, where there has to be room for all but its zeros.
+// The counters are widened first if a sum wouldn't fit.
+pub inline fn Counters.add_block(edit self, block: Block, at: Size) {
+  while not @try_add_block(block, at) {
+    decreases 64 - @bits()
+
+    hint.cold_path()
+    self = @widened()
+  }
+}
+
+inline fn Counters.try_add_block(edit self, block: Block, at: Size) -> Bool {
+  tested claim @bits() == (old self).bits()
+
+  match edit self {
+    :bits8(counts) => blocks.try_add(edit counts, at, block)
+    :bits16(counts) => blocks.try_add(edit counts, at, block)
+    :bits32(counts) => blocks.try_add(edit counts, at, block)
+    :bits64(counts) => blocks.try_add(edit counts, at, block)
   }
 }
 

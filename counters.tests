@@ -38,6 +38,26 @@ test "counters are widened if any one lane would overflow, and not if it's just 
   }
 }
 
+test "a block is added at every place, and only widens the counters if a sum needs it" {
+  top = each(tops)
+  size = each(1, 16, 17, 33, 49, 64, 65, 130)
+  for at in 0..size {
+    for last in [0, 1, 2] {
+      var expected = ramp(size, top - 1), block = blocks.zeros
+      expected.reverse()
+      var actual = narrowest(expected)
+      used = min(size - at, block.size)
+      for k in 0..used {
+        block[k] = u8(size - 1 - at - k + (if k == used - 1 { last } else { 0 }))
+        expected[at + k] += block[k]
+      }
+
+      actual.add_block(block, at)
+      expect actual == narrowest(expected)
+    }
+  }
+}
+
 test "large counts in different places don't widen the counters" {
   var counts = zeros(2)
   counts.add(narrowest([u8(255)]), 0, 255)

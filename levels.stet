@@ -5,8 +5,9 @@
 
 pub module
 
-part merging
+part merging, running
 
+import ./blocks { Block, block_size }
 import ./counters { Counters }
 import ./grid { Grid, Needs, Width }
 import ./packed { Packed }
@@ -77,11 +78,34 @@ pub fn Histogram.empty() -> Histogram {
 inline fn Histogram.grid(self) -> Grid {
   match @form {
     :packed(short) => short.grid()
-    :listed(Listed { start, width, size, .. }) => Grid {
-      start,
-      width,
-      end: start + size * width,
-      size,
+    :listed(listed) => listed.grid()
+  }
+}
+
+inline fn Listed.grid(self) -> Grid {
+  Grid { start: @start, width: @width, end: @start + @size * @width, size: @size }
+}
+
+// A short histogram has some seconds, but few enough seconds and buckets to be handled in blocks of
+// bytes. It can still have a count that's too large to pack.
+inline fn Histogram.is_short(self) -> Bool {
+  match @form {
+    :packed(_) => true
+    :listed(listed) => 1 <= listed.total <= packed.max_total and listed.size <= packed.max_size
+  }
+}
+
+// Visits a short histogram's counts with `shift` zeros in front, in up to five blocks.
+inline fn Histogram.each_shifted_block(self, shift: blocks.Shift, visit: fn(Int, Block)) {
+  match @form {
+    :packed(short) => short.each_shifted_block(shift, visit)
+    :listed(listed) => {
+      :bits8(counts) = listed.counters else panic("a short histogram's counts fit in bytes")
+      blocks.each_shifted<4>(
+        shift,
+        index => blocks.rotated(blocks.load(counts, index * block_size), shift),
+        visit,
+      )
     }
   }
 }

@@ -29,7 +29,24 @@ MergeError is Shown {
 //
 // Bucket edges are a whole number of buckets away from `origin`, in the result and in each report.
 // Reports with no seconds are ignored.
-pub fn merge(reports: [Histogram], limit: Limit, origin: Level = 0) -> Histogram fails MergeError {
+pub simd fn merge(reports: [Histogram], limit: Limit, origin: Level = 0) -> Histogram
+    fails MergeError {
+  tested claim if succeeds { result.size() <= limit }
+
+  if reports is [first, second] {
+    report = if first.total_seconds() >= second.total_seconds() { 1 } else { 0 }
+    if reports[1 - report].form is :listed(total)
+        and total.place(reports[report], limit, origin) is some(placement) {
+      var sum = copy total
+      sum.add(reports[report], placement)
+      return Histogram { form: :listed(sum) }
+    }
+  }
+
+  merge_any(reports, limit, origin)
+}
+
+fn merge_any(reports: [Histogram], limit: Limit, origin: Level) -> Histogram fails MergeError {
   tested claim if succeeds { result.size() <= limit }
 
   found = survey(reports, origin) else return Histogram.empty()
@@ -159,4 +176,44 @@ fn sums_of_runs(counts: Counters, size: Size, at: Int, folds: Int) -> Counters {
   })
 
   counters.narrowest(sums)
+}
+
+// Returns none if the distance isn't a whole number of buckets.
+inline fn whole_buckets(distance: Int, width: Width) -> Int? {
+  count = if width.is_power_of_two() {
+    distance >> width.trailing_zeros()
+  } else {
+    distance / width
+  }
+
+  if count * width == distance { count } else { none }
+}
+
+// A run of 64 buckets is the longest that one shuffle can line up.
+const max_block_folds = 6
+
+// Folds a short report, and adds it to `sums`. Its first bucket is `at` of its own widths past the
+// start of theirs.
+inline fn Histogram.add_short_to(self, edit sums: Counters, at: Size, folds: Size) {
+  require folds <= max_block_folds
+
+  shift = at & ((1 << folds) - 1)
+  var parts = [blocks.zeros; 5]
+  @each_shifted_block(shift, (index, block) => { parts[index] = block })
+  for _ in 0..folds {
+    parts[0] = blocks.folded(parts[0], parts[1])
+    parts[1] = blocks.folded(parts[2], parts[3])
+    parts[2] = blocks.folded(parts[4], blocks.zeros)
+    parts[3] = blocks.zeros
+    parts[4] = blocks.zeros
+  }
+
+  var added = blocks.zeros
+  for next in (at >> folds)..((at + @size() - 1) >> folds) + 1 by block_size {
+    sums.add_block(parts[0], next)
+    for k in 0..block_size { added[k] = added[k] +% parts[0][k] }
+    for index in 0..3 { parts[index] = parts[index + 1] }
+  }
+
+  if rows.sum(added) != @total_seconds() { panic("a merge keeps every second") }
 }

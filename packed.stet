@@ -102,6 +102,19 @@ pub simd fn Packed.unpacked(self) -> [u8; max_size] {
   counts
 }
 
+// Visits the counts with `shift` zeros in front, in two, three or five blocks. One shuffle lines up
+// all the counts that share a byte.
+pub inline fn Packed.each_shifted_block(self, shift: blocks.Shift, visit: fn(Int, Block)) {
+  rotated = blocks.rotated(@block, shift)
+  if @size() <= block_size {
+    blocks.each_shifted<1>(shift, _ => rotated, visit)
+  } else if @size() <= 2 * block_size {
+    blocks.each_shifted<2>(shift, layer => layer_of<2>(rotated, layer), visit)
+  } else {
+    blocks.each_shifted<4>(shift, layer => layer_of<4>(rotated, layer), visit)
+  }
+}
+
 inline fn unpack<n>(block: Block, edit counts: [u8; max_size]) {
   for layer in 0..n {
     next = layer_of<n>(block, layer)

@@ -67,6 +67,26 @@ test "reports that are far apart take no more room than the limit" {
   expect merge([Histogram(max_level - 1, 1, [u8(1)]), reports[0]], 2) fails :no_grid_fits
 }
 
+test "a short report that's within a total's range is refused for the same reasons" {
+  total = Histogram(0, 12, [u16(1000), 1000, 1000])
+  expect merge([total, Histogram(12, each(4, 1, 8), [u8(1)])], 9) fails :incompatible_widths(0, 1)
+  expect merge([Histogram(4, 3, [u8(1)]), total], 9) fails :off_grid(0)
+  expect merge([total, Histogram(3, 3, [u8(1)])], 9, origin: 3) fails :off_grid(0)
+  expect merge(
+    [Histogram(0, 1, [u64.max_value() - 1, 1]), Histogram(1, 1, [u8(1)])],
+    9,
+  ) fails :too_many_seconds
+}
+
+test "a short report can still make a total longer or coarser" {
+  total = Histogram(0, 2, [u16(1000), 2000, 3000])
+  expect buckets(merge([total, Histogram(5, 1, [u8(1)])], 9)) == (0, 2, [1000, 2000, 3001])
+  expect buckets(merge([total, Histogram(5, 1, [u8(1), 1])], 9)) == (0, 2, [1000, 2000, 3001, 1])
+  expect buckets(merge([total, Histogram(-1, 1, [u8(1)])], 9)) == (-2, 2, [1, 1000, 2000, 3000])
+  expect buckets(merge([total, Histogram(0, 4, [u8(1)])], 9)) == (0, 4, [3001, 3000])
+  expect buckets(merge([total, Histogram(5, 1, [u8(1)])], 2)) == (0, 4, [3000, 3001])
+}
+
 fn refusal(reports: [Histogram]) -> Text {
   _ = merge(reports, 1) catch e { return "{e}" }
   "merged"

@@ -63,6 +63,41 @@ fn any_festival(seed: Int) -> Festival {
   Festival { reports, limit: 2 + rng.below(pick(edit rng, [3, 40, 1000])), origin }
 }
 
+// Reports like a minute's: a few seconds among many empty buckets. Some have just too many seconds
+// or buckets to be short, and a first one may cover the range with counters that are nearly full.
+fn any_short_reports(seed: Int) -> Festival {
+  var rng = random.new(seed), reports = List<Report>()
+  origin = pick(edit rng, [0, 0, 7, -1000, 1 << 23, 1 << 40])
+  unit = pick(edit rng, [1, 1, 5, 4096])
+  doublings = pick(edit rng, [1, 3, 5, 9])
+  range = pick(edit rng, [12, 50, 300, 1000, 20_000])
+  if rng.below(2) == 0 {
+    full = (1 << pick(edit rng, [2, 8, 16, 32])) - 1 - rng.below(3)
+    folds = rng.below(doublings) + range / 5000
+    counts = List.filled(range.ceil_div(1 << folds), u64(full))
+    reports.push(Report { start: origin, width: unit << folds, counts })
+  }
+
+  for _ in 0..rng.below(pick(edit rng, [4, 12, 30])) {
+    folds = rng.below(doublings)
+    room = range.ceil_div(1 << folds)
+    size = min(room, 1 + rng.below(pick(edit rng, [3, 70, 140, 270])))
+    var counts = List.filled(size, u64(0))
+    for _ in 0..pick(edit rng, [0, 2, 60, 60, 60, 253]) + rng.below(3) {
+      counts[rng.below(size)] += 1
+    }
+
+    width = unit << folds
+    reports.push(Report { start: origin + rng.below(room - size + 1) * width, width, counts })
+  }
+
+  Festival { reports, limit: 2 + rng.below(pick(edit rng, [3, 70, 2000])), origin }
+}
+
+fn any_kind_of_festival(seed: Int) -> Festival {
+  if seed % 2 == 0 { any_festival(seed) } else { any_short_reports(seed) }
+}
+
 fn pick<n>(edit rng: random.Rng, choices: [Int; n]) -> Int { choices[rng.below(n)] }
 
 fn Festival.histograms(self) -> List<Histogram> {
@@ -70,7 +105,7 @@ fn Festival.histograms(self) -> List<Histogram> {
 }
 
 test "a merge gives the plain version's buckets, in the smallest counters" (seed: Int) {
-  festival = any_festival(seed)
+  festival = any_kind_of_festival(seed)
   merged = merge(festival.histograms(), festival.limit, festival.origin)
   expected = plain_merge(festival.reports, festival.limit, festival.origin)
   expect Report { start: merged.start(), width: merged.width(), counts: merged.counts() }
@@ -80,7 +115,7 @@ test "a merge gives the plain version's buckets, in the smallest counters" (seed
 }
 
 test "any order and any grouping give the same histogram" (seed: Int, shuffle_seed: Int) {
-  festival = any_festival(seed)
+  festival = any_kind_of_festival(seed)
   var pile = festival.histograms(), rng = random.new(shuffle_seed)
   all_at_once = merge(pile, festival.limit, festival.origin)
   while pile.size > 1 {
@@ -92,8 +127,22 @@ test "any order and any grouping give the same histogram" (seed: Int, shuffle_se
   expect merge(pile, festival.limit, festival.origin) == all_at_once
 }
 
+test "a running total has the plain version's buckets after every report" (seed: Int) {
+  festival = any_short_reports(seed)
+  Festival { limit, origin, .. } = festival
+  var total = Histogram.empty(), expected = Report { start: 0, width: 1, counts: [] }
+  for index, report in festival.histograms() {
+    expected = plain_merge([expected, festival.reports[index]], limit, origin)
+    swapped = merge([report, total], limit, origin)
+    total = merge([copy total, report], limit, origin)
+    expect Report { start: total.start(), width: total.width(), counts: total.counts() } == expected
+    expect total.counter_bits() == bits_needed(expected.counts)
+    expect total == Histogram(expected.start, expected.width, expected.counts) and total == swapped
+  }
+}
+
 test "a merge never makes a threshold's bounds tighter than its reports allow" (seed: Int) {
-  festival = any_festival(seed)
+  festival = any_kind_of_festival(seed)
   reports = festival.histograms()
   merged = merge(reports, festival.limit, festival.origin)
   for report in festival.reports {

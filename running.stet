@@ -1,0 +1,29 @@
+part of levels
+
+// A running total's grid soon stops changing. From then on, a short report can be added straight to
+// its counters, with no survey and no tallies.
+
+// Where a report goes on a grid: it starts `at` of its own buckets in, and takes `folds` to get to
+// the grid's width.
+data Placement { at: Size, folds: Size }
+
+// Returns where `report` goes, if it's short and merging it would leave this grid as it is. Returns
+// none for anything else, which includes all that a merge would refuse.
+inline fn Listed.place(self, report: Histogram, limit: Limit, origin: Level) -> Placement? {
+  if @size > limit or not report.is_short() { return none }
+  if @total.checked_add(report.total_seconds()) is none { return none }
+  if whole_buckets(@start - origin, @width) is none { return none }
+
+  span = report.grid()
+  folds = folds_between(span.width, @width)
+  if not (0 <= folds <= max_block_folds and @width >> folds == span.width) { return none }
+
+  at = try whole_buckets(span.start - @start, span.width)
+  if at < 0 or (at + span.size - 1) >> folds >= @size { return none }
+  Placement { at, folds }
+}
+
+inline fn Listed.add(edit self, report: Histogram, placement: Placement) {
+  report.add_short_to(edit @counters, placement.at, placement.folds)
+  @total += report.total_seconds()
+}
