@@ -7,6 +7,7 @@ pub module
 
 part merging, running
 
+import ./batch { Batch }
 import ./blocks { Block, block_size }
 import ./counters { Counters }
 import ./grid { Grid, Needs, Width }
@@ -87,35 +88,26 @@ inline fn Listed.grid(self) -> Grid {
 }
 
 // A short histogram has some seconds, but few enough seconds and buckets to be handled in blocks of
-// bytes. It can still have a count that's too large to pack.
+// bytes. One that's listed has a count, a start or a width that's too large to pack.
 inline fn Histogram.is_short(self) -> Bool {
   match @form {
     :packed(_) => true
-    :listed(listed) => 1 <= listed.total <= packed.max_total and listed.size <= packed.max_size
+    :listed(listed) => listed.is_short()
   }
+}
+
+inline fn Listed.is_short(self) -> Bool {
+  1 <= @total <= packed.max_total and @size <= packed.max_size
 }
 
 // Visits a short histogram's counts with `shift` zeros in front, in up to five blocks.
-inline fn Histogram.each_shifted_block(self, shift: blocks.Shift, visit: fn(Int, Block)) {
-  match @form {
-    :packed(short) => short.each_shifted_block(shift, visit)
-    :listed(listed) => {
-      :bits8(counts) = listed.counters else panic("a short histogram's counts fit in bytes")
-      blocks.each_shifted<4>(
-        shift,
-        index => blocks.rotated(blocks.load(counts, index * block_size), shift),
-        visit,
-      )
-    }
-  }
-}
-
-// Passes the counters to `use`, and unpacks them first if it has to.
-inline fn Histogram.with_counters<R: Owned>(self, use: fn(Counters) -> R) -> R {
-  match @form {
-    :packed(short) => use(:bits8(copy short.unpacked()[..short.size().round_up(rows.lanes)]))
-    :listed(listed) => use(listed.counters)
-  }
+inline fn Listed.each_shifted_block(self, shift: blocks.Shift, visit: fn(Int, Block)) {
+  :bits8(counts) = @counters else panic("a short histogram's counts fit in bytes")
+  blocks.each_shifted<4>(
+    shift,
+    index => blocks.rotated(blocks.load(counts, index * block_size), shift),
+    visit,
+  )
 }
 
 // The lower edge of the first bucket.

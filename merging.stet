@@ -1,5 +1,7 @@
 part of levels
 
+import hint
+
 // Why reports can't be merged exactly. A number is a position in the list of reports.
 pub type MergeError =
   // The two reports' widths don't differ by a power of two.
@@ -51,7 +53,7 @@ fn merge_any(reports: [Histogram], limit: Limit, origin: Level) -> Histogram fai
 
   found = survey(reports, origin) else return Histogram.empty()
   needs = Needs { low: found.low, high: found.high, origin, limit }
-  target = grid.finest_grid(needs, found.widest) else fail :no_grid_fits
+  target = grid.finest_grid(needs, found.widest()) else fail :no_grid_fits
   sums = add_up(reports, target, found)
   if sums.sum(0, target.size) != found.total { panic("a merge keeps every second") }
   Histogram.of_sums(target, sums, found.total)
@@ -69,38 +71,55 @@ simd fn Histogram.of_sums(span: Grid, take sums: Counters, total: u64) -> Histog
   Histogram.listed(span, sums, total)
 }
 
-// What the reports that have any seconds come to, between them.
-data Survey { low: Level, high: Level, narrowest: Width, widest: Width, buckets: Int, total: u64 }
+// What the reports that have any seconds come to, between them. Each of their widths is `odd` times
+// a power of two, and `powers` has a bit for each of those.
+data Survey {
+  low: Level,
+  high: Level,
+  odd: Width,
+  powers: Int = 0,
+  buckets: Int = 0,
+  total: u64 = 0,
+  long_total: u64 = 0,
+}
+
+fn Survey.narrowest(self) -> Width { @odd << @powers.trailing_zeros() }
+
+fn Survey.widest(self) -> Width { @odd << (@powers.bit_width() - 1) }
 
 // Checks that the reports can be merged, without reading their counters. Returns none if none of
 // them has any seconds.
-fn survey(reports: [Histogram], origin: Level) -> Survey? fails MergeError {
+simd fn survey(reports: [Histogram], origin: Level) -> Survey? fails MergeError {
   first = try reports.find_where(report => report.total_seconds() != 0)
   model = reports[first].grid()
-  var found = Survey {
-    low: model.start,
-    high: model.end,
-    narrowest: model.width,
-    widest: model.width,
-    buckets: 0,
-    total: 0,
-  }
-
+  var found = Survey { low: model.start, high: model.end, odd: odd_part(model.width) }
   for index, report in reports {
-    if report.total_seconds() == 0 { continue }
-
-    span = report.grid()
-    if odd_part(span.width) != odd_part(model.width) { fail :incompatible_widths(first, index) }
-    if (span.start - origin) % span.width != 0 { fail :off_grid(index) }
-    found.low = min(found.low, span.start)
-    found.high = max(found.high, span.end)
-    found.narrowest = min(found.narrowest, span.width)
-    found.widest = max(found.widest, span.width)
-    found.buckets += span.size
-    found.total = found.total.checked_add(report.total_seconds()) else fail :too_many_seconds
+    match report.form {
+      :packed(short) => found.include(short.grid(), short.total(), origin, first, index)
+      :listed(listed) => if listed.total != 0 {
+        hint.cold_path()
+        found.include(listed.grid(), listed.total, origin, first, index)
+        if not listed.is_short() { found.long_total += listed.total }
+      }
+    }
   }
 
   found
+}
+
+// `first` and `index` are the positions of the first report that has seconds, and of this one.
+inline fn Survey.include(edit self, span: Grid, total: u64, origin: Level, first: Int, index: Int)
+    fails MergeError {
+  if odd_part(span.width) != @odd { fail :incompatible_widths(first, index) }
+
+  power = span.width & -span.width
+  distance = span.start - origin
+  if distance & (power - 1) != 0 or (@odd != 1 and distance % @odd != 0) { fail :off_grid(index) }
+  @low = min(@low, span.start)
+  @high = max(@high, span.end)
+  @powers |= power
+  @buckets += span.size
+  @total = @total.checked_add(total) else fail :too_many_seconds
 }
 
 // Two widths differ by a power of two exactly when these are equal.
@@ -113,29 +132,102 @@ fn folds_between(narrow: Width, wide: Width) -> Int {
 
 // The seconds in each of the target's buckets. A counter is only widened for a count that's part of
 // one of those, so they end up as small as they can be.
-//
+fn add_up(reports: [Histogram], target: Grid, found: Survey) -> Counters {
+  folds = folds_between(found.narrowest(), target.width)
+  var sums: Counters? = none
+  is_batched =
+    found.long_total < found.total and is_worth_a_batch(folds, target.size, found.buckets)
+  if is_batched { sums = add_up_short(reports, target, folds, found.total) }
+  if not is_batched or found.long_total > 0 {
+    sums = add_up_in_tallies(reports, target, found, sums, is_batched)
+  }
+
+  sums else panic("some report has seconds")
+}
+
+fn is_worth_a_batch(folds: Int, target_size: Int, report_buckets: Int) -> Bool {
+  target_size <= min(batch.max_size, 2048 + 4 * report_buckets) >> folds
+}
+
+// The sum of the short reports, in batches.
+fn add_up_short(reports: [Histogram], target: Grid, folds: Size, total: u64) -> Counters {
+  var pending = Batch(target.size, folds)
+  var done = fill_batch(edit pending, reports, target)
+  var sums = pending.folded()
+  while done < reports.size {
+    decreases reports.size - done
+
+    pending.clear()
+    done += fill_batch(edit pending, reports[done..], target)
+    sums.add(pending.folded(), 0, total)
+  }
+
+  sums
+}
+
+// Adds short reports to an empty batch until it's full, and returns how far it got.
+simd fn fill_batch(edit pending: Batch, reports: [Histogram], target: Grid) -> Size {
+  tested claim min(1, reports.size) <= result <= reports.size
+
+  // A report's place in the batch is its distance from here, in its own buckets.
+  base = target.start - (target.end - target.start)
+  var room: u64 = batch.max_seconds
+  for done, report in reports {
+    match report.form {
+      :packed(short) => {
+        if short.total() > room { return done }
+        room -= short.total()
+        at = buckets_in(short.grid().start - base, short.grid().width)
+        short.each_shifted_block(
+          at & (block_size - 1),
+          (index, block) => pending.add(at, index, block),
+        )
+      }
+      :listed(listed) => if listed.is_short() {
+        hint.cold_path()
+        if listed.total > room { return done }
+        room -= listed.total
+        at = buckets_in(listed.start - base, listed.width)
+        listed.each_shifted_block(
+          at & (block_size - 1),
+          (index, block) => pending.add(at, index, block),
+        )
+      }
+    }
+  }
+
+  reports.size
+}
+
 // Reports of one width are added up before they're folded. `tallies[n]` covers the whole target at
 // the width that's n folds away from it, and in the end each tally is folded into the one before.
-fn add_up(reports: [Histogram], target: Grid, found: Survey) -> Counters {
-  var deepest = folds_between(found.narrowest, target.width)
+simd fn add_up_in_tallies(
+  reports: [Histogram],
+  target: Grid,
+  found: Survey,
+  take sums: Counters?,
+  skips_short: Bool,
+) -> Counters? {
+  var deepest = folds_between(found.narrowest(), target.width)
   while deepest > 0 and not is_worth_a_tally(deepest, target.size, found.buckets) { deepest -= 1 }
 
   var tallies = List<Counters?>.filled(deepest + 1, none)
+  tallies[0] = sums
   for index, report in reports {
     if reports.get(index + 4)?.form is some(:listed(upcoming)) { upcoming.counters.prefetch() }
-    if report.total_seconds() == 0 { continue }
+    if report.total_seconds() == 0 or (skips_short and report.is_short()) { continue }
 
     span = report.grid()
     folds = folds_between(span.width, target.width)
-    at = (span.start - target.start) / span.width
-    report.with_counters(counts => {
-      if folds <= deepest {
-        add_to(edit tallies[folds], target.size << folds, counts, at, found.total)
-      } else {
-        sums = sums_of_runs(counts, span.size, at, folds)
-        add_to(edit tallies[0], target.size, sums, at >> folds, found.total)
-      }
-    })
+    at = buckets_in(span.start - target.start, span.width)
+    if folds <= deepest and report.form is :listed(listed) {
+      add_to(edit tallies[folds], target.size << folds, listed.counters, at, found.total)
+    } else if folds <= max_block_folds and report.is_short() {
+      if tallies[0] is none { tallies[0] = counters.zeros(target.size) }
+      if edit tallies[0] is some(tally) { report.add_short_to(edit tally, at, folds) }
+    } else {
+      add_to(edit tallies[0], target.size, report.sums_of_runs(at, folds), at >> folds, found.total)
+    }
   }
 
   for folds in reverse 0..deepest {
@@ -147,7 +239,7 @@ fn add_up(reports: [Histogram], target: Grid, found: Survey) -> Counters {
     }
   }
 
-  tallies[0].take() else panic("some report has seconds")
+  tallies[0].take()
 }
 
 inline fn add_to(edit tally: Counters?, size: Size, more: Counters, at: Size, ceiling: u64) {
@@ -168,24 +260,24 @@ fn is_worth_a_tally(folds: Int, target_size: Int, report_buckets: Int) -> Bool {
 
 // Does all of a report's folds at once, by adding up the run of its buckets that goes in each wide
 // one. Its first bucket is `at` of its own widths past the edge of some wide bucket.
-fn sums_of_runs(counts: Counters, size: Size, at: Int, folds: Int) -> Counters {
+fn Histogram.sums_of_runs(self, at: Int, folds: Int) -> Counters {
   run = 1 << folds
   skipped = at & (run - 1)
-  sums = List.filled_by(((skipped + size - 1) >> folds) + 1, i => {
-    counts.sum(max(i * run - skipped, 0), min((i + 1) * run - skipped, size))
+  sums = List.filled_by(((skipped + @size() - 1) >> folds) + 1, i => {
+    @seconds_in(max(i * run - skipped, 0), min((i + 1) * run - skipped, @size()))
   })
 
   counters.narrowest(sums)
 }
 
+// Divides a distance that's a whole number of buckets, by a shift if it can.
+inline fn buckets_in(distance: Int, width: Width) -> Int {
+  if width.is_power_of_two() { distance >> width.trailing_zeros() } else { distance / width }
+}
+
 // Returns none if the distance isn't a whole number of buckets.
 inline fn whole_buckets(distance: Int, width: Width) -> Int? {
-  count = if width.is_power_of_two() {
-    distance >> width.trailing_zeros()
-  } else {
-    distance / width
-  }
-
+  count = buckets_in(distance, width)
   if count * width == distance { count } else { none }
 }
 
@@ -199,7 +291,11 @@ inline fn Histogram.add_short_to(self, edit sums: Counters, at: Size, folds: Siz
 
   shift = at & ((1 << folds) - 1)
   var parts = [blocks.zeros; 5]
-  @each_shifted_block(shift, (index, block) => { parts[index] = block })
+  match @form {
+    :packed(short) => short.each_shifted_block(shift, (index, block) => { parts[index] = block })
+    :listed(listed) => listed.each_shifted_block(shift, (index, block) => { parts[index] = block })
+  }
+
   for _ in 0..folds {
     parts[0] = blocks.folded(parts[0], parts[1])
     parts[1] = blocks.folded(parts[2], parts[3])

@@ -39,6 +39,15 @@ test "counters grow only when a bucket needs it" {
   expect merge(List.filled(328, report), 4).counter_bits() == 32
 }
 
+test "short reports are all counted, however many batches they fill" {
+  seconds = each(u8(1), 254)
+  report = Histogram(3, 1, [seconds])
+  for count in [65_535 / Int(seconds), 65_535 / Int(seconds) + 1, 140_000 / Int(seconds)] {
+    merged = merge(List.filled(count, report) + [Histogram(0, 4, [u8(1)])], 1)
+    expect merged == Histogram(0, 4, [u64(count) * seconds + 1])
+  }
+}
+
 test "widths that don't differ by a power of two are refused" {
   reports = [Histogram.empty(), Histogram(0, 10, [u8(1)]), Histogram(0, each(15, 30, 2), [u8(1)])]
   expect merge(reports, 100) fails :incompatible_widths(1, 2)
