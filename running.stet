@@ -3,6 +3,23 @@ part of levels
 // A running total's grid soon stops changing. From then on, a short report can be added straight to
 // its counters, with no survey and no tallies.
 
+// Merges a report into a running total. It gives the same histogram and the same failures as
+// `total = merge([total, report], limit, origin)`, and usually doesn't have to copy the total. If
+// it fails, the total is left as it was.
+pub simd fn Histogram.add(edit self, report: Histogram, limit: Limit, origin: Level = 0)
+    fails MergeError {
+  tested claim if succeeds { @size() <= limit }
+  tested claim if fails { self == old self }
+
+  if edit @form is :listed(total) and total.place(report, limit, origin) is some(placement) {
+    total.add(report, placement)
+    return
+  }
+
+  hint.cold_path()
+  self = merge_any([copy self, report], limit, origin)
+}
+
 // Where a report goes on a grid: it starts `at` of its own buckets in, and takes `folds` to get to
 // the grid's width.
 data Placement { at: Size, folds: Size }

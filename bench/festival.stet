@@ -1,6 +1,9 @@
 // Times a three-day festival at each limit from 32 to 1,024, as an ordinary caller would run it.
 // The answers go to standard output, so that two builds can be compared, and the times to the log.
 // Levels are in tenths of a decibel.
+//
+// The first argument is the number of rounds. With `merge` after it, running totals are kept by
+// `merge` and not by `add`.
 
 import levels { Histogram, Percent, merge }
 import random
@@ -95,7 +98,7 @@ fn Tally.roll_up(edit self, results: [Histogram], size: Int, limit: Int) -> List
   merged
 }
 
-fn run_festival(recorded: [List<Report>], limit: Int, edit tally: Tally) {
+fn run_festival(recorded: [List<Report>], limit: Int, copies_totals: Bool, edit tally: Tally) {
   var kept = List<Histogram>(), minutes = List<Histogram>()
   var totals = List.filled(monitors, Histogram.empty()), inbox = copy recorded[0]
   for minute in 0..days * 24 * 60 {
@@ -103,7 +106,12 @@ fn run_festival(recorded: [List<Report>], limit: Int, edit tally: Tally) {
     began = Clock.monotonic()
     for monitor, report in inbox {
       histogram = report.histogram()
-      totals[monitor] = merge([copy totals[monitor], histogram], limit)
+      if copies_totals {
+        totals[monitor] = merge([copy totals[monitor], histogram], limit)
+      } else {
+        totals[monitor].add(histogram, limit)
+      }
+
       kept.push(histogram)
     }
 
@@ -135,10 +143,11 @@ fn run_festival(recorded: [List<Report>], limit: Int, edit tally: Tally) {
 
 fn main() {
   rounds = Env.args().first()?.to_int() else 5
+  copies_totals = Env.args().any(arg => arg == "merge")
   recorded = record()
   var tally = Tally {}
   for _ in 0..rounds {
-    for limit in limits { run_festival(recorded, limit, edit tally) }
+    for limit in limits { run_festival(recorded, limit, copies_totals, edit tally) }
   }
 
   festivals = rounds * limits.size

@@ -87,6 +87,16 @@ test "a short report that's within a total's range is refused for the same reaso
   ) fails :too_many_seconds
 }
 
+test "a report that's refused leaves a running total as it was" {
+  before = Histogram(0, 4, [u64.max_value() - 3, 1, 1])
+  var total = copy before
+  expect total.add(Histogram(0, 3, [u8(1)]), 9) fails :incompatible_widths(0, 1)
+  expect total.add(Histogram(1, 2, [u8(1)]), 9) fails :off_grid(1)
+  expect total.add(Histogram(0, 2, [u8(1), 1]), 9) fails :too_many_seconds
+  expect total.add(Histogram(-2, 2, [u8(1)]), 1) fails :no_grid_fits
+  expect total == before
+}
+
 test "a short report can still make a total longer or coarser" {
   total = Histogram(0, 2, [u16(1000), 2000, 3000])
   expect buckets(merge([total, Histogram(5, 1, [u8(1)])], 9)) == (0, 2, [1000, 2000, 3001])

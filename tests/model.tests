@@ -133,11 +133,13 @@ test "a running total has the plain version's buckets after every report" (seed:
   var total = Histogram.empty(), expected = Report { start: 0, width: 1, counts: [] }
   for index, report in festival.histograms() {
     expected = plain_merge([expected, festival.reports[index]], limit, origin)
+    merged = merge([total, report], limit, origin)
     swapped = merge([report, total], limit, origin)
-    total = merge([copy total, report], limit, origin)
+    total.add(report, limit, origin)
     expect Report { start: total.start(), width: total.width(), counts: total.counts() } == expected
     expect total.counter_bits() == bits_needed(expected.counts)
-    expect total == Histogram(expected.start, expected.width, expected.counts) and total == swapped
+    expect total == Histogram(expected.start, expected.width, expected.counts)
+    expect total == merged and total == swapped
   }
 }
 
