@@ -19,8 +19,14 @@ const max_width = 0xffff
 // 64 neighbors come out with one shift and one mask.
 //
 // The other fields take 7 bytes and need no alignment, which leaves a variant's tag room in 72.
-// `place` is 2 bytes of width and then 3 of start.
-pub type Packed { place: [u8; 5], last: u8, total: u8, block: Block }
+pub type Packed {
+  width: [u8; 2],
+  start_low: [u8; 2],
+  start_high: i8,
+  last: u8,
+  total: u8,
+  block: Block,
+}
 
 pub Packed is Equal
 
@@ -47,10 +53,14 @@ pub inline fn pack<C: Counter>(
     interleave<C, 4>(counts, first)
   }
 
-  var place = [u8(0); 5]
-  place.store_le32(1, u32.wrap(Int(start) << 8))
-  place.store_le16(0, u16(width))
-  Packed { place, last: u8(size - 1), total, block }
+  Packed {
+    width: u16(width).le_bytes(),
+    start_low: u16(Int(start) & 0xffff).le_bytes(),
+    start_high: i8(Int(start) >> 16),
+    last: u8(size - 1),
+    total,
+    block,
+  }
 }
 
 // Puts `n` blocks of counts into one. Returns it and their total, or none if either doesn't fit.
@@ -78,8 +88,8 @@ pub fn Packed.size(self) -> Size { Int(@last) + 1 }
 pub fn Packed.total(self) -> u64 { @total }
 
 pub inline fn Packed.grid(self) -> Grid {
-  start = Int(i32.wrap(@place.load_le32(1)) >> 8)
-  width = Int(@place.load_le16(0))
+  start = Int(@start_high) * 0x1_0000 + @start_low.load_le16(0)
+  width = Int(@width.load_le16(0))
   Grid { start, width, end: start + @size() * width, size: @size() }
 }
 
