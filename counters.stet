@@ -64,6 +64,16 @@ pub simd fn Counters.find_rank(self, rank: u64) -> Size? {
   }
 }
 
+// The same as `copy`, which takes two more calls that aren't inlined.
+pub inline fn Counters.copied(self) -> Counters {
+  match self {
+    :bits8(counts) => :bits8(copy counts[..])
+    :bits16(counts) => :bits16(copy counts[..])
+    :bits32(counts) => :bits32(copy counts[..])
+    :bits64(counts) => :bits64(copy counts[..])
+  }
+}
+
 pub fn zeros(size: Size) -> Counters { :bits8(List.filled(size.round_up(lanes), u8(0))) }
 
 // Adds `more`'s counts to those from `at` on, where there has to be room for all but its padding.

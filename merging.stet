@@ -31,21 +31,17 @@ MergeError is Shown {
 //
 // Bucket edges are a whole number of buckets away from `origin`, in the result and in each report.
 // Reports with no seconds are ignored.
-pub simd fn merge(reports: [Histogram], limit: Limit, origin: Level = 0) -> Histogram
-    fails MergeError {
+pub fn merge(reports: [Histogram], limit: Limit, origin: Level = 0) -> Histogram fails MergeError {
   tested claim if succeeds { result.size() <= limit }
 
-  if reports is [first, second] {
-    report = if first.total_seconds() >= second.total_seconds() { 1 } else { 0 }
-    if reports[1 - report].form is :listed(total)
-        and total.place(reports[report], limit, origin) is some(placement) {
-      var sum = copy total
-      sum.add(reports[report], placement)
-      return Histogram { form: :listed(sum) }
-    }
+  // Two calls are faster than one with chosen arguments, since the processor can guess the branch
+  // and start copying the total while the report is still being made.
+  [first, second] = reports else return merge_any(reports, limit, origin)
+  if first.total_seconds() >= second.total_seconds() {
+    merge_pair(reports, first, second, limit, origin)
+  } else {
+    merge_pair(reports, second, first, limit, origin)
   }
-
-  merge_any(reports, limit, origin)
 }
 
 fn merge_any(reports: [Histogram], limit: Limit, origin: Level) -> Histogram fails MergeError {

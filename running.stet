@@ -20,6 +20,33 @@ pub simd fn Histogram.add(edit self, report: Histogram, limit: Limit, origin: Le
   self = merge_any([copy self, report], limit, origin)
 }
 
+// Merges `pair`, which has `total` and `report` in either order.
+simd fn merge_pair(
+  pair: [Histogram],
+  total: Histogram,
+  report: Histogram,
+  limit: Limit,
+  origin: Level,
+) -> Histogram fails MergeError {
+  tested claim if succeeds { result.size() <= limit }
+
+  if total.form is :listed(listed) and listed.place(report, limit, origin) is some(placement) {
+    var sum = Listed {
+      start: listed.start,
+      width: listed.width,
+      size: listed.size,
+      total: listed.total,
+      counters: listed.counters.copied(),
+    }
+
+    sum.add(report, placement)
+    return Histogram { form: :listed(sum) }
+  }
+
+  hint.cold_path()
+  merge_any(pair, limit, origin)
+}
+
 // Where a report goes on a grid: it starts `at` of its own buckets in, and takes `folds` to get to
 // the grid's width.
 data Placement { at: Size, folds: Size }
