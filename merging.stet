@@ -1,6 +1,7 @@
 part of levels
 
 import hint
+import parallel
 
 // Why reports can't be merged exactly. A number is a position in the list of reports.
 pub type MergeError =
@@ -36,12 +37,35 @@ pub fn merge(reports: [Histogram], limit: Limit, origin: Level = 0) -> Histogram
 
   // Two calls are faster than one with chosen arguments, since the processor can guess the branch
   // and start copying the total while the report is still being made.
+  if reports.size > 2 * chunk_size and limit <= chunk_size {
+    return merge_in_chunks(reports, limit, origin)
+  }
+
   [first, second] = reports else return merge_any(reports, limit, origin)
   if first.total_seconds() >= second.total_seconds() {
     merge_pair(reports, first, second, limit, origin)
   } else {
     merge_pair(reports, second, first, limit, origin)
   }
+}
+
+// This many reports stay in a processor's second cache between the survey and the sum. The limit
+// can't be larger, or the chunks' results could take more time and memory than the reports do.
+const chunk_size = 4096
+
+// Merges chunks of the reports on several cores, and then merges the results. If anything is
+// refused it starts again, so that the failure names the right reports.
+fn merge_in_chunks(reports: [Histogram], limit: Limit, origin: Level) -> Histogram
+    fails MergeError {
+  tested claim if succeeds { result.size() <= limit }
+
+  chunks = parallel.filled_by(reports.size.ceil_div(chunk_size), index => {
+    merge_any(reports.chunk_up_to(index, chunk_size), limit, origin)
+  }) catch _ {
+    return merge_any(reports, limit, origin)
+  }
+
+  merge_any(chunks, limit, origin) catch _ { merge_any(reports, limit, origin) }
 }
 
 fn merge_any(reports: [Histogram], limit: Limit, origin: Level) -> Histogram fails MergeError {

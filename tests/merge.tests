@@ -106,6 +106,17 @@ test "a short report can still make a total longer or coarser" {
   expect buckets(merge([total, Histogram(5, 1, [u8(1)])], 2)) == (0, 4, [3000, 3001])
 }
 
+test "a refusal names the right reports, however many there are" {
+  var reports = List.filled(9000, Histogram(0, 2, [u8(1)]))
+  reports[0] = Histogram.empty()
+  reports[8999] = Histogram(1, 2, [u8(1)])
+  expect merge(reports, 9) fails :off_grid(8999)
+  for index in 8192..9000 { reports[index] = Histogram(0, 3, [u8(1)]) }
+  expect merge(reports, 9) fails :incompatible_widths(1, 8192)
+  reports[5000] = Histogram(0, 2, [u64.max_value() - 4500])
+  expect merge(reports, 9) fails :too_many_seconds
+}
+
 fn refusal(reports: [Histogram]) -> Text {
   _ = merge(reports, 1) catch e { return "{e}" }
   "merged"

@@ -114,6 +114,15 @@ test "a merge gives the plain version's buckets, in the smallest counters" (seed
   expect merged.counter_bits() == bits_needed(expected.counts)
 }
 
+test "thousands of reports give the plain version's buckets" {
+  festival = any_kind_of_festival(each(1..=8))
+  repeats = 9000 / max(festival.reports.size, 1) + 1
+  reports = festival.histograms().flat_map(report => List.filled(repeats, report))
+  once = plain_merge(festival.reports, festival.limit, festival.origin)
+  expect merge(reports, festival.limit, festival.origin)
+    == Histogram(once.start, once.width, once.counts.map(count => count * u64(repeats)))
+}
+
 test "any order and any grouping give the same histogram" (seed: Int, shuffle_seed: Int) {
   festival = any_kind_of_festival(seed)
   var pile = festival.histograms(), rng = random.new(shuffle_seed)
