@@ -5,6 +5,8 @@ import ./rows { Counter }
 
 pub const block_size = 64
 
+const half = block_size / 2
+
 pub type Block = [u8; block_size]
 
 pub const zeros: Block = [u8(0); block_size]
@@ -14,7 +16,6 @@ pub const zeros: Block = [u8(0); block_size]
 // Near the end it loads the last whole block and shuffles it down, which takes no branch.
 pub inline fn load<C: Counter>(counts: [C], at: Size) -> Block {
   var loaded = zeros, picks = zeros, block = zeros
-  half = block_size / 2
   if counts.size >= block_size {
     from = min(at, counts.size - block_size)
     skipped = u8(min(at - from, block_size))
@@ -26,8 +27,13 @@ pub inline fn load<C: Counter>(counts: [C], at: Size) -> Block {
     skipped = u8(min(at, block_size))
     repeated = u8(block_size - counts.size)
     tail = counts[counts.size - half..]
-    for k in 0..half { loaded[k] = counts[k].to_byte() }
-    for k in 0..half { loaded[half + k] = tail[k].to_byte() }
+    var low = [u8(0); half], high = [u8(0); half]
+    for k in 0..half { low[k] = counts[k].to_byte() }
+    for k in 0..half { high[k] = tail[k].to_byte() }
+    for k in 0..block_size {
+      loaded[k] = if k < half { low[k] } else { high[k - half] }
+    }
+
     for k in 0..block_size {
       picks[k] = u8(k) + skipped + (if u8(k) + skipped >= u8(half) { repeated } else { 0 })
     }

@@ -66,8 +66,7 @@ pub inline fn used_range<C: Counter>(counts: [C]) -> (Size, Size)? {
 inline fn used_range_by<C: Counter, n>(counts: [C]) -> (Size, Size)? {
   require counts.size >= n
 
-  // `before` and `end` are distances from opposite ends, so that 0 stands for no count in both.
-  var before = 0, end = 0
+  var first_used: u64 = 0, first_at = 0, last_used: u64 = 0, last_at = 0
   for next in 0..counts.size by n {
     at = min(next, counts.size - n)
     block = counts[at..at + n]
@@ -77,12 +76,14 @@ inline fn used_range_by<C: Counter, n>(counts: [C]) -> (Size, Size)? {
       u64(masks.bitmask_x32(k => block[k] != 0))
     }
 
-    if_any = -Int(used != 0)
-    before = max(before, (counts.size - at - used.trailing_zeros()) & if_any)
-    end = max(end, (at + used.bit_width()) & if_any)
+    first_at = if first_used == 0 { at } else { first_at }
+    first_used = if first_used == 0 { used } else { first_used }
+    last_at = if used == 0 { last_at } else { at }
+    last_used = if used == 0 { last_used } else { used }
   }
 
-  if end == 0 { none } else { (counts.size - before, end) }
+  if first_used == 0 { return none }
+  (first_at + first_used.trailing_zeros(), last_at + last_used.bit_width())
 }
 
 // Copies counts into whole rows of another type, which has to be able to hold each of them.
