@@ -22,6 +22,22 @@ fn make_load(name: Str, reports: Int, range: Int, spread: Int, limit: Int) -> Lo
   load
 }
 
+// Like `make_load`, but each report has only 60 seconds.
+fn make_short_load(name: Str, reports: Int, range: Int, spread: Int, limit: Int) -> Load {
+  var rng = random.new(1), load = Load { name, reports: [], counts: [], limit }
+  for _ in 0..reports {
+    width = 1 << rng.below(4)
+    var counts = List.filled(2 + range / width, u16(0))
+    for _ in 2..60 { counts[rng.below(counts.size)] += 1 }
+    counts[0] += 1
+    counts[counts.size - 1] += 1
+    load.reports.push(Histogram(rng.below(spread / width) * width, width, counts))
+    load.counts.push(counts)
+  }
+
+  load
+}
+
 // This is told which buckets to use, so it has less to do than `merge`.
 fn scalar_merge(load: Load, like: Histogram) -> List<u64> {
   var sums = List.filled(like.size(), u64(0))
@@ -53,17 +69,17 @@ fn time(load: Load) {
   Console.print(report.comparison_text("scalar"))
 }
 
-fn time_other_calls() {
-  counts = List.filled_by(1000, i => u16(1 + i % 300))
+fn time_other_calls(name: Str, counts: [u16]) {
   histograms = timing.inputs([Histogram(300, 1, counts)])
-  lists = timing.inputs([counts])
+  lists = timing.inputs([copy counts])
   report = timing.run(timing.Options { rounds: 20 }, (edit bench) => {
     bench.time("new", lists, list => Histogram(300, 1, list))
+    bench.time("counts", histograms, histogram => histogram.counts())
     bench.time("percentile", histograms, histogram => histogram.percentile(90))
-    bench.time("threshold", histograms, histogram => histogram.seconds_at_or_above(400))
+    bench.time("threshold", histograms, histogram => histogram.seconds_at_or_above(302))
   })
 
-  Console.print("One histogram of 1,000 buckets")
+  Console.print(name)
   Console.print(report.text())
 }
 
@@ -75,5 +91,12 @@ fn main() {
   time(make_load("8 long reports", 8, 4_000_000, 1_000_000, 1_000_000))
   time(make_load("8 long reports, coarsely", 8, 4_000_000, 1_000_000, 64))
   time(make_load("100,000 scattered reports", 100_000, 600, 1 << 40, 64))
-  time_other_calls()
+  time(make_short_load("2 tiny reports", 2, 4, 16, 64))
+  time(make_short_load("2 short reports", 2, 200, 800, 1024))
+  time(make_short_load("200 short reports", 200, 200, 800, 64))
+  time(make_short_load("200 short reports, in a wide range", 200, 200, 20_000, 1024))
+  time(make_short_load("1,000 scattered short reports", 1000, 200, 1 << 22, 64))
+  time_other_calls("One histogram of 1,000 buckets", List.filled_by(1000, i => u16(1 + i % 300)))
+  time_other_calls("One of 200 small counts", List.filled_by(200, i => u16(1 - i % 2)))
+  time_other_calls("One of 3 buckets", [20, 30, 10])
 }
