@@ -148,6 +148,9 @@ pub fn Histogram.counter_bits(self) -> Int {
 
 // The seconds in the buckets `from..to`.
 fn Histogram.seconds_in(self, from: Size, to: Size) -> u64 {
+  if from == to { return 0 }
+  if to - from == @size() { return @total_seconds() }
+
   match @form {
     :packed(short) => short.sum(from, to)
     :listed(listed) => listed.counters.sum(from, to)

@@ -153,24 +153,48 @@ fn folds_between(narrow: Width, wide: Width) -> Int {
 // The seconds in each of the target's buckets. A counter is only widened for a count that's part of
 // one of those, so they end up as small as they can be.
 fn add_up(reports: [Histogram], target: Grid, found: Survey) -> Counters {
+  if found.long_total == found.total { return add_up_long(reports, target, found) }
+
   folds = folds_between(found.narrowest(), target.width)
-  var sums: Counters? = none
-  is_batched =
-    found.long_total < found.total and is_worth_a_batch(folds, target.size, found.buckets)
-  if is_batched { sums = add_up_short(reports, target, folds, found.total) }
-  if not is_batched or found.long_total > 0 {
-    sums = add_up_in_tallies(reports, target, found, sums, is_batched)
+  var sums = if is_worth_a_batch(reports.size, folds, target.size, found.buckets) {
+    add_up_in_batches(reports, target, folds, found.total)
+  } else {
+    add_up_one_by_one(reports, target, found.total)
   }
 
-  sums else panic("some report has seconds")
+  if found.long_total > 0 {
+    sums.add(add_up_long(reports, target, found), 0, found.total)
+  }
+
+  sums
 }
 
-fn is_worth_a_batch(folds: Int, target_size: Int, report_buckets: Int) -> Bool {
-  target_size <= min(batch.max_size, 2048 + 4 * report_buckets) >> folds
+// A batch has to be cleared and folded, which only pays for several reports that aren't far apart.
+fn is_worth_a_batch(reports: Size, folds: Int, target_size: Int, report_buckets: Int) -> Bool {
+  reports > 4 and target_size <= min(batch.max_size, 2048 + 4 * report_buckets) >> folds
+}
+
+// The sum of the short reports, which are each folded straight into it.
+simd fn add_up_one_by_one(reports: [Histogram], target: Grid, total: u64) -> Counters {
+  var sums = counters.zeros(target.size)
+  for report in reports {
+    if not report.is_short() { continue }
+
+    span = report.grid()
+    folds = folds_between(span.width, target.width)
+    at = buckets_in(span.start - target.start, span.width)
+    if folds <= max_block_folds {
+      report.add_short_to(edit sums, at, folds)
+    } else {
+      sums.add(report.sums_of_runs(at, folds), at >> folds, total)
+    }
+  }
+
+  sums
 }
 
 // The sum of the short reports, in batches.
-fn add_up_short(reports: [Histogram], target: Grid, folds: Size, total: u64) -> Counters {
+fn add_up_in_batches(reports: [Histogram], target: Grid, folds: Size, total: u64) -> Counters {
   var pending = Batch(target.size, folds)
   var done = fill_batch(edit pending, reports, target)
   var sums = pending.folded()
@@ -219,32 +243,24 @@ simd fn fill_batch(edit pending: Batch, reports: [Histogram], target: Grid) -> S
   reports.size
 }
 
+// The sum of the reports that aren't short, of which there has to be one.
+//
 // Reports of one width are added up before they're folded. `tallies[n]` covers the whole target at
 // the width that's n folds away from it, and in the end each tally is folded into the one before.
-simd fn add_up_in_tallies(
-  reports: [Histogram],
-  target: Grid,
-  found: Survey,
-  take sums: Counters?,
-  skips_short: Bool,
-) -> Counters? {
+fn add_up_long(reports: [Histogram], target: Grid, found: Survey) -> Counters {
   var deepest = folds_between(found.narrowest(), target.width)
   while deepest > 0 and not is_worth_a_tally(deepest, target.size, found.buckets) { deepest -= 1 }
 
   var tallies = List<Counters?>.filled(deepest + 1, none)
-  tallies[0] = sums
   for index, report in reports {
     if reports.get(index + 4)?.form is some(:listed(upcoming)) { upcoming.counters.prefetch() }
-    if report.total_seconds() == 0 or (skips_short and report.is_short()) { continue }
+    :listed(long) = report.form else continue
+    if long.total == 0 or long.is_short() { continue }
 
-    span = report.grid()
-    folds = folds_between(span.width, target.width)
-    at = buckets_in(span.start - target.start, span.width)
-    if folds <= deepest and report.form is :listed(listed) {
-      add_to(edit tallies[folds], target.size << folds, listed.counters, at, found.total)
-    } else if folds <= max_block_folds and report.is_short() {
-      if tallies[0] is none { tallies[0] = counters.zeros(target.size) }
-      if edit tallies[0] is some(tally) { report.add_short_to(edit tally, at, folds) }
+    folds = folds_between(long.width, target.width)
+    at = buckets_in(long.start - target.start, long.width)
+    if folds <= deepest {
+      add_to(edit tallies[folds], target.size << folds, long.counters, at, found.total)
     } else {
       add_to(edit tallies[0], target.size, report.sums_of_runs(at, folds), at >> folds, found.total)
     }
@@ -259,7 +275,7 @@ simd fn add_up_in_tallies(
     }
   }
 
-  tallies[0].take()
+  tallies[0].take() else panic("some report is long")
 }
 
 inline fn add_to(edit tally: Counters?, size: Size, more: Counters, at: Size, ceiling: u64) {
