@@ -5,7 +5,7 @@
 
 pub module
 
-part merging, running
+part merging, adding, running
 
 import ./batch { Batch }
 import ./blocks { Block, block_size }
