@@ -64,7 +64,7 @@ fn add_up_in_batches(reports: [Histogram], target: Grid, folds: Size, total: u64
 
 // Adds short reports to an empty batch until it's full, and returns how far it got.
 simd fn fill_batch(edit pending: Batch, reports: [Histogram], target: Grid) -> Size {
-  tested claim min(1, reports.size) <= result <= reports.size
+  claim min(1, reports.size) <= result <= reports.size
 
   // A report's place in the batch is its distance from here, in its own buckets.
   base = target.start - (target.end - target.start)

@@ -99,7 +99,7 @@ pub inline fn Counters.add_block(edit self, block: Block, at: Size) {
 }
 
 inline fn Counters.try_add_block(edit self, block: Block, at: Size) -> Bool {
-  tested claim @bits() == (old self).bits()
+  claim @bits() == (old self).bits()
 
   match edit self {
     :bits8(counts) => blocks.try_add(edit counts, at, block)

@@ -65,7 +65,7 @@ pub simd fn Histogram.new<C: Counter>(start: Int, width: Int, counts: [C]) -> Hi
 }
 
 fn Histogram.listed(span: Grid, take counts: Counters, total: u64) -> Histogram {
-  tested claim result.size() == span.size
+  claim result.size() == span.size
 
   listed = Listed { start: span.start, width: span.width, size: span.size, total, counters: counts }
   Histogram { form: :listed(listed) }

@@ -33,7 +33,7 @@ MergeError is Shown {
 // Bucket edges are a whole number of buckets away from `origin`, in the result and in each report.
 // Reports with no seconds are ignored.
 pub fn merge(reports: [Histogram], limit: Limit, origin: Level = 0) -> Histogram fails MergeError {
-  tested claim if succeeds { result.size() <= limit }
+  claim if succeeds { result.size() <= limit }
 
   // Two calls are faster than one with chosen arguments, since the processor can guess the branch
   // and start copying the total while the report is still being made.
@@ -57,7 +57,7 @@ const chunk_size = 4096
 // refused it starts again, so that the failure names the right reports.
 fn merge_in_chunks(reports: [Histogram], limit: Limit, origin: Level) -> Histogram
     fails MergeError {
-  tested claim if succeeds { result.size() <= limit }
+  claim if succeeds { result.size() <= limit }
 
   chunks = parallel.filled_by(reports.size.ceil_div(chunk_size), index => {
     merge_any(reports.chunk_up_to(index, chunk_size), limit, origin)
@@ -69,7 +69,7 @@ fn merge_in_chunks(reports: [Histogram], limit: Limit, origin: Level) -> Histogr
 }
 
 fn merge_any(reports: [Histogram], limit: Limit, origin: Level) -> Histogram fails MergeError {
-  tested claim if succeeds { result.size() <= limit }
+  claim if succeeds { result.size() <= limit }
 
   found = survey(reports, origin) else return Histogram.empty()
   needs = Needs { low: found.low, high: found.high, origin, limit }
@@ -80,7 +80,7 @@ fn merge_any(reports: [Histogram], limit: Limit, origin: Level) -> Histogram fai
 }
 
 simd fn Histogram.of_sums(span: Grid, take sums: Counters, total: u64) -> Histogram {
-  tested claim result.size() == span.size
+  claim result.size() == span.size
 
   if total <= packed.max_total
       and sums is :bits8(counts)

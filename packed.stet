@@ -40,7 +40,7 @@ pub inline fn pack<C: Counter>(
   end: Size,
 ) -> Packed? {
   require width >= 1, first < end <= counts.size
-  tested claim if result is some(packed) { packed.size() == end - first }
+  claim if result is some(packed) { packed.size() == end - first }
 
   size = end - first
   if size > max_size or width > max_width or not (-max_start <= start <= max_start) { return none }

@@ -8,8 +8,8 @@ part of levels
 // it fails, the total is left as it was.
 pub simd fn Histogram.add(edit self, report: Histogram, limit: Limit, origin: Level = 0)
     fails MergeError {
-  tested claim if succeeds { @size() <= limit }
-  tested claim if fails { self == old self }
+  claim if succeeds { @size() <= limit }
+  claim if fails { self == old self }
 
   if edit @form is :listed(total) and total.place(report, limit, origin) is some(placement) {
     total.add(report, placement)
@@ -28,7 +28,7 @@ simd fn merge_pair(
   limit: Limit,
   origin: Level,
 ) -> Histogram fails MergeError {
-  tested claim if succeeds { result.size() <= limit }
+  claim if succeeds { result.size() <= limit }
 
   if total.form is :listed(listed) and listed.place(report, limit, origin) is some(placement) {
     var sum = Listed {
