@@ -1,6 +1,5 @@
 // Adds up many short reports of several widths, and folds their sum once.
 
-import cpu/simd512
 import ./blocks { Block, block_size }
 import ./counters { Counters }
 
@@ -38,7 +37,6 @@ pub inline fn Batch.add(edit self, at: Int, index: Int, block: Block) {
 
 // Returns the result's counters. It folds in place, so the batch has to be cleared afterward.
 pub simd fn Batch.folded(edit self) -> Counters {
-  simd512.enable()
   edit sums = @sums[..]
   for at in reverse max(@size / group, 1)..(@end / 2).ceil_div(group) {
     var fine = [u16(0); 2 * group]

@@ -42,6 +42,7 @@ type Form = packed(Packed) | listed(Listed)
 
 // It leaves out the grid's end, so as to be no larger than a Packed.
 data Listed { start: Level, width: Width, size: Size, total: u64, counters: Counters }
+  where start + size * width <= grid.max_level
 
 pub Histogram is Equal
 
@@ -77,6 +78,8 @@ pub fn Histogram.empty() -> Histogram {
 }
 
 inline fn Histogram.grid(self) -> Grid {
+  claim never panics
+
   match @form {
     :packed(short) => short.grid()
     :listed(listed) => listed.grid()

@@ -35,13 +35,14 @@ MergeError is Shown {
 pub fn merge(reports: [Histogram], limit: Limit, origin: Level = 0) -> Histogram fails MergeError {
   claim if succeeds { result.size() <= limit }
 
-  // Two calls are faster than one with chosen arguments, since the processor can guess the branch
-  // and start copying the total while the report is still being made.
   if reports.size > 2 * chunk_size and limit <= chunk_size {
     return merge_in_chunks(reports, limit, origin)
   }
 
   [first, second] = reports else return merge_any(reports, limit, origin)
+
+  // Two calls are faster than one with chosen arguments, since the processor can guess the branch
+  // and start copying the total while the report is still being made.
   if first.total_seconds() >= second.total_seconds() {
     merge_pair(reports, first, second, limit, origin)
   } else {

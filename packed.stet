@@ -26,7 +26,7 @@ pub type Packed {
   last: u8,
   total: u8,
   block: Block,
-}
+} where width.load_le16(0) >= 1
 
 pub Packed is Equal
 

@@ -1,5 +1,5 @@
-// Vector loops over lists of counters. Each is generic, and is inlined into a `simd` function of
-// counters.stet once for each size of counter.
+// Vector loops over lists of counters. Each is generic, and is inlined into a `simd` function once
+// for each size of counter.
 
 import masks
 
