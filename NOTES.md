@@ -9,6 +9,6 @@
 1. No second is lost, made up or moved: each one ends up in the bucket that holds its level.
 2. The same reports give the same buckets, in any order and any grouping.
 3. A result never has more buckets than the limit, and is never coarser than the limit and the widest report make it.
-4. A counter never overflows, and is never wider than the histogram's largest count needs.
+4. A counter never overflows, and a histogram's counters are never wider than the smallest of 8, 16, 32 and 64 bits that holds its largest count.
 5. The true time above a threshold, and the true percentile, are always within the bounds that are given.
 6. Reports that can't be merged exactly are refused.
