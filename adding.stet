@@ -81,7 +81,6 @@ simd fn fill_batch(edit pending: Batch, reports: [Histogram], target: Grid) -> S
         )
       }
       :listed(listed) => if listed.is_short() {
-        hint.cold_path()
         if listed.total > room { return done }
         room -= listed.total
         at = buckets_in(listed.start - base, listed.width)

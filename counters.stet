@@ -1,6 +1,5 @@
 // A list of counts, stored in counters of 8, 16, 32 or 64 bits.
 
-import hint
 import ./blocks { Block }
 import ./rows { Counter, lanes }
 
@@ -93,7 +92,6 @@ pub inline fn Counters.add_block(edit self, block: Block, at: Size) {
   while not @try_add_block(block, at) {
     decreases 64 - @bits()
 
-    hint.cold_path()
     self = @widened()
   }
 }

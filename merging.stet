@@ -1,6 +1,5 @@
 part of levels
 
-import hint
 import parallel
 
 // Why reports can't be merged exactly. A number is a position in the list of reports.
@@ -118,7 +117,6 @@ simd fn survey(reports: [Histogram], origin: Level) -> Survey? fails MergeError 
     match report.form {
       :packed(short) => found.include(short.grid(), short.total(), origin, first, index)
       :listed(listed) => if listed.total != 0 {
-        hint.cold_path()
         found.include(listed.grid(), listed.total, origin, first, index)
         if not listed.is_short() { found.long_total += listed.total }
       }

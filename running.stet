@@ -16,7 +16,6 @@ pub simd fn Histogram.add(edit self, report: Histogram, limit: Limit, origin: Le
     return
   }
 
-  hint.cold_path()
   self = merge_any([copy self, report], limit, origin)
 }
 
@@ -43,7 +42,6 @@ simd fn merge_pair(
     return Histogram { form: :listed(sum) }
   }
 
-  hint.cold_path()
   merge_any(pair, limit, origin)
 }
 
