@@ -48,6 +48,32 @@ test "short reports are all counted, however many batches they fill" {
   }
 }
 
+// A start of 2^24 is too large to pack, so those reports are short but listed.
+test "a bucket's seconds are all counted on either side of a byte's and a batch's limit" {
+  start = each(0, 1 << 24)
+  seconds = each(128, 200, 254, 255, 256)
+  report = Histogram(start, 1, [u16(seconds / 2), u16(seconds - seconds / 2)])
+  single = Histogram(start, 1, [u16(seconds)])
+  for count in [1, 2, 5, 65_535 / seconds, 65_535 / seconds + 1, 400, 512] {
+    total = u64(count * seconds)
+    expect buckets(merge(List.filled(count, report), 1)) == (start, 2, [total])
+    expect buckets(merge(List.filled(count, single), 1)) == (start, 1, [total])
+  }
+
+  var running = Histogram(start, 2, [u16(1000)])
+  running.add(report, 1)
+  expect buckets(running) == (start, 2, [u64(1000 + seconds)])
+}
+
+test "thousands of reports are only folded as far as the limit needs" {
+  limit = each(2000, 4096, 4097)
+  ends = [Histogram(0, 1, [u8(1)]), Histogram(limit - 1, 1, [u8(1)])]
+  reports = List.filled_by(9000, i => ends[i % 2])
+  counts = List.filled_by(limit, i => u64(if i == 0 or i == limit - 1 { 4500 } else { 0 }))
+  expect buckets(merge(reports, limit)) == (0, 1, counts)
+  expect merge(reports, limit - 1).width() == 2
+}
+
 test "widths that don't differ by a power of two are refused" {
   reports = [Histogram.empty(), Histogram(0, 10, [u8(1)]), Histogram(0, each(15, 30, 2), [u8(1)])]
   expect merge(reports, 100) fails :incompatible_widths(1, 2)
@@ -85,6 +111,14 @@ test "a short report that's within a total's range is refused for the same reaso
     [Histogram(0, 1, [u64.max_value() - 1, 1]), Histogram(1, 1, [u8(1)])],
     9,
   ) fails :too_many_seconds
+}
+
+test "a total has to line up with the origin by its whole width" {
+  var total = Histogram(0, 12, [u16(1000), 1000, 1000])
+  report = Histogram(12, 12, [u8(1)])
+  origin = each(3, 4, 6, 8)
+  expect total.add(report, 9, origin) fails :off_grid(0)
+  expect merge([total, report], 9, origin) fails :off_grid(0)
 }
 
 test "a report that's refused leaves a running total as it was" {

@@ -1,7 +1,7 @@
 // Compares the package with a slow version that's written from the spec, and shares no code with
 // it.
 
-import levels { Histogram, Level, merge }
+import levels { Histogram, Level, MergeError, merge }
 import random
 
 data Report { start: Int, width: Int, counts: List<u64> }
@@ -32,6 +32,30 @@ fn plain_merge(reports: [Report], limit: Int, origin: Int) -> Report {
 
     width *= 2
   }
+}
+
+// Why the reports can't be merged, if their total is small and their levels are far from the ends.
+fn plain_refusal(reports: [Report], limit: Int, origin: Int) -> MergeError? {
+  first = try reports.find_where(report => report.counts.any(count => count > 0))
+  var levels_heard = List<Int>()
+  for index, report in reports {
+    if report.counts.all(count => count == 0) { continue }
+
+    narrow = min(report.width, reports[first].width)
+    wide = max(report.width, reports[first].width)
+    if wide % narrow != 0 or not (wide / narrow).is_power_of_two() {
+      return :incompatible_widths(first, index)
+    }
+
+    if (report.start - origin) % report.width != 0 { return :off_grid(index) }
+    for i, count in report.counts {
+      if count > 0 { levels_heard.push(report.start + i * report.width) }
+    }
+  }
+
+  is_on_both_sides =
+    levels_heard.any(level => level < origin) and levels_heard.any(level => level >= origin)
+  if limit == 1 and is_on_both_sides { :no_grid_fits } else { none }
 }
 
 fn bits_needed(counts: [u64]) -> Int {
@@ -162,6 +186,34 @@ test "a merge never makes a threshold's bounds tighter than its reports allow" (
     parts = reports.map(each_one => each_one.seconds_at_or_above(threshold))
     expect bounds.at_least <= parts.sum(piece => piece.at_least)
     expect bounds.at_most >= parts.sum(piece => piece.at_most)
+  }
+}
+
+fn Festival.expect_plain_outcome(self) {
+  histograms = @histograms()
+  var total = copy histograms[0]
+  if plain_refusal(@reports, @limit, @origin) is some(expected) {
+    expect merge(histograms, @limit, @origin) fails reason and reason == expected
+    expect total.add(histograms[1], @limit, @origin) fails why and why == expected
+    expect total == histograms[0]
+  } else {
+    plain = plain_merge(@reports, @limit, @origin)
+    total.add(histograms[1], @limit, @origin)
+    expect total == Histogram(plain.start, plain.width, plain.counts)
+    expect merge(histograms, @limit, @origin) == total
+  }
+}
+
+test "each small report is added to each small total, or refused, as in the plain version" {
+  total = Report { start: 0, width: each(1, 2, 3, 4, 6, 12), counts: [1000, 0, 1000] }
+  limit = each(1, 2, 3, 9)
+  for origin in -12..=12 {
+    for width in [1, 2, 3, 4, 6, 12, 24] {
+      for start in [-12, -1, 0, 2, 3, 4, 6, 12, 33] {
+        report = Report { start, width, counts: [1, 2] }
+        Festival { reports: [total, report], limit, origin }.expect_plain_outcome()
+      }
+    }
   }
 }
 
