@@ -1,7 +1,8 @@
 // Vector code for 64 one-byte counts at a time. It's inlined into the `simd` functions that use it.
 
 import masks
-import ./rows { Counter }
+import ./rows { Counter, values }
+import ./seconds { count_at }
 
 pub const block_size = 64
 
@@ -15,6 +16,8 @@ pub const zeros: Block = [u8(0); block_size]
 //
 // Near the end it loads the last whole block and shuffles it down, which takes no branch.
 pub inline fn load<C: Counter>(counts: [C], at: Size) -> Block {
+  claim every k in 0..block_size { result[k] == min(count_at(values(counts), at + k), 0xff) }
+
   var loaded = zeros, picks = zeros, block = zeros
   if counts.size >= block_size {
     from = min(at, counts.size - block_size)
@@ -51,6 +54,7 @@ pub inline fn load<C: Counter>(counts: [C], at: Size) -> Block {
 
 inline fn load_few<C: Counter>(counts: [C]) -> Block {
   require counts.size <= block_size
+  claim every k in 0..block_size { result[k] == min(count_at(values(counts), k), 0xff) }
 
   var block = zeros
   for k, count in counts { block[k] = count.to_byte() }
@@ -58,6 +62,8 @@ inline fn load_few<C: Counter>(counts: [C]) -> Block {
 }
 
 pub inline fn has_count_above(block: Block, most: u8) -> Bool {
+  claim result == any k in 0..block_size { block[k] > most }
+
   masks.bitmask_x64(k => block[k] > most) != 0
 }
 
@@ -66,6 +72,10 @@ pub type Shift = Int where 0 <= it < block_size
 
 // Moves each lane up by `shift`, and those at the top around to the bottom.
 pub inline fn rotated(block: Block, shift: Shift) -> Block {
+  claim every k in 0..block_size {
+    result[k] == block[if k < shift { k - shift + block_size } else { k - shift }]
+  }
+
   var source = zeros, picks = zeros, out = zeros
   for k in 0..block_size { source[k] = block[k] }
   for k in 0..block_size { picks[k] = u8(k) -% u8(shift) }
@@ -91,6 +101,10 @@ pub inline fn each_shifted<n>(
 }
 
 inline fn spliced(low: Block, high: Block, at: Shift) -> Block {
+  claim every k in 0..block_size {
+    result[k] == if k < at { low[k] } else { high[k] }
+  }
+
   var block = zeros
   for k in 0..block_size {
     block[k] = if u8(k) < u8(at) { low[k] } else { high[k] }
@@ -113,10 +127,17 @@ pub inline fn folded(low: Block, high: Block) -> Block {
 // fit. The counters are in whole rows, and only zeros may fall past their end.
 pub inline fn try_add<C: Counter>(edit counts: [C], at: Size, block: Block) -> Bool {
   require at < counts.size
+  proved require counts.size % rows.lanes == 0, seconds.ends_by(values(block), counts.size - at)
+  claim if result {
+    seconds.is_sum(values(counts), values(old counts), values(block), at)
+  } else {
+    counts == old counts and seconds.has_sum_above(values(counts), values(block), at, C.max_count)
+  }
 
   start = max(0, min(at, counts.size - block_size))
   edit target = counts[start..]
   shifted = rotated(block, at - start)
+  prove every k in 0..block_size { shifted[k] == count_at(values(block), start + k - at) }
   if target.size >= block_size { return try_add_lanes<C, 64>(edit target, shifted) }
   if target.size >= 48 { return try_add_lanes<C, 48>(edit target, shifted) }
   if target.size >= 32 { return try_add_lanes<C, 32>(edit target, shifted) }
@@ -125,6 +146,10 @@ pub inline fn try_add<C: Counter>(edit counts: [C], at: Size, block: Block) -> B
 
 inline fn try_add_lanes<C: Counter, n>(edit counts: [C], block: Block) -> Bool {
   require n <= counts.size, n <= block_size
+  claim result == every k in 0..n { (old counts)[k].to_u64() + block[k] <= C.max_count }
+  claim every k in 0..counts.size {
+    counts[k].to_u64() == (old counts)[k].to_u64() + if result and k < n { block[k] } else { 0 }
+  }
 
   zero: C = 0
   var sums = [zero; n]
@@ -135,6 +160,8 @@ inline fn try_add_lanes<C: Counter, n>(edit counts: [C], block: Block) -> Bool {
 }
 
 inline fn has_any<n>(is_set: fn(Int) -> Bool) -> Bool {
+  claim result == any k in 0..n { is_set(k) }
+
   if n == 64 { return masks.bitmask_x64(k => is_set(k)) != 0 }
   if n == 32 { return masks.bitmask_x32(k => is_set(k)) != 0 }
   var found: u16 = 0
