@@ -43,6 +43,14 @@ pub spec fn Counters.is_tidy(self) -> Bool {
     and (self is :bits8(_) or any i in 0..@list().size { @list()[i] > @smaller_capacity() })
 }
 
+// They're tidy, and have `size` counts and then just their padding.
+pub spec fn Counters.has_size(self, size: Int) -> Bool {
+  size >= 0
+    and @is_tidy()
+    and size <= @list().size < size + lanes
+    and seconds.ends_by(@list(), size)
+}
+
 // Stores counts in the smallest counters that hold them all.
 pub simd fn narrowest<C: Counter>(counts: [C]) -> Counters {
   claim result.is_tidy() and result.list().size == counts.size.round_up(lanes)
@@ -79,6 +87,12 @@ pub simd fn checked_total<C: Counter>(counts: [C]) -> u64? {
 }
 
 pub fn Counters.bits(self) -> Int {
+  claim result is 8 | 16 | 32 | 64
+  claim every i in 0..@list().size { @list()[i] < 1 << result }
+  claim if @is_tidy() and result > 8 {
+    any i in 0..@list().size { @list()[i] >= 1 << (result / 2) }
+  }
+
   match self {
     :bits8(_) => 8
     :bits16(_) => 16

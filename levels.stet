@@ -5,14 +5,15 @@
 
 pub module
 
-part merging, adding, running
+part merging, adding, running, rules, laws, proofs/buckets
 
 import ./batch { Batch }
 import ./blocks { Block, block_size }
 import ./counters { Counters }
 import ./grid { Grid, Needs, Width }
 import ./packed { Packed }
-import ./rows { Counter }
+import ./rows { Counter, values }
+import ./seconds { count_at, sum_before, total_of }
 
 // A level from -10^18 to 10^18.
 pub type Level = grid.Level
@@ -41,9 +42,11 @@ pub type Histogram { form: Form }
 type Form = packed(Packed) | listed(Listed)
 
 // It leaves out the grid's end, so as to be no larger than a Packed.
-data Listed { start: Level, width: Width, size: Size, total: u64, counters: Counters }
+type Listed { start: Level, width: Width, size: Size, total: u64, counters: Counters }
   where start + size * width <= grid.max_level
+  claim @counters.has_size(@size) and seconds.is_trimmed(@counters.list(), @size, @total)
 
+Listed is Equal
 pub Histogram is Equal
 
 // Makes a histogram in which `counts[i]` is the seconds spent from level `start + i * width` up to,
@@ -51,22 +54,55 @@ pub Histogram is Equal
 // either end are dropped.
 pub simd fn Histogram.new<C: Counter>(start: Int, width: Int, counts: [C]) -> Histogram
     fails ReportError {
+  spec given = values(counts)
+
+  // Each count is kept at its level, and only empty buckets are dropped.
+  claim if succeeds {
+    result.total_seconds() == given.sum()
+      and if given.sum() == 0 {
+        result.size() == 0
+      } else {
+        result.width() == width and any first in 0..given.size {
+          result.start() == start + first * width and result.is_part_of(given, first)
+        }
+      }
+  }
+
+  claim (fails :width_not_positive) == (width < 1)
+  claim if fails :level_out_of_range { reaches_out_of_range(start, width, given) }
+  claim if fails :too_many_seconds { given.sum() > u64.max_value() }
+
+  proof seconds.total_is_the_sum(given)
   if width < 1 { fail ReportError.width_not_positive }
 
-  (first, end) = rows.used_range(counts) else return Histogram.empty()
+  (first, end) = rows.used_range(counts) else {
+    proof seconds.sums_start(given, given.size)
+    return Histogram.empty()
+  }
+
+  proof seconds.count_is_within_total(given)
+  prove given[first] != 0 and given[end - 1] != 0
   low = i128(start) + i128(first) * width
   if packed.pack(low, width, counts, first, end) is some(short) {
     return Histogram { form: :packed(short) }
   }
 
   used = counts[first..end]
+  proof seconds.total_of_part(given, values(used), first)
   span = Grid.checked(low, width, used.size) else fail ReportError.level_out_of_range
   total = counters.checked_total(used) else fail ReportError.too_many_seconds
-  Histogram.listed(span, counters.narrowest(used), total)
+  kept = counters.narrowest(used)
+  proof seconds.total_of_part(values(used), kept.list(), 0)
+  report = Histogram.listed(span, kept, total)
+  prove report.start() == start + first * width
+  prove report.is_part_of(given, first)
+  report
 }
 
 fn Histogram.listed(span: Grid, take counts: Counters, total: u64) -> Histogram {
-  claim result.size() == span.size
+  proved require counts.has_size(span.size), seconds.is_trimmed(counts.list(), span.size, total)
+  claim result.size() == span.size and result.grid() == span
+  claim result.list() == counts.list() and result.total_seconds() == total
 
   listed = Listed { start: span.start, width: span.width, size: span.size, total, counters: counts }
   Histogram { form: :listed(listed) }
@@ -74,6 +110,11 @@ fn Histogram.listed(span: Grid, take counts: Counters, total: u64) -> Histogram 
 
 // The histogram with no seconds. It has no buckets, a start of 0 and a width of 1.
 pub fn Histogram.empty() -> Histogram {
+  claim result.size() == 0
+    and result.total_seconds() == 0
+    and result.start() == 0
+    and result.width() == 1
+
   Histogram.listed(Grid { start: 0, width: 1, end: 0, size: 0 }, :bits8([]), 0)
 }
 
@@ -135,6 +176,11 @@ pub fn Histogram.total_seconds(self) -> u64 {
 
 // The seconds in each bucket, from the quietest up.
 pub fn Histogram.counts(self) -> List<u64> {
+  claim result.size == @size() and every i in 0..@size() { result[i] == @count(i) }
+  claim result.sum() == @total_seconds()
+  claim result.size == 0 or (result[0] != 0 and result[result.size - 1] != 0)
+
+  proof counts_add_up(self)
   match @form {
     :packed(short) => short.unpacked()[..short.size()].map(count => u64(count))
     :listed(listed) => List.filled_by(listed.size, i => listed.counters.get(i))
@@ -143,6 +189,11 @@ pub fn Histogram.counts(self) -> List<u64> {
 
 // The smallest size of counter that holds every count: 8, 16, 32 or 64. None is stored in more.
 pub fn Histogram.counter_bits(self) -> Int {
+  claim result is 8 | 16 | 32 | 64
+  claim every i in 0..@size() { @count(i) < 1 << result }
+  claim result == 8 or any i in 0..@size() { @count(i) >= 1 << (result / 2) }
+
+  proof seconds.count_is_within_total(@list())
   match @form {
     :packed(_) => 8
     :listed(listed) => listed.counters.bits()
@@ -151,6 +202,10 @@ pub fn Histogram.counter_bits(self) -> Int {
 
 // The seconds in the buckets `from..to`.
 fn Histogram.seconds_in(self, from: Size, to: Size) -> u64 {
+  proved require from <= to <= @size()
+  claim result == sum_before(@list(), to) - sum_before(@list(), from)
+
+  proof seconds.sums_stop(@list(), @size(), @size())
   if from == to { return 0 }
   if to - from == @size() { return @total_seconds() }
 
@@ -162,6 +217,9 @@ fn Histogram.seconds_in(self, from: Size, to: Size) -> u64 {
 
 // The bucket that holds the second with this rank, counting from 1.
 fn Histogram.find_rank(self, rank: u64) -> Size? {
+  proved require rank >= 1
+  claim seconds.is_rank_at(@list(), rank, result)
+
   match @form {
     :packed(short) => short.find_rank(rank)
     :listed(listed) => listed.counters.find_rank(rank)
@@ -174,7 +232,15 @@ pub data TimeBounds { at_least: u64, at_most: u64 }
 // Bounds the time spent at or above a level. The two bounds differ by the seconds of the bucket
 // that the threshold falls inside, so they're equal if it's on an edge.
 pub fn Histogram.seconds_at_or_above(self, threshold: Int) -> TimeBounds {
+  // The lower bound leaves out each bucket that starts below the threshold, and the upper one only
+  // those whose highest level is below it.
+  claim result.at_least == @total_seconds() - @seconds_below(threshold)
+  claim result.at_most == @total_seconds() - @seconds_below(threshold - (@width() - 1))
+
   cut = @grid().cut_at(threshold)
+  proof seconds.sums_stop(@list(), @size(), @size())
+  proof split_at(self, threshold, cut.surely)
+  proof split_at(self, threshold - (@width() - 1), cut.possibly)
   at_least = @seconds_in(cut.surely, @size())
   TimeBounds { at_least, at_most: at_least + @seconds_in(cut.possibly, cut.surely) }
 }
@@ -188,11 +254,23 @@ pub data LevelBounds { at_least: Level, below: Level }
 // Bounds the lowest level that at least this share of the seconds didn't exceed. Percentile 0 is
 // the quietest second, and 100 is the loudest. Returns none if there are no seconds.
 pub fn Histogram.percentile(self, percent: Percent) -> LevelBounds? {
+  // The bounds are a bucket's edges. There are enough seconds below its top, and not below its
+  // bottom.
+  claim (result is none) == (@total_seconds() == 0)
+  claim if result is some(bounds) {
+    (any i in 0..@size() { bounds.at_least == @edge(i) and bounds.below == @edge(i + 1) })
+      and is_enough(@seconds_below(bounds.below), percent, @total_seconds())
+      and not is_enough(@seconds_below(bounds.at_least), percent, @total_seconds())
+  }
+
   if @total_seconds() == 0 { return none }
 
   bucket = @find_rank(nearest_rank(percent, @total_seconds()))
     else panic("the counters add up to the total")
 
+  prove bucket < @size()
+  proof below_an_edge(self, bucket)
+  proof below_an_edge(self, bucket + 1)
   at_least = @start() + bucket * @width()
   LevelBounds { at_least, below: at_least + @width() }
 }

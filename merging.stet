@@ -80,7 +80,11 @@ fn merge_any(reports: [Histogram], limit: Limit, origin: Level) -> Histogram fai
 }
 
 simd fn Histogram.of_sums(span: Grid, take sums: Counters, total: u64) -> Histogram {
-  claim result.size() == span.size
+  proved require span.size >= 1,
+    sums.has_size(span.size),
+    seconds.is_trimmed(sums.list(), span.size, total)
+  claim result.size() == span.size and result.grid() == span and result.total_seconds() == total
+  claim every i in 0..span.size { result.count(i) == sums.list()[i] }
 
   if total <= packed.max_total
       and sums is :bits8(counts)

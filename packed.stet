@@ -5,7 +5,8 @@
 
 import ./blocks { Block, block_size }
 import ./grid { Grid }
-import ./rows { Counter }
+import ./rows { Counter, values }
+import ./seconds { count_at, sum_before, total_of }
 
 pub const max_size = 4 * block_size
 
@@ -27,6 +28,41 @@ pub type Packed {
   total: u8,
   block: Block,
 } where width.load_le16(0) >= 1
+  claim seconds.is_trimmed(counts_in(@block, layers_for(@last + 1)), @last + 1, @total)
+  claim 1 <= @total <= max_total
+
+// How many counts share a byte.
+spec fn layers_for(size: Int) -> Int {
+  if size <= block_size { 1 } else if size <= 2 * block_size { 2 } else { 4 }
+}
+
+// One of the counts that share a byte.
+spec fn count_in(byte: u8, layers: Int, layer: Int) -> u8 {
+  match (layers, layer) {
+    (1, 0) => byte
+    (2, 0) => byte % 16
+    (2, 1) => byte / 16
+    (4, 0) => byte % 4
+    (4, 1) => byte / 4 % 4
+    (4, 2) => byte / 16 % 4
+    (4, 3) => byte / 64
+    else => 0
+  }
+}
+
+spec fn counts_in(block: Block, layers: Int) -> [u64] {
+  opaque
+
+  claim result.size == max_size
+  claim every i in 0..max_size {
+    result[i] == count_in(block[i % block_size], layers, i / block_size)
+  }
+
+  range_list(0, max_size).map(i => u64(count_in(block[i % block_size], layers, i / block_size)))
+}
+
+// The counts and then zeros, as claims see them.
+pub spec fn Packed.list(self) -> [u64] { counts_in(@block, layers_for(@last + 1)) }
 
 pub Packed is Equal
 
@@ -40,7 +76,15 @@ pub inline fn pack<C: Counter>(
   end: Size,
 ) -> Packed? {
   require width >= 1, first < end <= counts.size
-  claim if result is some(packed) { packed.size() == end - first }
+  proved require rows.is_used_range(counts, (first, end))
+  claim if result is some(packed) {
+    packed.size() == end - first and packed.grid().start == start and packed.grid().width == width
+  }
+
+  claim if result is some(packed) {
+    packed.total() == total_of(values(counts))
+      and every i in 0..max_size { packed.list()[i] == count_at(values(counts), first + i) }
+  }
 
   size = end - first
   if size > max_size or width > max_width or not (-max_start <= start <= max_start) { return none }
@@ -53,6 +97,9 @@ pub inline fn pack<C: Counter>(
     interleave<C, 4>(counts, first)
   }
 
+  spec unpacked = counts_in(block, layers_for(size))
+  proof seconds.total_of_part(values(counts), unpacked, first)
+  proof seconds.count_is_within_total(unpacked)
   Packed {
     width: u16(width).le_bytes(),
     start_low: u16(Int(start) & 0xffff).le_bytes(),
@@ -65,22 +112,164 @@ pub inline fn pack<C: Counter>(
 
 // Puts `n` blocks of counts into one. Returns it and their total, or none if either doesn't fit.
 inline fn interleave<C: Counter, n>(counts: [C], first: Size) -> (Block, u8)? {
+  proved require seconds.ends_by(values(counts), first + n * block_size)
+  claim if result is some((block, total)) {
+    total <= max_total and total == total_of(counts_in(block, n)) and every i in 0..max_size {
+      counts_in(block, n)[i] == count_at(values(counts), first + i)
+    }
+  }
+
   bits = 8 / n
   var block = blocks.zeros, peaks = blocks.zeros, sums = blocks.zeros
   for layer in 0..n {
+    invariant every j in 0..block_size {
+      is_lane(values(counts), first + j, n, layer, block[j], peaks[j], sums[j])
+    }
+
     next = blocks.load(counts, first + layer * block_size)
 
     // These only wrap if a count has too many bits, which `peaks` then shows.
     for k in 0..block_size {
+      invariant every j in 0..block_size {
+        is_lane(
+          values(counts),
+          first + j,
+          n,
+          if j < k { layer + 1 } else { layer },
+          block[j],
+          peaks[j],
+          sums[j],
+        )
+      }
+
+      proof lane_grows(values(counts), first + k, n, layer, block[k], peaks[k], sums[k], next[k])
       peaks[k] |= next[k]
       sums[k] = sums[k] +% next[k]
       block[k] |= next[k] <<% (layer * bits)
     }
   }
 
+  proof seconds.sum_is_bounded(values(sums), block_size, 0xff)
   total = rows.sum(sums)
   if total > max_total or blocks.has_count_above(peaks, u8((1 << bits) - 1)) { return none }
+  proof lanes_hold_the_counts(values(counts), first, n, block, peaks, sums)
   (block, u8(total))
+}
+
+spec fn most_for(layers: Int) -> Int {
+  if layers == 1 { 0xff } else if layers == 2 { 15 } else { 3 }
+}
+
+spec fn byte_sum(byte: u8, n: Int) -> Int {
+  count_in(byte, n, 0) + count_in(byte, n, 1) + count_in(byte, n, 2) + count_in(byte, n, 3)
+}
+
+// What one lane of `interleave` holds after some of its `n` layers, if no count had too many bits.
+spec fn is_lane(counts: [u64], at: Int, n: Int, done: Int, byte: u8, peak: u8, sum: u8) -> Bool {
+  opaque
+
+  peak > most_for(n)
+    or (sum == byte_sum(byte, n)
+      and count_in(byte, n, 0) == loaded(counts, at, 0, done)
+      and count_in(byte, n, 1) == loaded(counts, at, 1, done)
+      and count_in(byte, n, 2) == loaded(counts, at, 2, done)
+      and count_in(byte, n, 3) == loaded(counts, at, 3, done))
+}
+
+spec fn loaded(counts: [u64], at: Int, layer: Int, done: Int) -> Int {
+  if layer < done { min(count_at(counts, at + layer * block_size), 0xff) } else { 0 }
+}
+
+proof fn lane_grows(
+  counts: [u64],
+  at: Int,
+  n: Int,
+  layer: Int,
+  byte: u8,
+  peak: u8,
+  sum: u8,
+  next: u8,
+) {
+  require n is 1 | 2 | 4, 0 <= layer < n, is_lane(counts, at, n, layer, byte, peak, sum)
+  require next == min(count_at(counts, at + layer * block_size), 0xff)
+  claim is_lane(
+    counts,
+    at,
+    n,
+    layer + 1,
+    byte | (next <<% (layer * (8 / n))),
+    peak | next,
+    sum +% next,
+  )
+
+  byte_grows(n, layer, byte, next)
+  prove peak | next >= peak and peak | next >= next
+  unfold is_lane(counts, at, n, layer, byte, peak, sum)
+}
+
+proof fn byte_grows(n: Int, layer: Int, byte: u8, next: u8) {
+  require n is 1 | 2 | 4, 0 <= layer < n
+  claim if next <= most_for(n) and count_in(byte, n, layer) == 0 {
+    every other in 0..4 {
+      count_in(byte | (next <<% (layer * (8 / n))), n, other)
+        == if other == layer { next } else { count_in(byte, n, other) }
+    }
+  } by {
+    cases n, layer
+  }
+}
+
+proof fn lanes_hold_the_counts(
+  counts: [u64],
+  first: Int,
+  n: Int,
+  block: Block,
+  peaks: Block,
+  sums: Block,
+) {
+  require n is 1 | 2 | 4, seconds.ends_by(counts, first + n * block_size)
+  require every k in 0..block_size {
+    is_lane(counts, first + k, n, n, block[k], peaks[k], sums[k])
+  }
+
+  require every k in 0..block_size { peaks[k] <= most_for(n) }
+  require total_of(values(sums)) <= max_total
+  claim total_of(values(sums)) == total_of(counts_in(block, n))
+  claim every i in 0..max_size { counts_in(block, n)[i] == count_at(counts, first + i) }
+
+  all = counts_in(block, n)
+  seconds.count_is_within_total(values(sums))
+  prove every k in 0..block_size { sums[k] == byte_sum(block[k], n) } by {
+    unfold is_lane(counts, first + k, n, n, block[k], peaks[k], sums[k])
+  }
+
+  prove every k in 0..block_size {
+    values(sums)[k] == all[k] + all[k + 64] + all[k + 128] + all[k + 192]
+  }
+
+  sums_of_layers(all, values(sums), block_size)
+  prove every i in 0..max_size { all[i] == count_at(counts, first + i) } by {
+    k = i % block_size
+    prove is_lane(counts, first + k, n, n, block[k], peaks[k], sums[k])
+    unfold is_lane(counts, first + k, n, n, block[k], peaks[k], sums[k])
+    prove values(sums)[k] <= max_total
+    cases i / block_size
+  }
+}
+
+proof fn sums_of_layers(all: [u64], sums: [u64], lanes: Int) {
+  require all.size == max_size, sums.size == block_size, 0 <= lanes <= block_size
+  require every k in 0..block_size {
+    sums[k] == all[k] + all[k + 64] + all[k + 128] + all[k + 192]
+  }
+
+  claim sum_before(sums, lanes)
+    == sum_before(all, lanes)
+      + (sum_before(all, 64 + lanes) - sum_before(all, 64))
+      + (sum_before(all, 128 + lanes) - sum_before(all, 128))
+      + (sum_before(all, 192 + lanes) - sum_before(all, 192))
+
+  if lanes > 0 { sums_of_layers(all, sums, lanes - 1) }
 }
 
 pub fn Packed.size(self) -> Size { Int(@last) + 1 }
@@ -93,13 +282,24 @@ pub inline fn Packed.grid(self) -> Grid {
   Grid { start, width, end: start + @size() * width, size: @size() }
 }
 
-pub simd fn Packed.sum(self, from: Size, to: Size) -> u64 { rows.sum(@unpacked()[from..to]) }
+pub simd fn Packed.sum(self, from: Size, to: Size) -> u64 {
+  claim result == sum_before(@list(), to) - sum_before(@list(), from)
+
+  rows.sum_between(@unpacked(), from, to)
+}
 
 // Returns the index of the count that holds the second with this rank, counting from 1.
-pub simd fn Packed.find_rank(self, rank: u64) -> Size? { rows.find_rank(@unpacked(), rank) }
+pub simd fn Packed.find_rank(self, rank: u64) -> Size? {
+  proved require rank >= 1
+  claim seconds.is_rank_at(@list(), rank, result)
+
+  rows.find_rank(@unpacked(), rank)
+}
 
 // The counts, and then zeros.
 pub simd fn Packed.unpacked(self) -> [u8; max_size] {
+  claim values(result) == @list()
+
   var counts = [u8(0); max_size]
   if @size() <= block_size {
     unpack<1>(@block, edit counts)
@@ -126,14 +326,28 @@ pub inline fn Packed.each_shifted_block(self, shift: blocks.Shift, visit: fn(Int
 }
 
 inline fn unpack<n>(block: Block, edit counts: [u8; max_size]) {
+  proved require every i in 0..max_size { counts[i] == 0 }
+  claim every i in 0..max_size { counts[i] == counts_in(block, n)[i] }
+
   for layer in 0..n {
+    invariant every i in 0..max_size {
+      counts[i] == if i < layer * block_size { counts_in(block, n)[i] } else { 0 }
+    }
+
     next = layer_of<n>(block, layer)
-    for k in 0..block_size { counts[layer * block_size + k] = next[k] }
+    for k in 0..block_size {
+      invariant every i in 0..max_size {
+        counts[i] == if i < layer * block_size + k { counts_in(block, n)[i] } else { 0 }
+      }
+
+      counts[layer * block_size + k] = next[k]
+    }
   }
 }
 
 inline fn layer_of<n>(block: Block, layer: Int) -> Block {
   require 0 <= layer < n
+  claim every k in 0..block_size { result[k] == count_in(block[k], n, layer) }
 
   bits = 8 / n
   var counts = blocks.zeros

@@ -63,7 +63,7 @@ pub spec fn values<C: Counter>(counts: [C]) -> [u64] {
 //
 // It reads every count, and has no branch that depends on one. Stopping at the first from each end
 // would read fewer, but the processor can't predict where that is.
-spec fn is_used_range<C: Counter>(counts: [C], range: (Size, Size)?) -> Bool {
+pub spec fn is_used_range<C: Counter>(counts: [C], range: (Size, Size)?) -> Bool {
   (first, end) = range else return every count in counts { count == 0 }
   first < end <= counts.size
     and counts[first] != 0

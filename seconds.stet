@@ -20,6 +20,15 @@ pub spec fn ends_by(counts: [u64], end: Int) -> Bool {
   every i in 0..counts.size { i < end or counts[i] == 0 }
 }
 
+// Whether the list has a histogram's `size` counts and then zeros. The first and last of those
+// aren't zero, and they add up to the total.
+pub spec fn is_trimmed(counts: [u64], size: Int, total: Int) -> Bool {
+  0 <= size <= counts.size
+    and ends_by(counts, size)
+    and (size == 0 or (counts[0] != 0 and counts[size - 1] != 0))
+    and total_of(counts) == total
+}
+
 // Whether the second with this rank, counting from 1, is at this index, or none has that rank.
 pub spec fn is_rank_at(counts: [u64], rank: Int, found: Size?) -> Bool {
   index = found else return total_of(counts) < rank
@@ -66,4 +75,33 @@ pub proof fn sums_of_part(counts: [u64], part: [u64], from: Int, size: Int) {
 pub proof fn sum_is_bounded(counts: [u64], size: Int, most: Int) {
   require 0 <= size, 0 <= most, every i in 0..counts.size { counts[i] <= most }
   claim sum_before(counts, size) <= size * most
+}
+
+pub proof fn sums_stop(counts: [u64], end: Int, index: Int) {
+  require ends_by(counts, end), end <= index
+  claim sum_before(counts, index) == total_of(counts)
+}
+
+pub proof fn sums_start(counts: [u64], index: Int) {
+  require every i in 0..counts.size { i >= index or counts[i] == 0 }
+  claim sum_before(counts, index) == 0
+}
+
+pub proof fn count_is_within_total(counts: [u64]) {
+  claim every i in 0..counts.size { counts[i] <= total_of(counts) }
+
+  prove every i in 0..counts.size { counts[i] <= total_of(counts) } by {
+    sums_grow(counts, i, i + 1)
+  }
+}
+
+// Dropping zeros from either end of a list, or padding it, keeps its total.
+pub proof fn total_of_part(counts: [u64], part: [u64], from: Int) {
+  require 0 <= from, every i in 0..part.size { part[i] == count_at(counts, from + i) }
+  require every i in 0..counts.size { from <= i < from + part.size or counts[i] == 0 }
+  claim total_of(part) == total_of(counts)
+
+  sums_of_part(counts, part, from, part.size)
+  sums_start(counts, from)
+  sums_stop(counts, from + part.size, from + part.size)
 }

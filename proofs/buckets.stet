@@ -1,0 +1,100 @@
+part of levels
+
+// Lemmas that relate a histogram's levels to its list of counts.
+
+proof fn is_well_formed(report: Histogram) {
+  claim seconds.is_trimmed(report.list(), report.size(), report.total_seconds())
+  claim (report.total_seconds() == 0) == (report.size() == 0)
+  claim sum_before(report.list(), report.size()) == report.total_seconds()
+  claim report.grid().size == report.size()
+
+  seconds.count_is_within_total(report.list())
+  seconds.sums_stop(report.list(), report.size(), report.size())
+}
+
+proof fn counts_add_up(report: Histogram) {
+  claim report.list()[..report.size()].sum() == report.total_seconds()
+
+  is_well_formed(report)
+  seconds.total_of_part(report.list(), report.list()[..report.size()], 0)
+  seconds.total_is_the_sum(report.list()[..report.size()])
+}
+
+proof fn split_at(report: Histogram, level: Int, split: Int) {
+  require every i in 0..report.size() { (report.edge(i) < level) == (i < split) }
+  claim report.seconds_below(level) == sum_before(report.list(), split)
+
+  is_well_formed(report)
+  split_part_at(report, level, split, report.size())
+  if split >= report.size() { seconds.sums_stop(report.list(), report.size(), split) }
+  unfold report.seconds_below(level)
+}
+
+proof fn split_part_at(report: Histogram, level: Int, split: Int, size: Int) {
+  require 0 <= size, every i in 0..size { (report.edge(i) < level) == (i < split) }
+  claim range_list(0, size).sum(i => if report.edge(i) < level { report.count(i) } else { 0 })
+    == sum_before(report.list(), min(split, size))
+
+  if size > 0 { split_part_at(report, level, split, size - 1) }
+}
+
+proof fn below_an_edge(report: Histogram, bucket: Int) {
+  claim report.seconds_below(report.edge(bucket)) == sum_before(report.list(), bucket)
+
+  split_at(report, report.edge(bucket), bucket)
+}
+
+proof fn readings_below_an_edge(report: Histogram, readings: [Int], bucket: Int) {
+  require report.describes(readings), 0 <= bucket <= report.size()
+  claim quieter(readings, report.edge(bucket)) == sum_before(report.list(), bucket)
+  decreases bucket
+
+  if bucket > 0 {
+    readings_below_an_edge(report, readings, bucket - 1)
+    quieter_grows(readings, report.edge(bucket - 1), report.edge(bucket))
+  }
+}
+
+proof fn quieter_grows(readings: [Int], low: Int, high: Int) {
+  require low <= high
+  claim quieter(readings, high)
+    == quieter(readings, low) + readings.count(level => low <= level < high)
+}
+
+proof fn readings_are_the_total(report: Histogram, readings: [Int]) {
+  require report.describes(readings)
+  claim readings.size == report.total_seconds()
+
+  is_well_formed(report)
+  readings_below_an_edge(report, readings, report.size())
+}
+
+// A bucket that starts below a level may have readings above it, but one that ends below it can't.
+proof fn readings_below_a_level(report: Histogram, readings: [Int], level: Int) {
+  require report.describes(readings)
+  claim quieter(readings, level) <= report.seconds_below(level)
+  claim quieter(readings, level) >= report.seconds_below(level - (report.width() - 1))
+
+  is_well_formed(report)
+  readings_are_the_total(report, readings)
+  if level <= report.edge(0) {
+    split_at(report, level, 0)
+    split_at(report, level - (report.width() - 1), 0)
+  } else {
+    if level >= report.edge(report.size()) {
+      split_at(report, level, report.size())
+      split_at(report, level - (report.width() - 1), report.size())
+    } else {
+      low = (level - report.start()) / report.width()
+      high = if report.edge(low) == level { low } else { low + 1 }
+      prove report.edge(low) <= level < report.edge(low + 1)
+      prove 0 <= low < report.size()
+      split_at(report, level, high)
+      split_at(report, level - (report.width() - 1), low)
+      readings_below_an_edge(report, readings, low)
+      readings_below_an_edge(report, readings, high)
+      quieter_grows(readings, report.edge(low), level)
+      quieter_grows(readings, level, report.edge(high))
+    }
+  }
+}
