@@ -105,3 +105,40 @@ pub proof fn total_of_part(counts: [u64], part: [u64], from: Int) {
   sums_start(counts, from)
   sums_stop(counts, from + part.size, from + part.size)
 }
+
+pub proof fn shift_once(n: Int, folds: Int) {
+  require folds >= 0
+  claim n << (folds + 1) == (2 * n) << folds and n << (folds + 1) == 2 * (n << folds)
+}
+
+pub proof fn sums_add(sums: [u64], counts: [u64], more: [u64], at: Int, index: Int) {
+  require 0 <= at, is_sum(sums, counts, more, at), ends_by(more, counts.size - at)
+  claim sum_before(sums, index) == sum_before(counts, index) + sum_before(more, index - at)
+  claim total_of(sums) == total_of(counts) + total_of(more)
+
+  sums_add_up_to(sums, counts, more, at, index)
+  sums_add_up_to(sums, counts, more, at, sums.size)
+  sums_stop(more, counts.size - at, counts.size - at)
+}
+
+proof fn sums_add_up_to(sums: [u64], counts: [u64], more: [u64], at: Int, index: Int) {
+  require 0 <= at, is_sum(sums, counts, more, at), ends_by(more, counts.size - at)
+  claim sum_before(sums, index) == sum_before(counts, index) + sum_before(more, index - at)
+  decreases max(index, 0)
+
+  if index > 0 { sums_add_up_to(sums, counts, more, at, index - 1) }
+}
+
+// No one sum is more than the two totals.
+pub proof fn sums_are_within_totals(counts: [u64], more: [u64], at: Int, ceiling: Int) {
+  require total_of(counts) + total_of(more) <= ceiling
+  claim not has_sum_above(counts, more, at, ceiling)
+
+  count_is_within_total(counts)
+  count_is_within_total(more)
+}
+
+pub proof fn shift_grows(n: Int, fewer: Int, more: Int) {
+  require 0 <= n, 0 <= fewer <= more
+  claim n <= n << fewer <= n << more
+}
