@@ -1,5 +1,7 @@
 // Where a histogram's buckets are. Nothing here knows what they hold.
 
+part proofs/widths
+
 // This leaves room in an Int for the distance between any two levels, and for doubling it.
 pub const max_level = 1_000_000_000_000_000_000
 
@@ -9,6 +11,23 @@ pub type Width = Int where 1 <= it <= 2 * max_level
 // Bucket i holds the levels from `start + i * width` up to, but not including, the next bucket's.
 pub data Grid { start: Level, width: Width, end: Level, size: Int }
   where size >= 0 and end - start == size * width
+
+// Whether one width is the other doubled any number of times, which may be none.
+pub spec fn is_doubling(wide: Int, narrow: Int) -> Bool {
+  opaque
+
+  any folds in 0..62 { wide == narrow << folds }
+}
+
+pub spec fn odd_factor(width: Width) -> Int { width >> width.trailing_zeros() }
+
+// Whether this level would be an edge, if the grid went on forever.
+pub spec fn Grid.lines_up_with(self, level: Int) -> Bool { (@start - level) % @width == 0 }
+
+// Whether it covers the other grid's levels, with buckets that are as wide or have been folded.
+pub spec fn Grid.holds(self, other: Grid) -> Bool {
+  @start <= other.start and other.end <= @end and is_doubling(@width, other.width)
+}
 
 // Returns none if an edge would be out of range.
 pub fn Grid.checked(start: i128, width: Int, size: Size) -> Grid? {

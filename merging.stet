@@ -155,11 +155,15 @@ fn folds_between(narrow: Width, wide: Width) -> Int {
 
 // Divides a distance that's a whole number of buckets, by a shift if it can.
 inline fn buckets_in(distance: Int, width: Width) -> Int {
+  claim if distance % width == 0 { result * width == distance }
+
   if width.is_power_of_two() { distance >> width.trailing_zeros() } else { distance / width }
 }
 
 // Returns none if the distance isn't a whole number of buckets.
 inline fn whole_buckets(distance: Int, width: Width) -> Int? {
+  claim if result is some(count) { count * width == distance } else { distance % width != 0 }
+
   count = buckets_in(distance, width)
   if count * width == distance { count } else { none }
 }
