@@ -6,6 +6,27 @@ part of levels
 // The seconds in each of the target's buckets. A counter is only widened for a count that's part of
 // one of those, so they end up as small as they can be.
 fn add_up(reports: [Histogram], target: Grid, found: Survey) -> Counters {
+  proved require can_add_up(reports, target, found.total), found.total == all_seconds(reports)
+  proved require found.long_total == share_total(reports, false), found.odd % 2 == 1
+  proved require is_within_folds(
+    reports,
+    target,
+    target.width.trailing_zeros() - found.powers.trailing_zeros(),
+  )
+  claim result.has_size(target.size)
+  claim every i in 0..target.size + 1 {
+    sum_before(result.list(), i) == all_seconds_below(reports, target.edge(i))
+  }
+
+  prove every i in 0..target.size + 1 {
+    share(reports, true, target, i) + share(reports, false, target, i)
+        == all_seconds_below(reports, target.edge(i))
+      and 0 <= share(reports, true, target, i) <= found.total - found.long_total
+      and 0 <= share(reports, false, target, i) <= found.long_total
+  } by {
+    shares_make_the_whole(reports, target, i)
+  }
+
   if found.long_total == found.total { return add_up_long(reports, target, found) }
 
   folds = folds_between(found.narrowest(), target.width)
@@ -16,7 +37,10 @@ fn add_up(reports: [Histogram], target: Grid, found: Survey) -> Counters {
   }
 
   if found.long_total > 0 {
-    sums.add(add_up_long(reports, target, found), 0, found.total)
+    long = add_up_long(reports, target, found)
+    proof total_is_at_the_end(sums, target.size)
+    proof total_is_at_the_end(long, target.size)
+    sums.add(long, 0, found.total)
   }
 
   sums
@@ -29,17 +53,30 @@ fn is_worth_a_batch(reports: Size, folds: Int, target_size: Int, report_buckets:
 
 // The sum of the short reports, which are each folded straight into it.
 simd fn add_up_one_by_one(reports: [Histogram], target: Grid, total: u64) -> Counters {
+  proved require can_add_up(reports, target, total)
+  claim is_share(result, reports, true, target)
+
+  proof no_share(reports, true, target)
   var sums = counters.zeros(target.size)
-  for report in reports {
+  for done, report in reports {
+    invariant is_share(sums, reports[..done], true, target)
+
+    proof share_grows(reports, done, true, target)
     if not report.is_short() { continue }
 
     span = report.grid()
     folds = folds_between(span.width, target.width)
     at = buckets_in(span.start - target.start, span.width)
+    proof is_next(reports, done, target, at, folds)
+    proof total_is_at_the_end(sums, target.size)
     if folds <= max_block_folds {
+      prove target.size << folds <= sums.list().size << folds
       report.add_short_to(edit sums, at, folds)
+      proof seconds.ends_at_its_total(sums.list(), target.size)
     } else {
-      sums.add(report.sums_of_runs(at, folds), at >> folds, total)
+      runs = report.sums_of_runs(at, folds)
+      proof runs_are_in_place(report, runs.list(), at, folds, target.size)
+      sums.add(runs, at >> folds, total)
     }
   }
 
@@ -48,15 +85,27 @@ simd fn add_up_one_by_one(reports: [Histogram], target: Grid, total: u64) -> Cou
 
 // The sum of the short reports, in batches.
 fn add_up_in_batches(reports: [Histogram], target: Grid, folds: Size, total: u64) -> Counters {
+  proved require can_add_up(reports, target, total), is_within_folds(reports, target, folds)
+  claim is_share(result, reports, true, target)
+
   var pending = Batch(target.size, folds)
+  spec first = pending
   var done = fill_batch(edit pending, reports, target)
   var sums = pending.folded()
   while done < reports.size {
+    invariant done <= reports.size and is_share(sums, reports[..done], true, target)
+    invariant pending.has_shape_of(first)
     decreases reports.size - done
 
     pending.clear()
-    done += fill_batch(edit pending, reports[done..], target)
-    sums.add(pending.folded(), 0, total)
+    count = fill_batch(edit pending, reports[done..], target)
+    more = pending.folded()
+    proof shares_join(reports, done, count, target)
+    proof share_is_within_total(reports, done + count, true, target)
+    proof total_is_at_the_end(sums, target.size)
+    proof total_is_at_the_end(more, target.size)
+    sums.add(more, 0, total)
+    done += count
   }
 
   sums
@@ -64,30 +113,42 @@ fn add_up_in_batches(reports: [Histogram], target: Grid, folds: Size, total: u64
 
 // Adds short reports to an empty batch until it's full, and returns how far it got.
 simd fn fill_batch(edit pending: Batch, reports: [Histogram], target: Grid) -> Size {
+  proved require pending.is_foldable(), pending.is_empty(), pending.result_size() == target.size
+  proved require every report in reports {
+    report.nests_in(target) and report.can_join(pending, target)
+  }
+
   claim min(1, reports.size) <= result <= reports.size
+  claim pending.has_shape_of(old pending) and pending.is_foldable()
+  claim every i in 0..target.size + 1 {
+    pending.seconds_before(i) == share(reports[..result], true, target, i)
+  }
+
+  proof no_share(reports, true, target)
+  proof batch.empty_has_no_seconds(pending)
 
   // A report's place in the batch is its distance from here, in its own buckets.
   base = target.start - (target.end - target.start)
   var room: u64 = batch.max_seconds
   for done, report in reports {
+    invariant pending.has_shape_of(old pending) and pending.is_foldable()
+    invariant total_of(pending.list()) + room == batch.max_seconds
+    invariant done > 0 or room == batch.max_seconds
+    invariant every i in 0..target.size + 1 {
+      pending.seconds_before(i) == share(reports[..done], true, target, i)
+    }
+
+    proof share_grows(reports, done, true, target)
     match report.form {
       :packed(short) => {
         if short.total() > room { return done }
         room -= short.total()
-        at = buckets_in(short.grid().start - base, short.grid().width)
-        short.each_shifted_block(
-          at & (block_size - 1),
-          (index, block) => pending.add(at, index, block),
-        )
+        report.add_to_batch(edit pending, short.grid(), base, proof_only(target))
       }
       :listed(listed) => if listed.is_short() {
         if listed.total > room { return done }
         room -= listed.total
-        at = buckets_in(listed.start - base, listed.width)
-        listed.each_shifted_block(
-          at & (block_size - 1),
-          (index, block) => pending.add(at, index, block),
-        )
+        report.add_to_batch(edit pending, listed.grid(), base, proof_only(target))
       }
     }
   }
@@ -95,44 +156,199 @@ simd fn fill_batch(edit pending: Batch, reports: [Histogram], target: Grid) -> S
   reports.size
 }
 
+inline fn Histogram.add_to_batch(
+  self,
+  edit pending: Batch,
+  span: Grid,
+  base: Int,
+  target: ProofOnly<Grid>,
+) {
+  spec before = old pending
+
+  proved require @is_short(), span == @grid(), @nests_in(target), @can_join(pending, target)
+  proved require base == target.start - (target.end - target.start)
+  proved require pending.is_foldable(), pending.result_size() == target.size
+  proved require total_of(pending.list()) + @total_seconds() <= u16.max_value()
+  claim pending.has_shape_of(before) and pending.is_foldable()
+  claim total_of(pending.list()) == total_of(before.list()) + @total_seconds()
+  claim every i in 0..target.size + 1 {
+    pending.seconds_before(i) == before.seconds_before(i) + @seconds_below(target.edge(i))
+  }
+
+  spec folds = target.width.trailing_zeros() - span.width.trailing_zeros()
+  spec within = (span.start - target.start) / span.width
+  proof is_well_formed(self)
+  proof is_placed(self, target, within, folds)
+  proof grid.is_a_multiple(span.start - base, (target.size << folds) + within, span.width)
+  at = buckets_in(span.start - base, span.width)
+  prove at == (target.size << folds) + within
+  proof seconds.shift_once(target.size, folds)
+  @add_blocks_to(edit pending, at)
+  proof batch.report_is_counted(pending, before, @list(), within, folds)
+}
+
+inline fn Histogram.add_blocks_to(self, edit pending: Batch, at: Int) {
+  spec before = (old pending).list()
+
+  proved require @is_short(), 0 <= at, total_of(before) + @total_seconds() <= u16.max_value()
+  claim pending.has_shape_of(old pending) and seconds.is_sum(pending.list(), before, @list(), at)
+
+  proof is_well_formed(self)
+  proof seconds.sums_are_within_totals(before, @list(), at, u16.max_value())
+  shift = at & (block_size - 1)
+  prove at & -block_size == at - shift
+  @each_shifted_block(shift, (index, block) => {
+    invariant pending.has_shape_of(old pending) and every i in 0..before.size {
+      pending.list()[i]
+        == before[i] + if i < at - shift + index * block_size { @count(i - at) } else { 0 }
+    }
+
+    prove every k in 0..block_size { block[k] == @count(index * block_size + k - shift) }
+    pending.add(at, index, block)
+  })
+}
+
 // The sum of the reports that aren't short, of which there has to be one.
 //
 // Reports of one width are added up before they're folded. `tallies[n]` covers the whole target at
 // the width that's n folds away from it, and in the end each tally is folded into the one before.
 fn add_up_long(reports: [Histogram], target: Grid, found: Survey) -> Counters {
+  proved require can_add_up(reports, target, found.total), found.odd % 2 == 1
+  claim is_share(result, reports, false, target)
+
   var deepest = folds_between(found.narrowest(), target.width)
   while deepest > 0 and not is_worth_a_tally(deepest, target.size, found.buckets) { deepest -= 1 }
 
   var tallies = List<Counters?>.filled(deepest + 1, none)
+  proof no_share(reports, false, target)
+  prove every i in 0..target.size + 1 { tallied(tallies, deepest + 1, i) == 0 } by {
+    nothing_tallied(tallies, deepest + 1, i)
+  }
+
   for index, report in reports {
+    invariant tallies.size == deepest + 1 and are_tallies(tallies, target.size)
+    invariant every i in 0..target.size + 1 {
+      tallied(tallies, deepest + 1, i) == share(reports[..index], false, target, i)
+    }
+
+    proof share_grows(reports, index, false, target)
+    proof is_well_formed(report)
+    prove report.size() > 0
+        or every i in 0..target.size + 1 { report.seconds_below(target.edge(i)) == 0 } by {
+      prove every i in 0..target.size + 1 {
+        report.seconds_below(target.edge(i)) <= report.total_seconds()
+          and report.seconds_below(target.edge(i)) >= 0
+      } by {
+        below_is_within_total(report, target.edge(i))
+      }
+    }
+
     if reports.get(index + 4)?.form is some(:listed(upcoming)) { upcoming.counters.prefetch() }
     :listed(long) = report.form else continue
     if long.total == 0 or long.is_short() { continue }
 
     folds = folds_between(long.width, target.width)
     at = buckets_in(long.start - target.start, long.width)
+    proof is_next(reports, index, target, at, folds)
     if folds <= deepest {
-      add_to(edit tallies[folds], target.size << folds, long.counters, at, found.total)
+      add_to(edit tallies, target.size, folds, long.counters, at, found.total)
     } else {
-      add_to(edit tallies[0], target.size, report.sums_of_runs(at, folds), at >> folds, found.total)
+      runs = report.sums_of_runs(at, folds)
+      proof runs_are_in_place(report, runs.list(), at, folds, target.size)
+      add_to(edit tallies, target.size, 0, runs, at >> folds, found.total)
     }
   }
 
+  proof share_is_within_total(reports, reports.size, false, target)
   for folds in reverse 0..deepest {
-    finer = tallies[folds + 1].take() else continue
-    if edit tallies[folds] is some(tally) {
-      tally.add(finer.folded(), 0, found.total)
-    } else {
-      tallies[folds] = finer.folded()
+    invariant tallies.size == deepest + 1 and are_tallies(tallies, target.size)
+    invariant every i in 0..target.size + 1 {
+      tallied(tallies, folds + 1, i) == share(reports, false, target, i)
     }
+
+    fold_tally(edit tallies, proof_only(target.size), folds, found.total)
   }
 
   tallies[0].take() else panic("some report is long")
 }
 
-inline fn add_to(edit tally: Counters?, size: Size, more: Counters, at: Size, ceiling: u64) {
-  if tally is none { tally = counters.zeros(size) }
-  if edit tally is some(sums) { sums.add(more, at, ceiling) }
+// Adds counts to the tally that's `folds` folds away from a target of `size` buckets.
+inline fn add_to(
+  edit tallies: [Counters?],
+  size: Size,
+  folds: Size,
+  more: Counters,
+  at: Size,
+  ceiling: u64,
+) {
+  spec before = old tallies
+
+  require folds < tallies.size
+  proved require are_tallies(tallies, size), more.is_tidy()
+  proved require seconds.ends_by(more.list(), (size << folds) - at)
+  proved require tallied(tallies, tallies.size, size) + total_of(more.list()) <= ceiling
+  claim are_tallies(tallies, size)
+  claim every i in 0..size + 1 {
+    tallied(tallies, tallies.size, i)
+      == tallied(before, before.size, i) + sum_before(more.list(), (i << folds) - at)
+  }
+
+  proof tally_is_within(tallies, tallies.size, folds, size)
+  edit tally = tallies[folds]
+  if tally is none { tally = counters.zeros(size << folds) }
+  prove every j in 0..(size << folds) + 1 {
+    tally_before(tally, j) == tally_before(before[folds], j)
+  }
+
+  if edit tally is some(sums) {
+    proof total_is_at_the_end(sums, size << folds)
+    sums.add(more, at, ceiling)
+  }
+
+  prove every i in 0..size + 1 {
+    tallied(tallies, tallies.size, i)
+      == tallied(before, before.size, i) + sum_before(more.list(), (i << folds) - at)
+  } by {
+    prove 0 <= i << folds <= size << folds
+    one_tally_changes(tallies, before, tallies.size, folds, i)
+  }
+}
+
+// Folds the next finer tally into this one.
+inline fn fold_tally(edit tallies: [Counters?], size: ProofOnly<Int>, folds: Size, ceiling: u64) {
+  spec before = old tallies
+
+  proved require size >= 0,
+    folds + 1 < tallies.size,
+    are_tallies(tallies, size),
+    tallied(tallies, folds + 2, size) <= ceiling
+  claim are_tallies(tallies, size)
+  claim every i in 0..size + 1 {
+    tallied(tallies, folds + 1, i) == tallied(before, folds + 2, i)
+  }
+
+  prove tallied(before, folds + 2, size)
+    >= tally_before(before[folds], size << folds)
+      + tally_before(before[folds + 1], size << (folds + 1))
+  if tallies[folds + 1].take() is some(finer) {
+    proof total_is_at_the_end(finer, size << (folds + 1))
+    folded = finer.folded()
+    proof tally_folds(folded, finer, size, folds)
+    if edit tallies[folds] is some(tally) {
+      proof total_is_at_the_end(tally, size << folds)
+      proof total_is_at_the_end(folded, size << folds)
+      tally.add(folded, 0, ceiling)
+    } else {
+      tallies[folds] = folded
+    }
+  }
+
+  prove every i in 0..size + 1 {
+    tallied(tallies, folds + 1, i) == tallied(before, folds + 2, i)
+  } by {
+    prove 0 <= i << folds <= size << folds
+    one_tally_changes(tallies, before, folds + 1, folds, i)
+  }
 }
 
 // About what stays in a processor's second cache.
@@ -149,13 +365,22 @@ fn is_worth_a_tally(folds: Int, target_size: Int, report_buckets: Int) -> Bool {
 // Does all of a report's folds at once, by adding up the run of its buckets that goes in each wide
 // one. Its first bucket is `at` of its own widths past the edge of some wide bucket.
 fn Histogram.sums_of_runs(self, at: Int, folds: Int) -> Counters {
+  proved require 0 <= at <= 2 * grid.max_level, 0 <= folds <= 60, @size() >= 1
+  claim result.is_tidy()
+    and seconds.is_folded(result.list(), @list(), at & ((1 << folds) - 1), folds)
+
+  proof seconds.position_splits(at, folds)
+  proof is_well_formed(self)
   run = 1 << folds
   skipped = at & (run - 1)
+  proof seconds.position_splits(skipped + @size() - 1, folds)
   sums = List.filled_by(((skipped + @size() - 1) >> folds) + 1, i => {
     @seconds_in(max(i * run - skipped, 0), min((i + 1) * run - skipped, @size()))
   })
 
-  counters.narrowest(sums)
+  folded = counters.narrowest(sums)
+  proof runs_are_folded(self, sums, folded.list(), skipped, folds)
+  folded
 }
 
 // A run of 64 buckets is the longest that one shuffle can line up.
@@ -166,27 +391,96 @@ const max_block_folds = 6
 inline fn Histogram.add_short_to(self, edit sums: Counters, at: Size, folds: Size) {
   require folds <= max_block_folds
 
+  spec before = (old sums).list()
+
+  proved require @is_short(), sums.is_tidy(), at + @size() <= before.size << folds
+  proved require total_of(before) + @total_seconds() <= u64.max_value()
+  claim sums.is_tidy() and sums.list().size == before.size
+  claim total_of(sums.list()) == total_of(before) + @total_seconds()
+  claim every i in 0..before.size + 1 {
+    sum_before(sums.list(), i) == sum_before(before, i) + sum_before(@list(), (i << folds) - at)
+  }
+
+  proof is_well_formed(self)
+  proof seconds.position_splits(at, folds)
   shift = at & ((1 << folds) - 1)
+  var parts = @shifted_parts(shift)
+  proof seconds.shifted_is_unfolded(blocks.joined(parts), @list(), shift)
+  for done in 0..folds {
+    invariant seconds.is_folded(blocks.joined(parts), @list(), shift, done)
+
+    spec finer = blocks.joined(parts)
+    proof seconds.folded_at(finer, @list(), shift, done, 0)
+    blocks.fold_parts(edit parts)
+    proof seconds.folded_again(blocks.joined(parts), finer, @list(), shift, done)
+  }
+
+  first = at >> folds
+  end = ((at + @size() - 1) >> folds) + 1
+  spec folded = blocks.joined(parts)
+  prove at + @size() <= end << folds and first < end <= min(before.size, first + @size()) by {
+    cases folds
+  }
+
+  proof seconds.folded_in_place(folded, @list(), first, shift, folds, end)
+  proof seconds.folded_in_place(folded, @list(), first, shift, folds, before.size)
+  if add_parts(edit sums, parts, first, end) != @total_seconds() {
+    panic("a merge keeps every second")
+  }
+
+  proof seconds.all_sums_add(sums.list(), before, folded, first)
+}
+
+// A short report's counts with `shift` zeros in front.
+inline fn Histogram.shifted_parts(self, shift: blocks.Shift) -> Parts {
+  proved require @is_short()
+  claim every i in 0..5 * block_size { blocks.joined(result)[i] == @count(i - shift) }
+
   var parts = [blocks.zeros; 5]
-  match @form {
-    :packed(short) => short.each_shifted_block(shift, (index, block) => { parts[index] = block })
-    :listed(listed) => listed.each_shifted_block(shift, (index, block) => { parts[index] = block })
+  @each_shifted_block(shift, (index, block) => {
+    invariant every part in 0..5 {
+      every k in 0..block_size {
+        parts[part][k] == if part < index { @count(part * block_size + k - shift) } else { 0 }
+      }
+    }
+
+    prove every k in 0..block_size { block[k] == @count(index * block_size + k - shift) }
+    parts[index] = block
+  })
+
+  parts
+}
+
+// Adds up to four blocks to the counters in `first..end`, and returns the seconds that it added.
+inline fn add_parts(edit sums: Counters, parts: Parts, first: Size, end: Size) -> u64 {
+  spec before = (old sums).list()
+  spec more = blocks.joined(parts)
+
+  proved require sums.is_tidy(), first < end <= min(before.size, first + 4 * block_size)
+  proved require seconds.ends_by(more, end - first),
+    total_of(before) + total_of(more) <= u64.max_value()
+  claim sums.is_tidy() and seconds.is_sum(sums.list(), before, more, first)
+
+  proof seconds.sums_are_within_totals(before, more, first, u64.max_value())
+  var added = blocks.zeros, left = parts
+  spec var done = 0
+  for next in first..end by block_size {
+    invariant done >= 0 and next == first + done * block_size
+    invariant sums.is_tidy() and sums.list().size == before.size
+    invariant every i in 0..before.size {
+      sums.list()[i] == before[i] + if i < next { count_at(more, i - first) } else { 0 }
+    }
+
+    invariant every part in 0..4 - done { left[part] == parts[part + done] }
+
+    prove done < 4 and left[0] == parts[done]
+    prove every k in 0..block_size { left[0][k] == more[next - first + k] }
+    sums.add_block(left[0], next)
+    for k in 0..block_size { added[k] = added[k] +% left[0][k] }
+    for index in 0..3 { left[index] = left[index + 1] }
+    spec done += 1
   }
 
-  for _ in 0..folds {
-    parts[0] = blocks.folded(parts[0], parts[1])
-    parts[1] = blocks.folded(parts[2], parts[3])
-    parts[2] = blocks.folded(parts[4], blocks.zeros)
-    parts[3] = blocks.zeros
-    parts[4] = blocks.zeros
-  }
-
-  var added = blocks.zeros
-  for next in (at >> folds)..((at + @size() - 1) >> folds) + 1 by block_size {
-    sums.add_block(parts[0], next)
-    for k in 0..block_size { added[k] = added[k] +% parts[0][k] }
-    for index in 0..3 { parts[index] = parts[index + 1] }
-  }
-
-  if rows.sum(added) != @total_seconds() { panic("a merge keeps every second") }
+  proof seconds.sum_is_bounded(values(added), block_size, 0xff)
+  rows.sum(added)
 }

@@ -19,28 +19,16 @@ pub type Batch { sums: List<u16>, size: Size, end: Size }
 
 pub spec fn Batch.list(self) -> [u64] { values(@sums) }
 
-// Whether it's for a result of this size and reports that are up to `folds` folds away, and holds
-// this many seconds, which is no more than a counter can.
-pub spec fn Batch.holds(self, size: Int, folds: Int, total: Int) -> Bool {
-  @has_shape(size, folds) and @is_foldable() and total_of(@list()) == total
-}
+pub spec fn Batch.result_size(self) -> Int { @size }
 
-pub spec fn Batch.has_shape(self, size: Int, folds: Int) -> Bool {
-  1 <= size
-    and 0 <= folds
-    and @size == size
-    and @end == size << (folds + 1)
-    and 2 * size <= @end
-    and @end % 2 == 0
-    and @end + 5 * block_size <= @sums.size
-}
+// Whether it has counters for reports that are this many folds away from the result.
+pub spec fn Batch.reaches(self, folds: Int) -> Bool { folds >= 0 and @size << (folds + 1) <= @end }
 
 pub spec fn Batch.has_shape_of(self, other: Batch) -> Bool {
   @size == other.size and @end == other.end and @sums.size == other.sums.size
 }
 
-pub spec fn Batch.result_size(self) -> Int { @size }
-
+// Whether all of its seconds are in the heap, and would fit in one counter.
 pub spec fn Batch.is_foldable(self) -> Bool {
   1 <= @size
     and 2 * @size <= @end
@@ -50,85 +38,11 @@ pub spec fn Batch.is_foldable(self) -> Bool {
     and total_of(@list()) <= u16.max_value()
 }
 
+pub spec fn Batch.is_empty(self) -> Bool { seconds.ends_by(@list(), 0) }
+
 // The seconds that will be folded into the result's buckets before this one.
 pub spec fn Batch.seconds_before(self, bucket: Int) -> Int {
   beyond(@list(), @size) - beyond(@list(), @size + bucket)
-}
-
-// The sum of the counters from `node` on, and from its first child on, and so on down.
-spec fn beyond(sums: [u64], node: Int) -> Int {
-  claim result >= 0
-  decreases max(sums.size - node, 0)
-
-  if node < 1 or node >= sums.size { return 0 }
-  seconds.sums_grow(sums, node, node)
-  total_of(sums) - sum_before(sums, node) + beyond(sums, 2 * node)
-}
-
-// The sum of a counter and of all those that fold into it.
-spec fn subtree(sums: [u64], node: Int) -> Int {
-  opaque
-
-  beyond(sums, node) - beyond(sums, node + 1)
-}
-
-// Whether the counters from `from` on have been folded, and the others are as they were.
-spec fn is_folded_from(sums: [u16], before: [u64], from: Int) -> Bool {
-  sums.size == before.size and every i in 0..sums.size {
-    sums[i] == if i < from { Int(before[i]) } else { subtree(before, i) }
-  }
-}
-
-pub spec fn Batch.is_empty(self) -> Bool { seconds.ends_by(@list(), 0) }
-
-pub proof fn empty_has_no_seconds(batch: Batch, size: Int, folds: Int) {
-  require batch.has_shape(size, folds), batch.is_empty()
-  claim batch.holds(size, folds, 0) and every i in 0..size + 1 { batch.seconds_before(i) == 0 }
-
-  seconds.sums_stop(batch.list(), 0, 0)
-  prove every i in 0..size + 1 { beyond(batch.list(), size + i) == 0 } by {
-    nothing_beyond(batch.list(), 0, size + i)
-  }
-
-  nothing_beyond(batch.list(), 0, size)
-}
-
-// Adding a report that's `folds` folds away from the result, and starts `at` of its own buckets in.
-pub proof fn report_is_counted(
-  batch: Batch,
-  before: Batch,
-  size: Int,
-  deepest: Int,
-  more: [u64],
-  at: Int,
-  folds: Int,
-) {
-  require before.holds(size, deepest, total_of(before.list())), batch.has_shape(size, deepest)
-  require 0 <= folds <= deepest, 0 <= at, seconds.ends_by(more, (size << folds) - at)
-  require seconds.is_sum(batch.list(), before.list(), more, (size << folds) + at)
-  require total_of(before.list()) + total_of(more) <= u16.max_value()
-  claim batch.holds(size, deepest, total_of(before.list()) + total_of(more))
-  claim every i in 0..size + 1 {
-    batch.seconds_before(i) == before.seconds_before(i) + sum_before(more, (i << folds) - at)
-  }
-
-  seconds.shift_once(size, folds)
-  seconds.shift_grows(size, folds + 1, deepest + 1)
-  seconds.sums_add(batch.list(), before.list(), more, (size << folds) + at, 0)
-  prove every i in 0..size + 1 {
-    batch.seconds_before(i) == before.seconds_before(i) + sum_before(more, (i << folds) - at)
-  } by {
-    prove (size + i) << folds == (size << folds) + (i << folds)
-    report_counts_once(
-      batch.list(),
-      before.list(),
-      more,
-      (size << folds) + at,
-      size,
-      size + i,
-      folds,
-    )
-  }
 }
 
 // Counters are added and folded in groups of this many.
@@ -137,14 +51,20 @@ const group = block_size / 2
 // A batch for a result of `size` buckets, and reports that are up to `folds` folds away from it.
 pub fn Batch.new(size: Size, folds: Size) -> Batch {
   proved require size >= 1
-  claim result.has_shape(size, folds) and result.is_empty()
+  claim result.is_foldable() and result.is_empty() and result.result_size() == size
+  claim every fewer in 0..folds + 1 { result.reaches(fewer) }
 
   proof seconds.shift_grows(size, 1, folds + 1)
   proof seconds.shift_once(size, folds)
+  prove every fewer in 0..folds + 1 { size << (fewer + 1) <= size << (folds + 1) } by {
+    seconds.shift_grows(size, fewer + 1, folds + 1)
+  }
+
   end = size << (folds + 1)
 
   // A report's blocks can end in up to five blocks of zeros.
   sums = List.filled(end.round_up(block_size) + 5 * block_size, u16(0))
+  proof seconds.sums_stop(values(sums), 0, 0)
   Batch { sums, size, end }
 }
 
@@ -219,7 +139,8 @@ pub simd fn Batch.folded(edit self) -> Counters {
 }
 
 pub fn Batch.clear(edit self) {
-  claim @has_shape_of(old self) and @is_empty()
+  claim @has_shape_of(old self) and @is_empty() and total_of(@list()) == 0
 
   @sums.fill(0)
+  proof seconds.sums_stop(@list(), 0, 0)
 }

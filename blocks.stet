@@ -2,7 +2,7 @@
 
 import masks
 import ./rows { Counter, values }
-import ./seconds { count_at }
+import ./seconds { count_at, pair_at, total_of }
 
 pub const block_size = 64
 
@@ -92,6 +92,8 @@ pub inline fn each_shifted<n>(
 ) {
   var previous = zeros
   for index in 0..n {
+    invariant previous == if index == 0 { zeros } else { rotated_block(index - 1) }
+
     next = rotated_block(index)
     visit(index, spliced(previous, next, shift))
     previous = next
@@ -116,11 +118,51 @@ inline fn spliced(low: Block, high: Block, at: Shift) -> Block {
 // Shuffles two blocks' even lanes apart from their odd ones, and adds the two. The caller has to
 // know that the sums fit, since a guard here would slow down every lane.
 pub inline fn folded(low: Block, high: Block) -> Block {
+  proved require every k in 0..half {
+    pair_at(values(low), k) <= u8.max_value() and pair_at(values(high), k) <= u8.max_value()
+  }
+
+  claim every k in 0..block_size {
+    result[k] == if k < half { pair_at(values(low), k) } else { pair_at(values(high), k - half) }
+  }
+
   var both = [u8(0); 2 * block_size], sums = zeros
   for k in 0..block_size { both[k] = low[k] }
   for k in 0..block_size { both[block_size + k] = high[k] }
   for k in 0..block_size { sums[k] = both[2 * k] +% both[2 * k + 1] }
   sums
+}
+
+// A short report's counts, with up to a block of zeros in front.
+pub type Parts = [Block; 5]
+
+pub spec fn joined(parts: Parts) -> [u64] {
+  opaque
+
+  claim result.size == 5 * block_size
+  claim every i in 0..5 * block_size { result[i] == parts[i / block_size][i % block_size] }
+
+  range_list(0, 5 * block_size).map(i => u64(parts[i / block_size][i % block_size]))
+}
+
+pub inline fn fold_parts(edit parts: Parts) {
+  spec before = joined(old parts)
+
+  proved require total_of(before) <= u8.max_value()
+  claim seconds.is_fold(joined(parts), before)
+
+  proof seconds.pairs_are_within_total(before)
+  prove every part in 0..5 {
+    every k in 0..half {
+      pair_at(values(parts[part]), k) == pair_at(before, part * half + k)
+    }
+  }
+
+  parts[0] = folded(parts[0], parts[1])
+  parts[1] = folded(parts[2], parts[3])
+  parts[2] = folded(parts[4], zeros)
+  parts[3] = zeros
+  parts[4] = zeros
 }
 
 // Adds a block to the counters from `at` on, or returns false and changes nothing if a sum wouldn't

@@ -153,6 +153,7 @@ pub inline fn Counters.copied(self) -> Counters {
 pub fn zeros(size: Size) -> Counters {
   claim result.is_tidy() and result.list().size == size.round_up(lanes)
   claim every i in 0..result.list().size { result.list()[i] == 0 }
+  claim every i in 0..size + 1 { sum_before(result.list(), i) == 0 }
 
   :bits8(List.filled(size.round_up(lanes), u8(0)))
 }
@@ -163,15 +164,22 @@ pub fn zeros(size: Size) -> Counters {
 pub inline fn Counters.add(edit self, more: Counters, at: Size, ceiling: u64) {
   spec before = (old self).list()
 
-  proved require @is_tidy(), more.is_tidy(), seconds.has_room(@list(), more.list(), at, ceiling)
+  proved require @is_tidy(), more.is_tidy(), seconds.ends_by(more.list(), before.size - at)
+  proved require total_of(before) + total_of(more.list()) <= ceiling
   claim @is_tidy() and seconds.is_sum(@list(), before, more.list(), at)
+  claim every i in 0..before.size + 1 {
+    sum_before(@list(), i) == sum_before(before, i) + sum_before(more.list(), i - at)
+  }
 
+  proof seconds.sums_are_within_totals(before, more.list(), at, ceiling)
   while not @try_add(more, at, ceiling) {
     invariant @list() == before and @is_needed_for(more.list(), at)
     decreases 64 - @bits()
 
     self = @widened()
   }
+
+  proof seconds.all_sums_add(@list(), before, more.list(), at)
 }
 
 // Adds a block of counts to those from `at` on, where there has to be room for all but its zeros.
@@ -263,11 +271,11 @@ simd fn Counters.widened(self) -> Counters {
 // Adds up counters 0 and 1, 2 and 3, and so on, into wider ones if a sum wouldn't fit. Every sum
 // has to fit in 64 bits.
 pub simd fn Counters.folded(self) -> Counters {
-  proved require @is_tidy()
-  proved require every i in 0..@list().size { seconds.pair_at(@list(), i) <= u64.max_value() }
+  proved require @is_tidy(), total_of(@list()) <= u64.max_value()
   claim result.is_tidy() and result.list().size == (@list().size / 2).round_up(lanes)
   claim seconds.is_fold(result.list(), @list())
 
+  proof seconds.pairs_are_within_total(@list())
   match self {
     :bits8(counts) => {
       if rows.try_fold<u8, u8>(counts) is some(sums) { return :bits8(sums) }

@@ -21,6 +21,8 @@ pub spec fn is_doubling(wide: Int, narrow: Int) -> Bool {
 
 pub spec fn odd_factor(width: Width) -> Int { width >> width.trailing_zeros() }
 
+pub spec fn Grid.edge(self, bucket: Int) -> Int { @start + bucket * @width }
+
 // Whether this level would be an edge, if the grid went on forever.
 pub spec fn Grid.lines_up_with(self, level: Int) -> Bool { (@start - level) % @width == 0 }
 

@@ -5,10 +5,10 @@
 
 pub module
 
-part merging, adding, running, rules, laws, proofs/buckets
+part merging, adding, running, rules, laws, proofs/buckets, proofs/shares
 
 import ./batch { Batch }
-import ./blocks { Block, block_size }
+import ./blocks { Block, Parts, block_size }
 import ./counters { Counters }
 import ./grid { Grid, Needs, Width }
 import ./packed { Packed }
@@ -152,6 +152,13 @@ inline fn Listed.each_shifted_block(self, shift: blocks.Shift, visit: fn(Int, Bl
     index => blocks.rotated(blocks.load(counts, index * block_size), shift),
     visit,
   )
+}
+
+inline fn Histogram.each_shifted_block(self, shift: blocks.Shift, visit: fn(Int, Block)) {
+  match @form {
+    :packed(short) => short.each_shifted_block(shift, visit)
+    :listed(listed) => listed.each_shifted_block(shift, visit)
+  }
 }
 
 // The lower edge of the first bucket.

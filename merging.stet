@@ -107,7 +107,14 @@ data Survey {
   long_total: u64 = 0,
 }
 
-fn Survey.narrowest(self) -> Width { @odd << @powers.trailing_zeros() }
+fn Survey.narrowest(self) -> Width {
+  proved require @odd % 2 == 1
+  claim result.trailing_zeros() == @powers.trailing_zeros()
+
+  width: Width = @odd << @powers.trailing_zeros()
+  proof grid.doubling_adds_zeros(width, @odd, @powers.trailing_zeros())
+  width
+}
 
 fn Survey.widest(self) -> Width { @odd << (@powers.bit_width() - 1) }
 

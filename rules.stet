@@ -23,6 +23,14 @@ pub spec fn Histogram.seconds_below(self, level: Int) -> Int {
   range_list(0, @size()).sum(i => if @edge(i) < level { @count(i) } else { 0 })
 }
 
+pub spec fn all_seconds(reports: [Histogram]) -> Int {
+  reports.sum(report => report.total_seconds())
+}
+
+pub spec fn all_seconds_below(reports: [Histogram], level: Int) -> Int {
+  reports.sum(report => report.seconds_below(level))
+}
+
 // Whether this is the histogram of some readings, each of which is the level during one second.
 pub spec fn Histogram.describes(self, readings: [Int]) -> Bool {
   (every level in readings { @edge(0) <= level < @edge(@size()) }) and every i in 0..@size() {

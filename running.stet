@@ -49,9 +49,23 @@ simd fn merge_pair(
 // the grid's width.
 data Placement { at: Size, folds: Size }
 
+spec fn Placement.is_for(self, report: Histogram, span: Grid) -> Bool {
+  report.is_short()
+    and report.nests_in(span)
+    and @at * report.width() == report.start() - span.start
+    and @folds == span.width.trailing_zeros() - report.grid().width.trailing_zeros()
+}
+
 // Returns where `report` goes, if it's short and merging it would leave this grid as it is. Returns
 // none for anything else, which includes all that a merge would refuse.
 inline fn Listed.place(self, report: Histogram, limit: Limit, origin: Level) -> Placement? {
+  claim if result is some(placement) {
+    placement.is_for(report, @grid())
+      and @size <= limit
+      and @grid().lines_up_with(origin)
+      and @total + report.total_seconds() <= u64.max_value()
+  }
+
   if @size > limit or not report.is_short() { return none }
   if @total.checked_add(report.total_seconds()) is none { return none }
   if whole_buckets(@start - origin, @width) is none { return none }
@@ -62,10 +76,25 @@ inline fn Listed.place(self, report: Histogram, limit: Limit, origin: Level) -> 
 
   at = try whole_buckets(span.start - @start, span.width)
   if at < 0 or (at + span.size - 1) >> folds >= @size { return none }
+  proof fits_in_place(report, @grid(), at, folds)
   Placement { at, folds }
 }
 
 inline fn Listed.add(edit self, report: Histogram, placement: Placement) {
+  spec before = (old @counters).list()
+  spec span = (old self).grid()
+
+  proved require placement.is_for(report, span), @total + report.total_seconds() <= u64.max_value()
+  claim @grid() == span and @total == old @total + report.total_seconds()
+  claim every i in 0..span.size + 1 {
+    sum_before(@counters.list(), i) == sum_before(before, i) + report.seconds_below(span.edge(i))
+  }
+
+  proof is_well_formed(report)
+  proof is_placed(report, span, placement.at, placement.folds)
+  proof total_is_at_the_end(@counters, @size)
+  prove @size << placement.folds <= before.size << placement.folds
   report.add_short_to(edit @counters, placement.at, placement.folds)
   @total += report.total_seconds()
+  proof stays_trimmed(@counters.list(), before, span.size, report, placement.at, placement.folds)
 }

@@ -60,6 +60,18 @@ pub spec fn is_fold(sums: [u64], counts: [u64]) -> Bool {
   2 * sums.size >= counts.size and every i in 0..sums.size { sums[i] == pair_at(counts, i) }
 }
 
+// Whether `coarse` is what `fine` comes to with `skipped` zeros in front, after so many folds.
+pub spec fn is_folded(coarse: [u64], fine: [u64], skipped: Int, folds: Int) -> Bool {
+  opaque
+
+  0 <= folds
+    and 0 <= skipped
+    and total_of(coarse) == total_of(fine)
+    and every i in 0..coarse.size + 1 {
+      sum_before(coarse, i) == sum_before(fine, (i << folds) - skipped)
+    }
+}
+
 pub proof fn sums_grow(counts: [u64], from: Int, to: Int) {
   require from <= to
   claim sum_before(counts, from) <= sum_before(counts, to) <= total_of(counts)
@@ -141,4 +153,128 @@ pub proof fn sums_are_within_totals(counts: [u64], more: [u64], at: Int, ceiling
 pub proof fn shift_grows(n: Int, fewer: Int, more: Int) {
   require 0 <= n, 0 <= fewer <= more
   claim n <= n << fewer <= n << more
+}
+
+pub proof fn all_sums_add(sums: [u64], counts: [u64], more: [u64], at: Int) {
+  require 0 <= at, is_sum(sums, counts, more, at), ends_by(more, counts.size - at)
+  claim every i in 0..counts.size + 1 {
+    sum_before(sums, i) == sum_before(counts, i) + sum_before(more, i - at)
+  } by {
+    sums_add(sums, counts, more, at, i)
+  }
+}
+
+pub proof fn pairs_are_within_total(counts: [u64]) {
+  claim every i in 0..counts.size { pair_at(counts, i) <= total_of(counts) } by {
+    sums_grow(counts, 2 * i, 2 * i + 2)
+    prove sum_before(counts, 2 * i + 1) == sum_before(counts, 2 * i) + count_at(counts, 2 * i)
+  }
+}
+
+pub proof fn sums_fold(sums: [u64], counts: [u64], index: Int) {
+  require is_fold(sums, counts)
+  claim sum_before(sums, index) == sum_before(counts, 2 * index)
+  decreases max(index, 0)
+
+  if index > 0 {
+    sums_fold(sums, counts, index - 1)
+    prove sum_before(counts, 2 * index - 1)
+      == sum_before(counts, 2 * index - 2) + count_at(counts, 2 * index - 2)
+  }
+}
+
+// A list has only zeros after the index at which it reaches its total.
+pub proof fn ends_at_its_total(counts: [u64], end: Int) {
+  require sum_before(counts, end) == total_of(counts)
+  claim ends_by(counts, end)
+
+  prove every i in 0..counts.size { i < end or counts[i] == 0 } by {
+    if i >= end {
+      sums_grow(counts, end, i)
+      sums_grow(counts, i, i + 1)
+    }
+  }
+}
+
+pub proof fn folded_at(coarse: [u64], fine: [u64], skipped: Int, folds: Int, index: Int) {
+  require 0 <= folds, is_folded(coarse, fine, skipped, folds)
+  claim sum_before(coarse, index) == sum_before(fine, index * (1 << folds) - skipped)
+  claim total_of(coarse) == total_of(fine) and 0 <= skipped
+
+  unfold is_folded(coarse, fine, skipped, folds)
+  if index > coarse.size {
+    sums_stop(coarse, coarse.size, index)
+    sums_grow(fine, (coarse.size << folds) - skipped, index * (1 << folds) - skipped)
+  }
+}
+
+pub proof fn shifted_is_unfolded(shifted: [u64], fine: [u64], skipped: Int) {
+  require 0 <= skipped, ends_by(fine, shifted.size - skipped)
+  require every i in 0..shifted.size { shifted[i] == count_at(fine, i - skipped) }
+  claim is_folded(shifted, fine, skipped, 0)
+
+  prove every i in 0..shifted.size + 1 {
+    sum_before(shifted, i) == sum_before(fine, i - skipped)
+  } by {
+    sums_of_part(fine, shifted, -skipped, i)
+  }
+
+  sums_stop(fine, shifted.size - skipped, shifted.size - skipped)
+  unfold is_folded(shifted, fine, skipped, 0)
+}
+
+pub proof fn folded_again(next: [u64], coarse: [u64], fine: [u64], skipped: Int, folds: Int) {
+  require 0 <= folds, is_folded(coarse, fine, skipped, folds), is_fold(next, coarse)
+  claim is_folded(next, fine, skipped, folds + 1)
+
+  prove every i in 0..next.size + 1 {
+    sum_before(next, i) == sum_before(fine, (i << (folds + 1)) - skipped)
+  } by {
+    sums_fold(next, coarse, i)
+    folded_at(coarse, fine, skipped, folds, 2 * i)
+    shift_once(i, folds)
+  }
+
+  sums_fold(next, coarse, next.size)
+  sums_stop(coarse, coarse.size, 2 * next.size)
+  folded_at(coarse, fine, skipped, folds, 0)
+  unfold is_folded(next, fine, skipped, folds + 1)
+}
+
+// A position is a whole number of runs, and some counts that are left over.
+pub proof fn position_splits(at: Int, folds: Int) {
+  require 0 <= at <= 1 << 62, 0 <= folds <= 60
+  claim at == ((at >> folds) << folds) + (at & ((1 << folds) - 1)) by { cases folds }
+  claim 0 <= at & ((1 << folds) - 1) < 1 << folds and 0 <= at >> folds <= at by { cases folds }
+}
+
+// Counts that were folded by themselves, and then moved by whole runs, are in the right buckets.
+pub proof fn folded_in_place(
+  coarse: [u64],
+  fine: [u64],
+  runs: Int,
+  skipped: Int,
+  folds: Int,
+  size: Int,
+) {
+  require 0 <= folds, 0 <= runs, 0 <= size, is_folded(coarse, fine, skipped, folds)
+
+  spec at = (runs << folds) + skipped
+
+  require ends_by(fine, (size << folds) - at)
+
+  claim ends_by(coarse, size - runs) and total_of(coarse) == total_of(fine)
+  claim every i in 0..size + 1 {
+    sum_before(coarse, i - runs) == sum_before(fine, (i << folds) - at)
+  }
+
+  prove every i in 0..size + 1 {
+    sum_before(coarse, i - runs) == sum_before(fine, (i << folds) - at)
+  } by {
+    folded_at(coarse, fine, skipped, folds, i - runs)
+  }
+
+  folded_at(coarse, fine, skipped, folds, size - runs)
+  sums_stop(fine, (size << folds) - at, (size << folds) - at)
+  ends_at_its_total(coarse, size - runs)
 }

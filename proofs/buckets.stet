@@ -98,3 +98,53 @@ proof fn readings_below_a_level(report: Histogram, readings: [Int], level: Int) 
     }
   }
 }
+
+// Whether each of its buckets is inside one of the target's.
+spec fn Histogram.nests_in(self, target: Grid) -> Bool {
+  @size() == 0 or (target.holds(@grid()) and @grid().lines_up_with(target.start))
+}
+
+// A report that starts `at` of its own buckets into a grid has `1 << folds` in each of the grid's.
+proof fn is_placed(report: Histogram, target: Grid, at: Int, folds: Int) {
+  require report.size() > 0, report.nests_in(target)
+  require folds == target.width.trailing_zeros() - report.grid().width.trailing_zeros()
+  require at * report.width() == report.start() - target.start
+  claim 0 <= folds <= 60
+    and 0 <= at <= 2 * grid.max_level
+    and at + report.size() <= target.size << folds
+  claim target.width == report.width() << folds and target.size << folds <= 2 * grid.max_level
+  claim every i in 0..target.size + 1 {
+    report.seconds_below(target.edge(i)) == sum_before(report.list(), (i << folds) - at)
+  }
+
+  is_well_formed(report)
+  grid.doubling_by_parts(target.width, report.grid().width)
+  prove (target.size << folds) * report.width() == target.end - target.start
+  prove (at + report.size()) * report.width() == report.grid().end - target.start
+  prove every i in 0..target.size + 1 {
+    report.seconds_below(target.edge(i)) == sum_before(report.list(), (i << folds) - at)
+  } by {
+    prove target.edge(i) == report.edge((i << folds) - at)
+    below_an_edge(report, (i << folds) - at)
+  }
+}
+
+proof fn below_is_within_total(report: Histogram, level: Int) {
+  claim 0 <= report.seconds_below(level) <= report.total_seconds()
+  claim if level <= report.start() { report.seconds_below(level) == 0 }
+  claim if level > report.start() and report.size() > 0 { report.seconds_below(level) > 0 }
+  claim if level >= report.grid().end { report.seconds_below(level) == report.total_seconds() }
+
+  is_well_formed(report)
+  split = if level <= report.start() {
+    0
+  } else {
+    (level - report.start() - 1) / report.width() + 1
+  }
+
+  if split > 0 { prove report.edge(split - 1) < level <= report.edge(split) }
+  split_at(report, level, split)
+  seconds.sums_grow(report.list(), split, split)
+  if split >= 1 { seconds.sums_grow(report.list(), 1, split) }
+  if level >= report.grid().end { seconds.sums_stop(report.list(), report.size(), split) }
+}

@@ -2,6 +2,30 @@ part of batch
 
 // Lemmas about counters that are laid out as a binary heap.
 
+// The sum of the counters from `node` on, and from its first child on, and so on down.
+spec fn beyond(sums: [u64], node: Int) -> Int {
+  claim result >= 0
+  decreases max(sums.size - node, 0)
+
+  if node < 1 or node >= sums.size { return 0 }
+  seconds.sums_grow(sums, node, node)
+  total_of(sums) - sum_before(sums, node) + beyond(sums, 2 * node)
+}
+
+// The sum of a counter and of all those that fold into it.
+spec fn subtree(sums: [u64], node: Int) -> Int {
+  opaque
+
+  beyond(sums, node) - beyond(sums, node + 1)
+}
+
+// Whether the counters from `from` on have been folded, and the others are as they were.
+spec fn is_folded_from(sums: [u16], before: [u64], from: Int) -> Bool {
+  sums.size == before.size and every i in 0..sums.size {
+    sums[i] == if i < from { Int(before[i]) } else { subtree(before, i) }
+  }
+}
+
 proof fn beyond_shrinks(sums: [u64], from: Int, to: Int) {
   require 1 <= from <= to
   claim beyond(sums, to) <= beyond(sums, from)
@@ -113,5 +137,49 @@ proof fn report_counts_once(
     seconds.shift_once(to, folds - 1)
     prove 2 * from <= (2 * from) << (folds - 1)
     report_counts_once(sums, before, more, at, 2 * from, 2 * to, folds - 1)
+  }
+}
+
+pub proof fn empty_has_no_seconds(batch: Batch) {
+  require batch.is_foldable(), batch.is_empty()
+  claim total_of(batch.list()) == 0
+  claim every i in 0..batch.result_size() + 1 { batch.seconds_before(i) == 0 }
+
+  seconds.sums_stop(batch.list(), 0, 0)
+  nothing_beyond(batch.list(), 0, batch.size)
+  prove every i in 0..batch.size + 1 { beyond(batch.list(), batch.size + i) == 0 } by {
+    nothing_beyond(batch.list(), 0, batch.size + i)
+  }
+}
+
+// Adding a report that's `folds` folds away from the result, and starts `at` of its own buckets in.
+pub proof fn report_is_counted(batch: Batch, before: Batch, more: [u64], at: Int, folds: Int) {
+  spec size = before.result_size()
+
+  require before.is_foldable(), before.reaches(folds), batch.has_shape_of(before)
+  require 0 <= at, seconds.ends_by(more, (size << folds) - at)
+  require seconds.is_sum(batch.list(), before.list(), more, (size << folds) + at)
+  require total_of(before.list()) + total_of(more) <= u16.max_value()
+
+  claim batch.is_foldable() and total_of(batch.list()) == total_of(before.list()) + total_of(more)
+  claim every i in 0..size + 1 {
+    batch.seconds_before(i) == before.seconds_before(i) + sum_before(more, (i << folds) - at)
+  }
+
+  seconds.shift_once(size, folds)
+  seconds.sums_add(batch.list(), before.list(), more, (size << folds) + at, 0)
+  prove every i in 0..size + 1 {
+    batch.seconds_before(i) == before.seconds_before(i) + sum_before(more, (i << folds) - at)
+  } by {
+    prove (size + i) << folds == (size << folds) + (i << folds)
+    report_counts_once(
+      batch.list(),
+      before.list(),
+      more,
+      (size << folds) + at,
+      size,
+      size + i,
+      folds,
+    )
   }
 }
