@@ -74,8 +74,10 @@ pub inline fn Batch.add(edit self, at: Int, index: Int, block: Block) {
   spec before = (old self).list()
   spec first = (at & -block_size) + index * block_size
 
-  proved require not seconds.has_sum_above(before, values(block), first, u16.max_value())
-  claim seconds.is_sum(@list(), before, values(block), first)
+  claim if not seconds.has_sum_above(before, values(block), first, u16.max_value()) {
+    seconds.is_sum(@list(), before, values(block), first)
+  }
+
   claim @has_shape_of(old self)
 
   start = (at & -block_size) + index * block_size

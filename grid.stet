@@ -79,7 +79,18 @@ spec fn Grid.covers(self, needs: Needs) -> Bool {
   @start <= needs.low and needs.high <= @end and (@start - needs.origin) % @width == 0
 }
 
-spec fn Grid.meets(self, needs: Needs) -> Bool { @covers(needs) and @size <= needs.limit }
+pub spec fn Grid.meets(self, needs: Needs) -> Bool { @covers(needs) and @size <= needs.limit }
+
+// Whether every grid that meets the needs at a doubling of `width` holds this one, which meets them
+// too. If it's none, there's no such grid.
+pub spec fn is_finest(found: Grid?, needs: Needs, width: Int) -> Bool {
+  (found is none or (found is some(span) and span.meets(needs) and is_doubling(span.width, width)))
+    and every other: Grid {
+      if other.meets(needs) and is_doubling(other.width, width) {
+        found is some(span) and other.holds(span)
+      }
+    }
+}
 
 // Finds the finest grid that meets the needs, among those whose width is `width` doubled any number
 // of times. Returns none if there's no such grid within the range of levels.
@@ -96,6 +107,11 @@ pub fn finest_grid(needs: Needs, width: Width) -> Grid? {
     }
   }
 
+  claim is_finest(result, needs, width)
+  claim if result is some(found) {
+    needs.low < found.start + found.width and found.end - found.width < needs.high
+  }
+
   spec var done = 0
   var next: Int = width
   loop {
@@ -110,7 +126,16 @@ pub fn finest_grid(needs: Needs, width: Width) -> Grid? {
       doubling_gives_a_multiple(width, done, folds)
     }
 
+    prove every other: Grid {
+      if other.meets(needs) and is_doubling(other.width, width) {
+        is_doubling(other.width, next) and other.width % next == 0
+      }
+    } by {
+      is_at_least_as_coarse(other.width, width, done)
+    }
+
     found = try tightest_grid(needs, next)
+    proof unfold is_doubling(found.width, width)
     if found.size <= needs.limit { return found }
     next *= 2
     spec done += 1
@@ -121,6 +146,10 @@ pub fn finest_grid(needs: Needs, width: Width) -> Grid? {
 fn tightest_grid(needs: Needs, width: Int) -> Grid? {
   require 1 <= width <= 4 * max_level
   claim if result is some(found) { found.covers(needs) and found.width == width }
+  claim if result is some(found) {
+    needs.low < found.start + width and found.end - width < needs.high
+  }
+
   claim every other: Grid {
     if other.covers(needs) and other.width % width == 0 {
       result is some(found) and other.start <= found.start and found.end <= other.end

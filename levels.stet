@@ -5,7 +5,7 @@
 
 pub module
 
-part merging, adding, running, rules, laws, proofs/buckets, proofs/shares
+part merging, adding, running, rules, laws, proofs/buckets, proofs/shares, proofs/merges
 
 import ./batch { Batch }
 import ./blocks { Block, Parts, block_size }

@@ -33,6 +33,8 @@ MergeError is Shown {
 // Reports with no seconds are ignored.
 pub fn merge(reports: [Histogram], limit: Limit, origin: Level = 0) -> Histogram fails MergeError {
   claim if succeeds { result.size() <= limit }
+  claim if succeeds { result.is_merge_of(reports, limit, origin) }
+  claim if fails reason { reason.is_true_of(reports, limit, origin) }
 
   if reports.size > 2 * chunk_size and limit <= chunk_size {
     return merge_in_chunks(reports, limit, origin)
@@ -58,6 +60,8 @@ const chunk_size = 4096
 fn merge_in_chunks(reports: [Histogram], limit: Limit, origin: Level) -> Histogram
     fails MergeError {
   claim if succeeds { result.size() <= limit }
+  claim if succeeds { result.is_merge_of(reports, limit, origin) }
+  claim if fails reason { reason.is_true_of(reports, limit, origin) }
 
   chunks = parallel.filled_by(reports.size.ceil_div(chunk_size), index => {
     merge_any(reports.chunk_up_to(index, chunk_size), limit, origin)
@@ -65,18 +69,33 @@ fn merge_in_chunks(reports: [Histogram], limit: Limit, origin: Level) -> Histogr
     return merge_any(reports, limit, origin)
   }
 
-  merge_any(chunks, limit, origin) catch _ { merge_any(reports, limit, origin) }
+  proof chunks_stand_for_all(chunks, reports, chunks.size, limit, origin)
+  merged = merge_any(chunks, limit, origin) catch _ { return merge_any(reports, limit, origin) }
+  proof stand_ins_merge_alike(merged, chunks, reports, limit, origin)
+  merged
 }
 
 fn merge_any(reports: [Histogram], limit: Limit, origin: Level) -> Histogram fails MergeError {
   claim if succeeds { result.size() <= limit }
+  claim if succeeds { result.is_merge_of(reports, limit, origin) }
+  claim if fails reason { reason.is_true_of(reports, limit, origin) }
 
+  proof has_no_seconds(reports)
   found = survey(reports, origin) else return Histogram.empty()
   needs = Needs { low: found.low, high: found.high, origin, limit }
-  target = grid.finest_grid(needs, found.widest()) else fail :no_grid_fits
+  widest = found.widest()
+  finest = grid.finest_grid(needs, widest)
+  proof finest_by_survey(finest, reports, found, widest, needs)
+  target = finest else fail :no_grid_fits
+  prove all_line_up(reports, origin)
+  proof all_nest(target, reports, limit, origin)
   sums = add_up(reports, target, found)
+  spec list = sums.list()
+  proof sums_are_trimmed(list, reports, target)
   if sums.sum(0, target.size) != found.total { panic("a merge keeps every second") }
-  Histogram.of_sums(target, sums, found.total)
+  merged = Histogram.of_sums(target, sums, found.total)
+  proof has_the_sums(merged, list, reports)
+  merged
 }
 
 simd fn Histogram.of_sums(span: Grid, take sums: Counters, total: u64) -> Histogram {
@@ -116,15 +135,42 @@ fn Survey.narrowest(self) -> Width {
   width
 }
 
-fn Survey.widest(self) -> Width { @odd << (@powers.bit_width() - 1) }
+fn Survey.widest(self) -> Width {
+  proved require @odd % 2 == 1
+  claim @is_widest(result)
+
+  width: Width = @odd << (@powers.bit_width() - 1)
+  proof grid.doubling_adds_zeros(width, @odd, @powers.bit_width() - 1)
+  width
+}
 
 // Checks that the reports can be merged, without reading their counters. Returns none if none of
 // them has any seconds.
 simd fn survey(reports: [Histogram], origin: Level) -> Survey? fails MergeError {
+  claim if succeeds {
+    if result is some(found) {
+      found.describes(reports, reports.size, origin)
+    } else {
+      all_seconds(reports) == 0
+    }
+  }
+
+  claim if fails reason {
+    reason is not :no_grid_fits and reason.is_true_of(reports, 1, origin)
+  }
+
   first = try reports.find_where(report => report.total_seconds() != 0)
   model = reports[first].grid()
   var found = Survey { low: model.start, high: model.end, odd: odd_part(model.width) }
+  proof is_well_formed(reports[first])
+  proof grid.width_splits(model.width)
   for index, report in reports {
+    invariant found.describes(reports, index, origin) and found.odd == grid.odd_factor(model.width)
+
+    proof is_well_formed(report)
+    proof totals_grow(reports, index)
+    proof grid.doubling_by_parts(model.width, report.grid().width)
+    proof grid.doubling_by_parts(report.grid().width, model.width)
     match report.form {
       :packed(short) => found.include(short.grid(), short.total(), origin, first, index)
       :listed(listed) => if listed.total != 0 {
@@ -140,6 +186,34 @@ simd fn survey(reports: [Histogram], origin: Level) -> Survey? fails MergeError 
 // `first` and `index` are the positions of the first report that has seconds, and of this one.
 inline fn Survey.include(edit self, span: Grid, total: u64, origin: Level, first: Int, index: Int)
     fails MergeError {
+  spec was = old self
+  spec twos = span.width.trailing_zeros()
+
+  proved require @powers >= 0
+  claim if succeeds {
+    @includes(span, origin)
+      and @odd == was.odd
+      and @long_total == was.long_total
+      and @total == was.total + total
+      and @low == min(was.low, span.start)
+      and @high == max(was.high, span.end)
+      and @powers.bit_width() == max(was.powers.bit_width(), twos + 1)
+      and (was.powers == 0 or @powers.trailing_zeros() <= was.powers.trailing_zeros())
+  }
+
+  claim if fails reason {
+    match reason {
+      :incompatible_widths(a, b) =>
+        a == first and b == index and grid.odd_factor(span.width) != was.odd
+      :off_grid(at) => at == index and not span.lines_up_with(origin)
+      :too_many_seconds => was.total + total > u64.max_value()
+      :no_grid_fits => false
+    }
+  }
+
+  proof grid.width_splits(span.width)
+  proof grid.multiple_by_parts(span.start - origin, span.width)
+  proof one_more_power(@powers, twos)
   if odd_part(span.width) != @odd { fail :incompatible_widths(first, index) }
 
   power = span.width & -span.width

@@ -31,6 +31,68 @@ pub spec fn all_seconds_below(reports: [Histogram], level: Int) -> Int {
   reports.sum(report => report.seconds_below(level))
 }
 
+// Whether this is exactly what merging the reports should give.
+pub spec fn Histogram.is_merge_of(self, reports: [Histogram], limit: Int, origin: Int) -> Bool {
+  opaque
+
+  all_line_up(reports, origin)
+    and @total_seconds() == all_seconds(reports)
+    and (@size() == 0
+      or (is_finest_for(@grid(), reports, limit, origin) and @has_the_seconds_of(reports)))
+}
+
+// Whether the seconds below each of its edges are the ones that the reports have there.
+pub spec fn Histogram.has_the_seconds_of(self, reports: [Histogram]) -> Bool {
+  every i in 0..@size() + 1 {
+    @seconds_below(@edge(i)) == all_seconds_below(reports, @edge(i))
+  }
+}
+
+pub spec fn all_line_up(reports: [Histogram], origin: Int) -> Bool {
+  every report in reports { report.size() == 0 or report.grid().lines_up_with(origin) }
+}
+
+// Whether a merge could use this grid.
+spec fn has_room_for(span: Grid, reports: [Histogram], limit: Int, origin: Int) -> Bool {
+  span.size <= limit
+    and span.lines_up_with(origin)
+    and every report in reports { report.size() == 0 or span.holds(report.grid()) }
+}
+
+// Whether a merge could use this grid, and none that's finer or has a smaller range.
+spec fn is_finest_for(span: Grid, reports: [Histogram], limit: Int, origin: Int) -> Bool {
+  has_room_for(span, reports, limit, origin) and every other: Grid {
+    if has_room_for(other, reports, limit, origin) { other.holds(span) }
+  }
+}
+
+// Whether the reports can be merged exactly.
+pub spec fn can_merge(reports: [Histogram], limit: Int, origin: Int) -> Bool {
+  all_line_up(reports, origin)
+    and all_seconds(reports) <= u64.max_value()
+    and (all_seconds(reports) == 0 or any span: Grid { has_room_for(span, reports, limit, origin) })
+}
+
+// Whether what this refusal says about the reports is true.
+pub spec fn MergeError.is_true_of(self, reports: [Histogram], limit: Int, origin: Int) -> Bool {
+  opaque
+
+  match self {
+    :incompatible_widths(first, second) => reports.get(first) is some(a)
+      and reports.get(second) is some(b)
+      and a.size() > 0
+      and b.size() > 0
+      and not grid.is_doubling(a.width(), b.width())
+      and not grid.is_doubling(b.width(), a.width())
+    :off_grid(index) => reports.get(index) is some(report)
+      and report.size() > 0
+      and not report.grid().lines_up_with(origin)
+    :too_many_seconds => all_seconds(reports) > u64.max_value()
+    :no_grid_fits => all_seconds(reports) > 0
+      and every span: Grid { not has_room_for(span, reports, limit, origin) }
+  }
+}
+
 // Whether this is the histogram of some readings, each of which is the level during one second.
 pub spec fn Histogram.describes(self, readings: [Int]) -> Bool {
   (every level in readings { @edge(0) <= level < @edge(@size()) }) and every i in 0..@size() {

@@ -9,10 +9,14 @@ part of levels
 pub simd fn Histogram.add(edit self, report: Histogram, limit: Limit, origin: Level = 0)
     fails MergeError {
   claim if succeeds { @size() <= limit }
+  claim if succeeds { @is_merge_of([old self, report], limit, origin) }
+  claim if fails reason { reason.is_true_of([old self, report], limit, origin) }
   claim if fails { self == old self }
 
   if edit @form is :listed(total) and total.place(report, limit, origin) is some(placement) {
     total.add(report, placement)
+    proof is_well_formed(report)
+    proof stays_on_its_grid(self, old self, report, [old self, report], limit, origin)
     return
   }
 
@@ -27,7 +31,10 @@ simd fn merge_pair(
   limit: Limit,
   origin: Level,
 ) -> Histogram fails MergeError {
+  proved require pair == [total, report] or pair == [report, total]
   claim if succeeds { result.size() <= limit }
+  claim if succeeds { result.is_merge_of(pair, limit, origin) }
+  claim if fails reason { reason.is_true_of(pair, limit, origin) }
 
   if total.form is :listed(listed) and listed.place(report, limit, origin) is some(placement) {
     var sum = Listed {
@@ -39,7 +46,10 @@ simd fn merge_pair(
     }
 
     sum.add(report, placement)
-    return Histogram { form: :listed(sum) }
+    merged = Histogram { form: :listed(sum) }
+    proof is_well_formed(report)
+    proof stays_on_its_grid(merged, total, report, pair, limit, origin)
+    return merged
   }
 
   merge_any(pair, limit, origin)

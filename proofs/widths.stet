@@ -139,3 +139,18 @@ pub proof fn edges_are_shared(wide: Grid, narrow: Grid, origin: Int) {
     )
   }
 }
+
+proof fn is_at_least_as_coarse(wide: Width, width: Width, done: Int) {
+  require 0 <= done < 62,
+    is_doubling(wide, width),
+    every folds in 0..done { wide != width << folds }
+  claim is_doubling(wide, width << done) and wide % (width << done) == 0
+
+  doubling_by_parts(wide, width)
+  folds = wide.trailing_zeros() - width.trailing_zeros()
+  prove folds >= done
+  doubling_gives_a_multiple(width, done, folds)
+  shift_of_sum(done, folds - done)
+  prove wide == (width << done) << (folds - done)
+  unfold is_doubling(wide, width << done)
+}

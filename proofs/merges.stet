@@ -1,0 +1,486 @@
+part of levels
+
+// Lemmas about the grid of a merge, and about merging in stages.
+
+// What a survey has found once it has seen the first `done` reports.
+spec fn Survey.describes(self, reports: [Histogram], done: Int, origin: Int) -> Bool {
+  0 <= done <= reports.size
+    and @total == all_seconds(reports[..done])
+    and @long_total == share_total(reports[..done], false)
+    and @odd % 2 == 1
+    and @powers >= 0
+    and (every i in 0..done {
+      reports[i].size() == 0 or @includes(reports[i].grid(), origin)
+    })
+    and (any report in reports { report.size() > 0 and report.start() == @low })
+    and (any report in reports { report.size() > 0 and report.grid().end == @high })
+    and (@powers == 0
+      or any report in reports { report.size() > 0 and @is_widest(report.grid().width) })
+}
+
+spec fn Survey.includes(self, span: Grid, origin: Int) -> Bool {
+  span.lines_up_with(origin)
+    and @low <= span.start
+    and span.end <= @high
+    and grid.odd_factor(span.width) == @odd
+    and @powers > 0
+    and @powers.trailing_zeros() <= span.width.trailing_zeros() < @powers.bit_width()
+}
+
+spec fn Survey.is_widest(self, width: Width) -> Bool {
+  @powers > 0
+    and grid.odd_factor(width) == @odd
+    and width.trailing_zeros() == @powers.bit_width() - 1
+}
+
+proof fn one_more_power(powers: Int, twos: Int) {
+  require 0 <= powers <= Int.max_value(), 0 <= twos <= 60
+
+  spec more = powers | (1 << twos)
+  claim more > 0
+  claim more.bit_width() == max(powers.bit_width(), twos + 1)
+  claim more.trailing_zeros() == if powers == 0 { twos } else { min(powers.trailing_zeros(), twos) }
+}
+
+proof fn totals_grow(reports: [Histogram], done: Int) {
+  require 0 <= done < reports.size
+
+  spec report = reports[done]
+  claim all_seconds(reports[..done + 1]) == all_seconds(reports[..done]) + report.total_seconds()
+  claim all_seconds(reports[..done + 1]) <= all_seconds(reports)
+  claim share_total(reports[..done + 1], false)
+    == share_total(reports[..done], false)
+      + if report.is_short() { 0 } else { report.total_seconds() }
+}
+
+proof fn has_no_seconds(reports: [Histogram]) {
+  claim (all_seconds(reports) == 0) == every report in reports { report.size() == 0 }
+  claim all_seconds(reports) >= 0
+
+  prove every report in reports { (report.total_seconds() == 0) == (report.size() == 0) } by {
+    is_well_formed(report)
+  }
+}
+
+// A grid has room for the reports exactly when it covers their range at a doubling of the widest.
+proof fn fits_by_survey(
+  span: Grid,
+  reports: [Histogram],
+  found: Survey,
+  widest: Width,
+  needs: Needs,
+) {
+  require found.describes(reports, reports.size, needs.origin), found.is_widest(widest)
+  require needs.low == found.low, needs.high == found.high
+  claim has_room_for(span, reports, needs.limit, needs.origin)
+    == (span.meets(needs) and grid.is_doubling(span.width, widest))
+
+  grid.doubling_by_parts(span.width, widest)
+  prove every report in reports {
+    grid.is_doubling(span.width, report.grid().width)
+      == (grid.odd_factor(span.width) == grid.odd_factor(report.grid().width)
+        and span.width.trailing_zeros() >= report.grid().width.trailing_zeros())
+  } by {
+    grid.doubling_by_parts(span.width, report.grid().width)
+  }
+}
+
+proof fn finest_by_survey(
+  target: Grid?,
+  reports: [Histogram],
+  found: Survey,
+  widest: Width,
+  needs: Needs,
+) {
+  require found.describes(reports, reports.size, needs.origin), found.is_widest(widest)
+  require needs.low == found.low, needs.high == found.high
+  require grid.is_finest(target, needs, widest)
+  claim if target is some(span) {
+    is_finest_for(span, reports, needs.limit, needs.origin)
+  } else {
+    every other: Grid { not has_room_for(other, reports, needs.limit, needs.origin) }
+  }
+
+  if target is some(span) { fits_by_survey(span, reports, found, widest, needs) }
+  prove every other: Grid {
+    if has_room_for(other, reports, needs.limit, needs.origin) {
+      target is some(span) and other.holds(span)
+    }
+  } by {
+    fits_by_survey(other, reports, found, widest, needs)
+  }
+}
+
+proof fn all_nest(target: Grid, reports: [Histogram], limit: Int, origin: Int) {
+  require has_room_for(target, reports, limit, origin), all_line_up(reports, origin)
+  claim every report in reports { report.nests_in(target) } by {
+    if report.size() > 0 { grid.edges_are_shared(target, report.grid(), origin) }
+  }
+}
+
+proof fn below_the_ends(reports: [Histogram], span: Grid, level: Int) {
+  require every report in reports { report.size() == 0 or span.holds(report.grid()) }
+  claim if level <= span.start { all_seconds_below(reports, level) == 0 }
+  claim if level >= span.end { all_seconds_below(reports, level) == all_seconds(reports) }
+
+  prove every report in reports {
+    (level > span.start or report.seconds_below(level) == 0)
+      and (level < span.end or report.seconds_below(level) == report.total_seconds())
+  } by {
+    is_well_formed(report)
+    below_is_within_total(report, level)
+  }
+}
+
+proof fn one_report_counts(reports: [Histogram], index: Int, level: Int) {
+  require 0 <= index < reports.size
+
+  spec report = reports[index]
+  claim all_seconds_below(reports, level) >= report.seconds_below(level)
+  claim all_seconds(reports) - all_seconds_below(reports, level)
+    >= report.total_seconds() - report.seconds_below(level)
+
+  prove every one in reports { 0 <= one.seconds_below(level) <= one.total_seconds() } by {
+    below_is_within_total(one, level)
+  }
+
+  sum_without(reports, index, one => one.seconds_below(level))
+  sum_without(reports, index, one => one.total_seconds())
+  sum_le(reports.without(index), one => one.seconds_below(level), one => one.total_seconds())
+}
+
+// The quietest report has seconds in a tight grid's first bucket, and the loudest in its last.
+proof fn sums_are_trimmed(sums: [u64], reports: [Histogram], target: Grid) {
+  require target.size >= 1, target.size <= sums.size, seconds.ends_by(sums, target.size)
+  require every report in reports { report.nests_in(target) }
+  require every i in 0..target.size + 1 {
+    sum_before(sums, i) == all_seconds_below(reports, target.edge(i))
+  }
+
+  require any report in reports {
+    report.size() > 0 and report.start() < target.start + target.width
+  }
+
+  require any report in reports {
+    report.size() > 0 and report.grid().end > target.end - target.width
+  }
+
+  claim seconds.is_trimmed(sums, target.size, all_seconds(reports))
+  claim sum_before(sums, target.size) == all_seconds(reports)
+
+  below_the_ends(reports, target, target.edge(target.size))
+  seconds.sums_stop(sums, target.size, target.size)
+  if reports.find_where(
+    report => report.size() > 0 and report.start() < target.start + target.width
+  ) is some(first) {
+    one_report_counts(reports, first, target.edge(1))
+    below_is_within_total(reports[first], target.edge(1))
+    prove sum_before(sums, 1) > 0
+  }
+
+  if reports.find_where(
+    report => report.size() > 0 and report.grid().end > target.end - target.width
+  ) is some(last) {
+    one_report_counts(reports, last, target.edge(target.size - 1))
+    reaches_the_last_bucket(reports[last], target)
+    prove sum_before(sums, target.size - 1) < sum_before(sums, target.size)
+  }
+}
+
+proof fn reaches_the_last_bucket(report: Histogram, target: Grid) {
+  require report.size() > 0,
+    report.nests_in(target),
+    target.size >= 1,
+    report.grid().end > target.end - target.width
+  claim report.seconds_below(target.edge(target.size - 1)) < report.total_seconds()
+
+  folds = target.width.trailing_zeros() - report.grid().width.trailing_zeros()
+  at = (report.start() - target.start) / report.width()
+  is_well_formed(report)
+  is_placed(report, target, at, folds)
+  last = ((target.size - 1) << folds) - at
+  prove report.edge(last) == target.end - target.width
+  prove last < report.size()
+  seconds.sums_grow(report.list(), last, report.size() - 1)
+}
+
+proof fn has_the_sums(merged: Histogram, sums: [u64], reports: [Histogram]) {
+  require every i in 0..merged.size() { merged.count(i) == count_at(sums, i) }
+  require every i in 0..merged.size() + 1 {
+    sum_before(sums, i) == all_seconds_below(reports, merged.grid().edge(i))
+  }
+
+  claim merged.has_the_seconds_of(reports)
+
+  prove every i in 0..merged.size() + 1 {
+    merged.seconds_below(merged.edge(i)) == all_seconds_below(reports, merged.edge(i))
+  } by {
+    below_an_edge(merged, i)
+    seconds.sums_of_part(sums, merged.list(), 0, i)
+    prove merged.edge(i) == merged.grid().edge(i)
+  }
+}
+
+// A total whose grid has room for a report is on the finest grid for the two.
+proof fn stays_on_its_grid(
+  sum: Histogram,
+  total: Histogram,
+  report: Histogram,
+  pair: [Histogram],
+  limit: Int,
+  origin: Int,
+) {
+  spec span = total.grid()
+
+  require pair.size == 2,
+    (pair[0] == total and pair[1] == report) or (pair[0] == report and pair[1] == total)
+  require report.size() > 0, report.nests_in(span), span.size <= limit, span.lines_up_with(origin)
+  require sum.grid() == span, sum.total_seconds() == total.total_seconds() + report.total_seconds()
+  require every i in 0..span.size + 1 {
+    sum_before(sum.list(), i) == sum_before(total.list(), i) + report.seconds_below(span.edge(i))
+  }
+
+  claim sum.is_merge_of(pair, limit, origin)
+
+  is_well_formed(total)
+  is_well_formed(report)
+  is_well_formed(sum)
+  prove span.size > 0
+  prove pair == [pair[0], pair[1]]
+  grid.edges_are_shared(span, report.grid(), origin)
+  grid.doubling_by_parts(span.width, span.width)
+  prove every i in 0..span.size + 1 {
+    sum_before(sum.list(), i) == all_seconds_below(pair, span.edge(i))
+  } by {
+    below_an_edge(total, i)
+    prove total.edge(i) == span.edge(i)
+  }
+
+  has_the_sums(sum, sum.list(), pair)
+  prove is_finest_for(span, pair, limit, origin)
+  prove all_line_up(pair, origin)
+  prove all_seconds(pair) == sum.total_seconds()
+  unfold sum.is_merge_of(pair, limit, origin)
+}
+
+// Whether merging some parts can't be told from merging the reports.
+spec fn stands_for(parts: [Histogram], reports: [Histogram], limit: Int, origin: Int) -> Bool {
+  opaque
+
+  all_seconds(parts) == all_seconds(reports)
+    and all_line_up(parts, origin) == all_line_up(reports, origin)
+    and every span: Grid { agree_on(span, parts, reports, limit, origin) }
+}
+
+spec fn agree_on(
+  span: Grid,
+  parts: [Histogram],
+  reports: [Histogram],
+  limit: Int,
+  origin: Int,
+) -> Bool {
+  has_room_for(span, parts, limit, origin) == has_room_for(span, reports, limit, origin)
+    and (not has_room_for(span, reports, limit, origin) or every i in 0..span.size + 1 {
+      all_seconds_below(parts, span.edge(i)) == all_seconds_below(reports, span.edge(i))
+    })
+}
+
+proof fn agrees_at_any_edge(
+  merged: Histogram,
+  reports: [Histogram],
+  limit: Int,
+  origin: Int,
+  bucket: Int,
+) {
+  require merged.is_merge_of(reports, limit, origin)
+  claim merged.seconds_below(merged.edge(bucket)) == all_seconds_below(reports, merged.edge(bucket))
+
+  unfold merged.is_merge_of(reports, limit, origin)
+  is_well_formed(merged)
+  has_no_seconds(reports)
+  below_is_within_total(merged, merged.edge(bucket))
+  below_the_ends(reports, merged.grid(), merged.edge(bucket))
+  prove if bucket <= 0 { merged.edge(bucket) <= merged.grid().start }
+  prove if bucket >= merged.size() { merged.edge(bucket) >= merged.grid().end }
+}
+
+proof fn agrees_on_a_coarser_grid(
+  merged: Histogram,
+  reports: [Histogram],
+  limit: Int,
+  origin: Int,
+  span: Grid,
+) {
+  require merged.is_merge_of(reports, limit, origin)
+  claim agree_on(span, [merged], reports, limit, origin)
+
+  unfold merged.is_merge_of(reports, limit, origin)
+  is_well_formed(merged)
+  has_no_seconds(reports)
+  if merged.size() == 0 {
+    prove every i in 0..span.size + 1 {
+      all_seconds_below([merged], span.edge(i)) == all_seconds_below(reports, span.edge(i))
+    } by {
+      below_is_within_total(merged, span.edge(i))
+      all_below_is_within_total(reports, span.edge(i))
+    }
+  } else {
+    if span.holds(merged.grid()) {
+      prove every report in reports { report.size() == 0 or span.holds(report.grid()) } by {
+        if report.size() > 0 {
+          grid.doublings_chain(span.width, merged.grid().width, report.grid().width)
+        }
+      }
+    }
+
+    if has_room_for(span, reports, limit, origin) {
+      prove span.holds(merged.grid())
+      grid.edges_are_shared(span, merged.grid(), origin)
+      folds = span.width.trailing_zeros() - merged.grid().width.trailing_zeros()
+      at = (merged.start() - span.start) / merged.width()
+      is_placed(merged, span, at, folds)
+      prove every i in 0..span.size + 1 {
+        all_seconds_below([merged], span.edge(i)) == all_seconds_below(reports, span.edge(i))
+      } by {
+        prove span.edge(i) == merged.edge((i << folds) - at)
+        agrees_at_any_edge(merged, reports, limit, origin, (i << folds) - at)
+      }
+    }
+  }
+}
+
+proof fn all_below_is_within_total(reports: [Histogram], level: Int) {
+  claim 0 <= all_seconds_below(reports, level) <= all_seconds(reports)
+
+  prove every one in reports { 0 <= one.seconds_below(level) <= one.total_seconds() } by {
+    below_is_within_total(one, level)
+  }
+}
+
+proof fn merge_stands_for_its_reports(
+  merged: Histogram,
+  reports: [Histogram],
+  limit: Int,
+  origin: Int,
+) {
+  require merged.is_merge_of(reports, limit, origin)
+  claim stands_for([merged], reports, limit, origin)
+
+  prove every span: Grid { agree_on(span, [merged], reports, limit, origin) } by {
+    agrees_on_a_coarser_grid(merged, reports, limit, origin, span)
+  }
+
+  is_well_formed(merged)
+  unfold merged.is_merge_of(reports, limit, origin)
+  unfold stands_for([merged], reports, limit, origin)
+}
+
+proof fn stand_ins_join(
+  a: [Histogram],
+  for_a: [Histogram],
+  b: [Histogram],
+  for_b: [Histogram],
+  limit: Int,
+  origin: Int,
+) {
+  require stands_for(a, for_a, limit, origin), stands_for(b, for_b, limit, origin)
+  claim stands_for(a + b, for_a + for_b, limit, origin)
+
+  unfold stands_for(a, for_a, limit, origin)
+  unfold stands_for(b, for_b, limit, origin)
+  prove every span: Grid { agree_on(span, a + b, for_a + for_b, limit, origin) } by {
+    prove agree_on(span, a, for_a, limit, origin) and agree_on(span, b, for_b, limit, origin)
+    lists_join(span, a, b, limit, origin)
+    lists_join(span, for_a, for_b, limit, origin)
+  }
+
+  prove all_line_up(a + b, origin) == (all_line_up(a, origin) and all_line_up(b, origin))
+  prove all_line_up(for_a + for_b, origin)
+    == (all_line_up(for_a, origin) and all_line_up(for_b, origin))
+  unfold stands_for(a + b, for_a + for_b, limit, origin)
+}
+
+proof fn lists_join(span: Grid, a: [Histogram], b: [Histogram], limit: Int, origin: Int) {
+  claim has_room_for(span, a + b, limit, origin)
+    == (has_room_for(span, a, limit, origin) and has_room_for(span, b, limit, origin))
+  claim every i in 0..span.size + 1 {
+    all_seconds_below(a + b, span.edge(i))
+      == all_seconds_below(a, span.edge(i)) + all_seconds_below(b, span.edge(i))
+  }
+}
+
+proof fn stand_ins_merge_alike(
+  merged: Histogram,
+  parts: [Histogram],
+  reports: [Histogram],
+  limit: Int,
+  origin: Int,
+) {
+  require stands_for(parts, reports, limit, origin)
+  claim merged.is_merge_of(parts, limit, origin) == merged.is_merge_of(reports, limit, origin)
+
+  unfold stands_for(parts, reports, limit, origin)
+  prove agree_on(merged.grid(), parts, reports, limit, origin)
+  prove every span: Grid {
+    has_room_for(span, parts, limit, origin) == has_room_for(span, reports, limit, origin)
+  } by {
+    prove agree_on(span, parts, reports, limit, origin)
+  }
+
+  is_well_formed(merged)
+  prove is_finest_for(merged.grid(), parts, limit, origin)
+    == is_finest_for(merged.grid(), reports, limit, origin)
+  if has_room_for(merged.grid(), reports, limit, origin) {
+    prove every i in 0..merged.size() + 1 {
+      all_seconds_below(parts, merged.edge(i)) == all_seconds_below(reports, merged.edge(i))
+    } by {
+      prove merged.edge(i) == merged.grid().edge(i)
+    }
+  }
+
+  unfold merged.is_merge_of(parts, limit, origin)
+  unfold merged.is_merge_of(reports, limit, origin)
+}
+
+proof fn chunks_stand_for_all(
+  chunks: [Histogram],
+  reports: [Histogram],
+  count: Int,
+  limit: Int,
+  origin: Int,
+) {
+  require 0 <= count <= chunks.size, chunks.size * chunk_size < reports.size + chunk_size
+  require every k in 0..chunks.size { chunks[k].is_merge_of(chunk_of(reports, k), limit, origin) }
+  claim stands_for(chunks[..count], reports[..min(count * chunk_size, reports.size)], limit, origin)
+  decreases count
+
+  if count == 0 {
+    unfold stands_for(
+      chunks[..count],
+      reports[..min(count * chunk_size, reports.size)],
+      limit,
+      origin,
+    )
+  } else {
+    last = count - 1
+    chunks_stand_for_all(chunks, reports, last, limit, origin)
+    merge_stands_for_its_reports(chunks[last], chunk_of(reports, last), limit, origin)
+    stand_ins_join(
+      chunks[..last],
+      reports[..last * chunk_size],
+      [chunks[last]],
+      chunk_of(reports, last),
+      limit,
+      origin,
+    )
+    prove chunks[..count] == chunks[..last] + [chunks[last]]
+    prove reports[..min(count * chunk_size, reports.size)]
+      == reports[..last * chunk_size] + chunk_of(reports, last)
+  }
+}
+
+spec fn chunk_of(reports: [Histogram], index: Int) -> [Histogram] {
+  require 0 <= index, index * chunk_size <= reports.size
+
+  reports[index * chunk_size..min((index + 1) * chunk_size, reports.size)]
+}
