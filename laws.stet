@@ -2,6 +2,96 @@ part of levels
 
 // What a user relies on, in terms of the levels that were really heard, or of several calls.
 
+// No second is lost, made up or moved: a merge is the histogram of all that its reports heard.
+pub proof fn each_second_is_in_its_bucket(
+  reports: [Histogram],
+  heard: [List<Int>],
+  limit: Limit,
+  origin: Level,
+) {
+  require heard.size == reports.size, every i, report in reports { report.describes(heard[i]) }
+  claim if merge(reports, limit, origin) returns merged {
+    merged.describes(heard.flat_map(readings => readings))
+  }
+
+  if merge(reports, limit, origin) returns merged {
+    describes_all(merged, reports, heard, limit, origin)
+  }
+}
+
+// The same reports in another order give the same buckets, or are refused too.
+pub proof fn order_doesnt_matter(
+  reports: [Histogram],
+  shuffled: [Histogram],
+  limit: Limit,
+  origin: Level,
+) {
+  require is_permutation(shuffled, reports)
+  claim can_merge(shuffled, limit, origin) == can_merge(reports, limit, origin)
+  claim if merge(reports, limit, origin) returns merged
+      and merge(shuffled, limit, origin) returns other {
+    other.has_the_buckets_of(merged)
+  }
+
+  any_order_stands_in(shuffled, reports, limit, origin)
+  stand_ins_give_the_same(shuffled, reports, limit, origin)
+}
+
+// So do the reports with the merge of a group in place of that group.
+pub proof fn grouping_doesnt_matter(
+  reports: [Histogram],
+  from: Size,
+  to: Size,
+  group: Histogram,
+  staged: [Histogram],
+  limit: Limit,
+  origin: Level,
+) {
+  require from <= to <= reports.size, group.is_merge_of(reports[from..to], limit, origin)
+  require staged == reports[..from] + [group] + reports[to..]
+  claim can_merge(staged, limit, origin) == can_merge(reports, limit, origin)
+  claim if merge(reports, limit, origin) returns merged
+      and merge(staged, limit, origin) returns other {
+    other.has_the_buckets_of(merged)
+  }
+
+  a_group_stands_in(group, reports, from, to, limit, origin)
+  stand_ins_give_the_same(staged, reports, limit, origin)
+}
+
+// A group is only refused if all the reports would be.
+pub proof fn any_group_can_be_merged(
+  reports: [Histogram],
+  from: Size,
+  to: Size,
+  limit: Limit,
+  origin: Level,
+) {
+  require from <= to <= reports.size, can_merge(reports, limit, origin)
+  claim can_merge(reports[from..to], limit, origin)
+
+  prove 0 <= all_seconds(reports[from..to]) <= all_seconds(reports)
+  prove every span: Grid {
+    if has_room_for(span, reports, limit, origin) {
+      has_room_for(span, reports[from..to], limit, origin)
+    }
+  }
+}
+
+// `merge` and `add` both claim `is_merge_of`, and it allows only one answer, so the two agree.
+pub proof fn there_is_one_merge(
+  a: Histogram,
+  b: Histogram,
+  reports: [Histogram],
+  limit: Int,
+  origin: Int,
+) {
+  require a.is_merge_of(reports, limit, origin), b.is_merge_of(reports, limit, origin)
+  claim a.has_the_buckets_of(b)
+
+  merges_are_alike(a, b, reports, limit, origin)
+}
+
 // The true time at or above a threshold is within the bounds.
 pub proof fn time_is_within_its_bounds(report: Histogram, readings: [Int], threshold: Int) {
   require report.describes(readings)

@@ -32,6 +32,7 @@ MergeError is Shown {
 // Bucket edges are a whole number of buckets away from `origin`, in the result and in each report.
 // Reports with no seconds are ignored.
 pub fn merge(reports: [Histogram], limit: Limit, origin: Level = 0) -> Histogram fails MergeError {
+  claim succeeds == can_merge(reports, limit, origin)
   claim if succeeds { result.size() <= limit }
   claim if succeeds { result.is_merge_of(reports, limit, origin) }
   claim if fails reason { reason.is_true_of(reports, limit, origin) }

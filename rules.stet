@@ -48,6 +48,12 @@ pub spec fn Histogram.has_the_seconds_of(self, reports: [Histogram]) -> Bool {
   }
 }
 
+pub spec fn Histogram.has_the_buckets_of(self, other: Histogram) -> Bool {
+  @size() == other.size()
+    and (@size() == 0 or (@start() == other.start() and @width() == other.width()))
+    and every i in 0..@size() { @count(i) == other.count(i) }
+}
+
 pub spec fn all_line_up(reports: [Histogram], origin: Int) -> Bool {
   every report in reports { report.size() == 0 or report.grid().lines_up_with(origin) }
 }
@@ -68,6 +74,8 @@ spec fn is_finest_for(span: Grid, reports: [Histogram], limit: Int, origin: Int)
 
 // Whether the reports can be merged exactly.
 pub spec fn can_merge(reports: [Histogram], limit: Int, origin: Int) -> Bool {
+  opaque
+
   all_line_up(reports, origin)
     and all_seconds(reports) <= u64.max_value()
     and (all_seconds(reports) == 0 or any span: Grid { has_room_for(span, reports, limit, origin) })

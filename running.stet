@@ -8,6 +8,7 @@ part of levels
 // it fails, the total is left as it was.
 pub simd fn Histogram.add(edit self, report: Histogram, limit: Limit, origin: Level = 0)
     fails MergeError {
+  claim succeeds == can_merge([old self, report], limit, origin)
   claim if succeeds { @size() <= limit }
   claim if succeeds { @is_merge_of([old self, report], limit, origin) }
   claim if fails reason { reason.is_true_of([old self, report], limit, origin) }

@@ -484,3 +484,218 @@ spec fn chunk_of(reports: [Histogram], index: Int) -> [Histogram] {
 
   reports[index * chunk_size..min((index + 1) * chunk_size, reports.size)]
 }
+
+proof fn a_merge_was_possible(merged: Histogram, reports: [Histogram], limit: Int, origin: Int) {
+  require merged.is_merge_of(reports, limit, origin)
+
+  about merged.is_merge_of(reports, limit, origin), can_merge(reports, limit, origin)
+  claim can_merge(reports, limit, origin)
+
+  is_well_formed(merged)
+  unfold merged.is_merge_of(reports, limit, origin)
+}
+
+proof fn a_refusal_was_needed(reason: MergeError, reports: [Histogram], limit: Int, origin: Int) {
+  require reason.is_true_of(reports, limit, origin)
+
+  about reason.is_true_of(reports, limit, origin), can_merge(reports, limit, origin)
+  claim not can_merge(reports, limit, origin)
+
+  unfold reason.is_true_of(reports, limit, origin)
+  has_no_seconds(reports)
+  if reason is :incompatible_widths(first, second) {
+    a = reports[first].grid()
+    b = reports[second].grid()
+    grid.doubling_by_parts(a.width, b.width)
+    grid.doubling_by_parts(b.width, a.width)
+    prove every span: Grid { not has_room_for(span, reports, limit, origin) } by {
+      grid.doubling_by_parts(span.width, a.width)
+      grid.doubling_by_parts(span.width, b.width)
+    }
+  }
+}
+
+proof fn merges_are_alike(
+  a: Histogram,
+  b: Histogram,
+  reports: [Histogram],
+  limit: Int,
+  origin: Int,
+) {
+  require a.is_merge_of(reports, limit, origin), b.is_merge_of(reports, limit, origin)
+  claim a.has_the_buckets_of(b)
+
+  is_well_formed(a)
+  is_well_formed(b)
+  unfold a.is_merge_of(reports, limit, origin)
+  unfold b.is_merge_of(reports, limit, origin)
+  if a.size() > 0 {
+    prove a.grid().holds(b.grid()) and b.grid().holds(a.grid())
+    grid.doubling_by_parts(a.grid().width, b.grid().width)
+    grid.doubling_by_parts(b.grid().width, a.grid().width)
+    prove a.grid() == b.grid()
+    prove every i in 0..a.size() + 1 { sum_before(a.list(), i) == sum_before(b.list(), i) } by {
+      below_an_edge(a, i)
+      below_an_edge(b, i)
+      prove a.edge(i) == b.edge(i)
+    }
+
+    prove every i in 0..a.size() { a.count(i) == b.count(i) } by {
+      prove sum_before(a.list(), i + 1) == sum_before(b.list(), i + 1)
+    }
+  }
+}
+
+proof fn stand_ins_give_the_same(
+  parts: [Histogram],
+  reports: [Histogram],
+  limit: Limit,
+  origin: Level,
+) {
+  require stands_for(parts, reports, limit, origin)
+  claim can_merge(parts, limit, origin) == can_merge(reports, limit, origin)
+  claim if merge(reports, limit, origin) returns merged
+      and merge(parts, limit, origin) returns other {
+    other.has_the_buckets_of(merged)
+  }
+
+  unfold stands_for(parts, reports, limit, origin)
+  prove every span: Grid {
+    has_room_for(span, parts, limit, origin) == has_room_for(span, reports, limit, origin)
+  } by {
+    prove agree_on(span, parts, reports, limit, origin)
+  }
+
+  if merge(reports, limit, origin) returns merged and merge(parts, limit, origin) returns other {
+    stand_ins_merge_alike(merged, parts, reports, limit, origin)
+    merges_are_alike(other, merged, parts, limit, origin)
+  }
+}
+
+proof fn any_order_stands_in(shuffled: [Histogram], reports: [Histogram], limit: Int, origin: Int) {
+  require is_permutation(shuffled, reports)
+  claim stands_for(shuffled, reports, limit, origin)
+
+  prove every span: Grid { agree_on(span, shuffled, reports, limit, origin) } by {
+    prove every i in 0..span.size + 1 {
+      all_seconds_below(shuffled, span.edge(i)) == all_seconds_below(reports, span.edge(i))
+    }
+  }
+
+  prove all_line_up(shuffled, origin) == all_line_up(reports, origin)
+
+  unfold stands_for(shuffled, reports, limit, origin)
+}
+
+proof fn a_group_stands_in(
+  group: Histogram,
+  reports: [Histogram],
+  from: Int,
+  to: Int,
+  limit: Int,
+  origin: Int,
+) {
+  require 0 <= from <= to <= reports.size, group.is_merge_of(reports[from..to], limit, origin)
+  claim stands_for(reports[..from] + [group] + reports[to..], reports, limit, origin)
+
+  front = reports[..from]
+  back = reports[to..]
+  any_order_stands_in(front, front, limit, origin)
+  any_order_stands_in(back, back, limit, origin)
+  merge_stands_for_its_reports(group, reports[from..to], limit, origin)
+  stand_ins_join(front, front, [group], reports[from..to], limit, origin)
+  stand_ins_join(front + [group], front + reports[from..to], back, back, limit, origin)
+  prove front + reports[from..to] + back == reports
+}
+
+proof fn heard_below_an_edge(report: Histogram, readings: [Int], target: Grid, bucket: Int) {
+  require report.describes(readings), report.nests_in(target), 0 <= bucket <= target.size
+  claim quieter(readings, target.edge(bucket)) == report.seconds_below(target.edge(bucket))
+
+  level = target.edge(bucket)
+  readings_below_a_level(report, readings, level)
+  if report.size() == 0 {
+    is_well_formed(report)
+    below_is_within_total(report, level)
+  } else {
+    folds = target.width.trailing_zeros() - report.grid().width.trailing_zeros()
+    at = (report.start() - target.start) / report.width()
+    is_placed(report, target, at, folds)
+    prove level == report.edge((bucket << folds) - at)
+    split_at(report, level - (report.width() - 1), (bucket << folds) - at)
+  }
+}
+
+proof fn all_heard_below_an_edge(
+  reports: [Histogram],
+  heard: [List<Int>],
+  target: Grid,
+  bucket: Int,
+) {
+  require heard.size == reports.size, 0 <= bucket <= target.size
+  require every i, report in reports { report.describes(heard[i]) and report.nests_in(target) }
+
+  spec all = heard.flat_map(readings => readings)
+  claim quieter(all, target.edge(bucket)) == all_seconds_below(reports, target.edge(bucket))
+  claim all.size == all_seconds(reports)
+
+  decreases reports.size
+
+  if reports.size > 0 {
+    last = reports.size - 1
+    all_heard_below_an_edge(reports[..last], heard[..last], target, bucket)
+    heard_below_an_edge(reports[last], heard[last], target, bucket)
+    readings_are_the_total(reports[last], heard[last])
+    prove all == heard[..last].flat_map(readings => readings) + heard[last]
+  }
+}
+
+proof fn describes_all(
+  merged: Histogram,
+  reports: [Histogram],
+  heard: [List<Int>],
+  limit: Int,
+  origin: Int,
+) {
+  require merged.is_merge_of(reports, limit, origin)
+  require heard.size == reports.size, every i, report in reports { report.describes(heard[i]) }
+
+  spec all = heard.flat_map(readings => readings)
+  claim merged.describes(all)
+
+  span = merged.grid()
+  unfold merged.is_merge_of(reports, limit, origin)
+  is_well_formed(merged)
+  has_no_seconds(reports)
+  if merged.size() > 0 { all_nest(span, reports, limit, origin) }
+  all_heard_below_an_edge(reports, heard, span, 0)
+  prove every i in 0..merged.size() + 1 {
+    quieter(all, merged.edge(i)) == sum_before(merged.list(), i)
+  } by {
+    all_heard_below_an_edge(reports, heard, span, i)
+    agrees_at_any_edge(merged, reports, limit, origin, i)
+    below_an_edge(merged, i)
+    prove merged.edge(i) == span.edge(i)
+  }
+
+  describes_by_edges(merged, all)
+}
+
+proof fn describes_by_edges(report: Histogram, readings: [Int]) {
+  require readings.size == report.total_seconds()
+  require every i in 0..report.size() + 1 {
+    quieter(readings, report.edge(i)) == sum_before(report.list(), i)
+  }
+
+  claim report.describes(readings)
+
+  is_well_formed(report)
+  prove quieter(readings, report.edge(0)) == 0
+    and quieter(readings, report.edge(report.size())) == readings.size
+  prove every i in 0..report.size() {
+    report.count(i) == readings.count(level => report.edge(i) <= level < report.edge(i + 1))
+  } by {
+    quieter_grows(readings, report.edge(i), report.edge(i + 1))
+    prove quieter(readings, report.edge(i + 1)) == sum_before(report.list(), i + 1)
+  }
+}
