@@ -56,6 +56,8 @@ pub simd fn Histogram.new<C: Counter>(start: Int, width: Int, counts: [C]) -> Hi
     fails ReportError {
   spec given = values(counts)
 
+  claim never panics
+
   // Each count is kept at its level, and only empty buckets are dropped.
   claim if succeeds {
     result.total_seconds() == given.sum()
@@ -183,6 +185,7 @@ pub fn Histogram.total_seconds(self) -> u64 {
 
 // The seconds in each bucket, from the quietest up.
 pub fn Histogram.counts(self) -> List<u64> {
+  claim never panics
   claim result.size == @size() and every i in 0..@size() { result[i] == @count(i) }
   claim result.sum() == @total_seconds()
   claim result.size == 0 or (result[0] != 0 and result[result.size - 1] != 0)
@@ -239,6 +242,8 @@ pub data TimeBounds { at_least: u64, at_most: u64 }
 // Bounds the time spent at or above a level. The two bounds differ by the seconds of the bucket
 // that the threshold falls inside, so they're equal if it's on an edge.
 pub fn Histogram.seconds_at_or_above(self, threshold: Int) -> TimeBounds {
+  claim never panics
+
   // The lower bound leaves out each bucket that starts below the threshold, and the upper one only
   // those whose highest level is below it.
   claim result.at_least == @total_seconds() - @seconds_below(threshold)
@@ -261,6 +266,8 @@ pub data LevelBounds { at_least: Level, below: Level }
 // Bounds the lowest level that at least this share of the seconds didn't exceed. Percentile 0 is
 // the quietest second, and 100 is the loudest. Returns none if there are no seconds.
 pub fn Histogram.percentile(self, percent: Percent) -> LevelBounds? {
+  claim never panics
+
   // The bounds are a bucket's edges. There are enough seconds below its top, and not below its
   // bottom.
   claim (result is none) == (@total_seconds() == 0)
