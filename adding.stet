@@ -7,12 +7,10 @@ part of levels
 // one of those, so they end up as small as they can be.
 fn add_up(reports: [Histogram], target: Grid, found: Survey) -> Counters {
   proved require can_add_up(reports, target, found.total), found.total == all_seconds(reports)
-  proved require found.long_total == share_total(reports, false), found.odd % 2 == 1
-  proved require is_within_folds(
-    reports,
-    target,
-    target.width.trailing_zeros() - found.powers.trailing_zeros(),
-  )
+  proved require found.long_total == share_total(reports, false),
+    found.suits(reports, target),
+    found.total > 0
+  claim never panics
   claim result.has_size(target.size)
   claim every i in 0..target.size + 1 {
     sum_before(result.list(), i) == all_seconds_below(reports, target.edge(i))
@@ -48,12 +46,16 @@ fn add_up(reports: [Histogram], target: Grid, found: Survey) -> Counters {
 
 // A batch has to be cleared and folded, which only pays for several reports that aren't far apart.
 fn is_worth_a_batch(reports: Size, folds: Int, target_size: Int, report_buckets: Int) -> Bool {
+  proved require 0 <= folds <= 60
+  claim if result { target_size << folds <= batch.max_size } by { cases folds }
+
   reports > 4 and target_size <= min(batch.max_size, 2048 + 4 * report_buckets) >> folds
 }
 
 // The sum of the short reports, which are each folded straight into it.
 simd fn add_up_one_by_one(reports: [Histogram], target: Grid, total: u64) -> Counters {
   proved require can_add_up(reports, target, total)
+  claim never panics
   claim is_share(result, reports, true, target)
 
   proof no_share(reports, true, target)
@@ -86,6 +88,8 @@ simd fn add_up_one_by_one(reports: [Histogram], target: Grid, total: u64) -> Cou
 // The sum of the short reports, in batches.
 fn add_up_in_batches(reports: [Histogram], target: Grid, folds: Size, total: u64) -> Counters {
   proved require can_add_up(reports, target, total), is_within_folds(reports, target, folds)
+  proved require folds <= 60, target.size << folds <= batch.max_size
+  claim never panics
   claim is_share(result, reports, true, target)
 
   var pending = Batch(target.size, folds)
@@ -118,6 +122,7 @@ simd fn fill_batch(edit pending: Batch, reports: [Histogram], target: Grid) -> S
     report.nests_in(target) and report.can_join(pending, target)
   }
 
+  claim never panics
   claim min(1, reports.size) <= result <= reports.size
   claim pending.has_shape_of(old pending) and pending.is_foldable()
   claim every i in 0..target.size + 1 {
@@ -169,6 +174,7 @@ inline fn Histogram.add_to_batch(
   proved require base == target.start - (target.end - target.start)
   proved require pending.is_foldable(), pending.result_size() == target.size
   proved require total_of(pending.list()) + @total_seconds() <= u16.max_value()
+  claim never panics
   claim pending.has_shape_of(before) and pending.is_foldable()
   claim total_of(pending.list()) == total_of(before.list()) + @total_seconds()
   claim every i in 0..target.size + 1 {
@@ -190,7 +196,9 @@ inline fn Histogram.add_to_batch(
 inline fn Histogram.add_blocks_to(self, edit pending: Batch, at: Int) {
   spec before = (old pending).list()
 
+  proved require at + 5 * block_size <= before.size
   proved require @is_short(), 0 <= at, total_of(before) + @total_seconds() <= u16.max_value()
+  claim never panics
   claim pending.has_shape_of(old pending) and seconds.is_sum(pending.list(), before, @list(), at)
 
   proof is_well_formed(self)
@@ -213,11 +221,20 @@ inline fn Histogram.add_blocks_to(self, edit pending: Batch, at: Int) {
 // Reports of one width are added up before they're folded. `tallies[n]` covers the whole target at
 // the width that's n folds away from it, and in the end each tally is folded into the one before.
 fn add_up_long(reports: [Histogram], target: Grid, found: Survey) -> Counters {
-  proved require can_add_up(reports, target, found.total), found.odd % 2 == 1
+  proved require can_add_up(reports, target, found.total), found.suits(reports, target)
+  proved require share_total(reports, false) > 0
+  claim never panics
   claim is_share(result, reports, false, target)
 
   var deepest = folds_between(found.narrowest(), target.width)
-  while deepest > 0 and not is_worth_a_tally(deepest, target.size, found.buckets) { deepest -= 1 }
+  while deepest > 0 and not is_worth_a_tally(deepest, target.size, found.buckets) {
+    invariant 0 <= deepest <= 60 and target.size << deepest <= 2 * grid.max_level
+
+    proof seconds.shift_grows(target.size, deepest - 1, deepest)
+    deepest -= 1
+  }
+
+  prove target.size << deepest <= 4 * max_buckets
 
   var tallies = List<Counters?>.filled(deepest + 1, none)
   proof no_share(reports, false, target)
@@ -251,6 +268,7 @@ fn add_up_long(reports: [Histogram], target: Grid, found: Survey) -> Counters {
     at = buckets_in(long.start - target.start, long.width)
     proof is_next(reports, index, target, at, folds)
     if folds <= deepest {
+      proof seconds.shift_grows(target.size, folds, deepest)
       add_to(edit tallies, target.size, folds, long.counters, at, found.total)
     } else {
       runs = report.sums_of_runs(at, folds)
@@ -269,6 +287,8 @@ fn add_up_long(reports: [Histogram], target: Grid, found: Survey) -> Counters {
     fold_tally(edit tallies, proof_only(target.size), folds, found.total)
   }
 
+  proof share_ends_with_its_total(reports, false, target)
+  prove tallied(tallies, 1, target.size) == tally_before(tallies[0], target.size)
   tallies[0].take() else panic("some report is long")
 }
 
@@ -284,9 +304,13 @@ inline fn add_to(
   spec before = old tallies
 
   require folds < tallies.size
-  proved require are_tallies(tallies, size), more.is_tidy()
+  proved require folds <= 60, size << folds <= 4 * max_buckets
+  proved require are_tallies(tallies, size),
+    more.is_tidy(),
+    more.fits((size << folds).round_up(rows.lanes), at)
   proved require seconds.ends_by(more.list(), (size << folds) - at)
   proved require tallied(tallies, tallies.size, size) + total_of(more.list()) <= ceiling
+  claim never panics
   claim are_tallies(tallies, size)
   claim every i in 0..size + 1 {
     tallied(tallies, tallies.size, i)
@@ -318,10 +342,11 @@ inline fn add_to(
 inline fn fold_tally(edit tallies: [Counters?], size: ProofOnly<Int>, folds: Size, ceiling: u64) {
   spec before = old tallies
 
-  proved require size >= 0,
+  proved require size >= 1,
     folds + 1 < tallies.size,
     are_tallies(tallies, size),
     tallied(tallies, folds + 2, size) <= ceiling
+  claim never panics
   claim are_tallies(tallies, size)
   claim every i in 0..size + 1 {
     tallied(tallies, folds + 1, i) == tallied(before, folds + 2, i)
@@ -366,7 +391,8 @@ fn is_worth_a_tally(folds: Int, target_size: Int, report_buckets: Int) -> Bool {
 // one. Its first bucket is `at` of its own widths past the edge of some wide bucket.
 fn Histogram.sums_of_runs(self, at: Int, folds: Int) -> Counters {
   proved require 0 <= at <= 2 * grid.max_level, 0 <= folds <= 60, @size() >= 1
-  claim result.is_tidy()
+  claim never panics
+  claim result.has_size(((at + @size() - 1) >> folds) - (at >> folds) + 1)
     and seconds.is_folded(result.list(), @list(), at & ((1 << folds) - 1), folds)
 
   proof seconds.position_splits(at, folds)
@@ -378,6 +404,7 @@ fn Histogram.sums_of_runs(self, at: Int, folds: Int) -> Counters {
     @seconds_in(max(i * run - skipped, 0), min((i + 1) * run - skipped, @size()))
   })
 
+  prove sums.size == ((at + @size() - 1) >> folds) - (at >> folds) + 1 by { cases folds }
   folded = counters.narrowest(sums)
   proof runs_are_folded(self, sums, folded.list(), skipped, folds)
   folded
@@ -395,6 +422,7 @@ inline fn Histogram.add_short_to(self, edit sums: Counters, at: Size, folds: Siz
 
   proved require @is_short(), sums.is_tidy(), at + @size() <= before.size << folds
   proved require total_of(before) + @total_seconds() <= u64.max_value()
+  claim never panics
   claim sums.is_tidy() and sums.list().size == before.size
   claim total_of(sums.list()) == total_of(before) + @total_seconds()
   claim every i in 0..before.size + 1 {
@@ -434,6 +462,7 @@ inline fn Histogram.add_short_to(self, edit sums: Counters, at: Size, folds: Siz
 // A short report's counts with `shift` zeros in front.
 inline fn Histogram.shifted_parts(self, shift: blocks.Shift) -> Parts {
   proved require @is_short()
+  claim never panics
   claim every i in 0..5 * block_size { blocks.joined(result)[i] == @count(i - shift) }
 
   var parts = [blocks.zeros; 5]
@@ -458,12 +487,16 @@ inline fn add_parts(edit sums: Counters, parts: Parts, first: Size, end: Size) -
 
   proved require sums.is_tidy(), first < end <= min(before.size, first + 4 * block_size)
   proved require seconds.ends_by(more, end - first),
-    total_of(before) + total_of(more) <= u64.max_value()
+    total_of(before) + total_of(more) <= u64.max_value(),
+    total_of(more) <= u8.max_value()
+  claim never panics
   claim sums.is_tidy() and seconds.is_sum(sums.list(), before, more, first)
+  claim result == total_of(more)
 
   proof seconds.sums_are_within_totals(before, more, first, u64.max_value())
   var added = blocks.zeros, left = parts
   spec var done = 0
+  proof seconds.sums_stop(values(added), 0, 0)
   for next in first..end by block_size {
     invariant done >= 0 and next == first + done * block_size
     invariant sums.is_tidy() and sums.list().size == before.size
@@ -471,16 +504,19 @@ inline fn add_parts(edit sums: Counters, parts: Parts, first: Size, end: Size) -
       sums.list()[i] == before[i] + if i < next { count_at(more, i - first) } else { 0 }
     }
 
+    invariant total_of(values(added)) == sum_before(more, done * block_size)
     invariant every part in 0..4 - done { left[part] == parts[part + done] }
 
     prove done < 4 and left[0] == parts[done]
     prove every k in 0..block_size { left[0][k] == more[next - first + k] }
     sums.add_block(left[0], next)
-    for k in 0..block_size { added[k] = added[k] +% left[0][k] }
+    proof seconds.sums_of_part(more, values(left[0]), done * block_size, block_size)
+    proof seconds.sums_grow(more, 0, (done + 1) * block_size)
+    blocks.add_to(edit added, left[0])
     for index in 0..3 { left[index] = left[index + 1] }
     spec done += 1
   }
 
-  proof seconds.sum_is_bounded(values(added), block_size, 0xff)
+  proof seconds.sums_stop(more, end - first, done * block_size)
   rows.sum(added)
 }

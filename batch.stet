@@ -50,7 +50,8 @@ const group = block_size / 2
 
 // A batch for a result of `size` buckets, and reports that are up to `folds` folds away from it.
 pub fn Batch.new(size: Size, folds: Size) -> Batch {
-  proved require size >= 1
+  proved require size >= 1, folds <= 60, size << folds <= max_size
+  claim never panics
   claim result.is_foldable() and result.is_empty() and result.result_size() == size
   claim every fewer in 0..folds + 1 { result.reaches(fewer) }
 
@@ -92,6 +93,7 @@ pub simd fn Batch.folded(edit self) -> Counters {
   spec before = (old self).list()
 
   proved require @is_foldable()
+  claim never panics
   claim @has_shape_of(old self) and result.has_size(@size)
   claim every i in 0..@size + 1 { sum_before(result.list(), i) == (old self).seconds_before(i) }
 

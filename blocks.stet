@@ -133,6 +133,18 @@ pub inline fn folded(low: Block, high: Block) -> Block {
   sums
 }
 
+// Adds one block to another, lane by lane.
+pub inline fn add_to(edit sums: Block, more: Block) {
+  spec before = values(old sums)
+
+  proved require total_of(before) + total_of(values(more)) <= u8.max_value()
+  claim total_of(values(sums)) == total_of(before) + total_of(values(more))
+
+  proof seconds.sums_are_within_totals(before, values(more), 0, u8.max_value())
+  for k in 0..block_size { sums[k] = sums[k] +% more[k] }
+  proof seconds.sums_add(values(sums), before, values(more), 0, 0)
+}
+
 // A short report's counts, with up to a block of zeros in front.
 pub type Parts = [Block; 5]
 
@@ -170,6 +182,7 @@ pub inline fn fold_parts(edit parts: Parts) {
 pub inline fn try_add<C: Counter>(edit counts: [C], at: Size, block: Block) -> Bool {
   require at < counts.size
   proved require counts.size % rows.lanes == 0, seconds.ends_by(values(block), counts.size - at)
+  claim never panics
   claim if result {
     seconds.is_sum(values(counts), values(old counts), values(block), at)
   } else {

@@ -51,6 +51,11 @@ pub spec fn Counters.has_size(self, size: Int) -> Bool {
     and seconds.ends_by(@list(), size)
 }
 
+// Whether they have a row, and all of their rows fit in a list of this size from `at`'s row on.
+pub spec fn Counters.fits(self, size: Int, at: Int) -> Bool {
+  @list().size >= lanes and at - at % lanes + @list().size <= size
+}
+
 // Stores counts in the smallest counters that hold them all.
 pub simd fn narrowest<C: Counter>(counts: [C]) -> Counters {
   claim result.is_tidy() and result.list().size == counts.size.round_up(lanes)
@@ -165,7 +170,8 @@ pub inline fn Counters.add(edit self, more: Counters, at: Size, ceiling: u64) {
   spec before = (old self).list()
 
   proved require @is_tidy(), more.is_tidy(), seconds.ends_by(more.list(), before.size - at)
-  proved require total_of(before) + total_of(more.list()) <= ceiling
+  proved require total_of(before) + total_of(more.list()) <= ceiling, more.fits(before.size, at)
+  claim never panics
   claim @is_tidy() and seconds.is_sum(@list(), before, more.list(), at)
   claim every i in 0..before.size + 1 {
     sum_before(@list(), i) == sum_before(before, i) + sum_before(more.list(), i - at)
@@ -187,7 +193,9 @@ pub inline fn Counters.add(edit self, more: Counters, at: Size, ceiling: u64) {
 pub inline fn Counters.add_block(edit self, block: Block, at: Size) {
   spec before = (old self).list()
 
+  proved require at < before.size
   proved require @is_tidy(), seconds.has_room(@list(), values(block), at, u64.max_value())
+  claim never panics
   claim @is_tidy() and seconds.is_sum(@list(), before, values(block), at)
 
   while not @try_add_block(block, at) {
@@ -204,7 +212,9 @@ spec fn Counters.is_needed_for(self, more: [u64], at: Int) -> Bool {
 }
 
 inline fn Counters.try_add_block(edit self, block: Block, at: Size) -> Bool {
+  proved require at < @list().size
   proved require @list().size % lanes == 0, seconds.ends_by(values(block), @list().size - at)
+  claim never panics
   claim @bits() == (old self).bits()
   claim if result {
     seconds.is_sum(@list(), (old self).list(), values(block), at)
@@ -221,8 +231,9 @@ inline fn Counters.try_add_block(edit self, block: Block, at: Size) -> Bool {
 }
 
 simd fn Counters.try_add(edit self, more: Counters, at: Size, ceiling: u64) -> Bool {
-  proved require @list().size % lanes == 0, more.is_tidy()
+  proved require @list().size % lanes == 0, more.is_tidy(), more.fits(@list().size, at)
   proved require seconds.has_room(@list(), more.list(), at, ceiling)
+  claim never panics
   claim @bits() == (old self).bits()
   claim if result {
     seconds.is_sum(@list(), (old self).list(), more.list(), at)
@@ -239,9 +250,11 @@ simd fn Counters.try_add(edit self, more: Counters, at: Size, ceiling: u64) -> B
 }
 
 inline fn Counters.try_add_to<C: Counter>(self, edit to: [C], at: Size, ceiling: u64) -> Bool {
+  proved require @fits(to.size, at)
   proved require to.size % lanes == 0,
     @is_tidy(),
     seconds.has_room(values(to), @list(), at, ceiling)
+  claim never panics
   claim if result {
     seconds.is_sum(values(to), values(old to), @list(), at)
   } else {
@@ -258,6 +271,7 @@ inline fn Counters.try_add_to<C: Counter>(self, edit to: [C], at: Size, ceiling:
 
 simd fn Counters.widened(self) -> Counters {
   proved require @list().size % lanes == 0, self is not :bits64(_)
+  claim never panics
   claim result.bits() == 2 * @bits() and result.list() == @list()
 
   match self {
@@ -272,6 +286,7 @@ simd fn Counters.widened(self) -> Counters {
 // has to fit in 64 bits.
 pub simd fn Counters.folded(self) -> Counters {
   proved require @is_tidy(), total_of(@list()) <= u64.max_value()
+  claim never panics
   claim result.is_tidy() and result.list().size == (@list().size / 2).round_up(lanes)
   claim seconds.is_fold(result.list(), @list())
 

@@ -32,7 +32,9 @@ MergeError is Shown {
 // Bucket edges are a whole number of buckets away from `origin`, in the result and in each report.
 // Reports with no seconds are ignored.
 pub fn merge(reports: [Histogram], limit: Limit, origin: Level = 0) -> Histogram fails MergeError {
+  claim never panics except [too_large_for_memory]
   claim succeeds == can_merge(reports, limit, origin)
+  claim terminates
   claim if succeeds { result.size() <= limit }
   claim if succeeds { result.is_merge_of(reports, limit, origin) }
   claim if fails reason { reason.is_true_of(reports, limit, origin) }
@@ -60,13 +62,13 @@ const chunk_size = 4096
 // refused it starts again, so that the failure names the right reports.
 fn merge_in_chunks(reports: [Histogram], limit: Limit, origin: Level) -> Histogram
     fails MergeError {
+  proved require limit <= chunk_size
+  claim never panics except [too_large_for_memory]
   claim if succeeds { result.size() <= limit }
   claim if succeeds { result.is_merge_of(reports, limit, origin) }
   claim if fails reason { reason.is_true_of(reports, limit, origin) }
 
-  chunks = parallel.filled_by(reports.size.ceil_div(chunk_size), index => {
-    merge_any(reports.chunk_up_to(index, chunk_size), limit, origin)
-  }) catch _ {
+  chunks = merge_each_chunk(reports, limit, origin) catch _ {
     return merge_any(reports, limit, origin)
   }
 
@@ -76,33 +78,97 @@ fn merge_in_chunks(reports: [Histogram], limit: Limit, origin: Level) -> Histogr
   merged
 }
 
+fn merge_each_chunk(reports: [Histogram], limit: Limit, origin: Level) -> List<Histogram>
+    fails MergeError {
+  proved require limit <= chunk_size
+  claim never panics
+  claim if succeeds {
+    result.size == reports.size.ceil_div(chunk_size) and every index, chunk in result {
+      chunk.is_merge_of(chunk_of(reports, index), limit, origin)
+    }
+  }
+
+  parallel.filled_by(reports.size.ceil_div(chunk_size), index => {
+    merge_chunk(reports.chunk_up_to(index, chunk_size), limit, origin)
+  })
+}
+
+// Like `merge_any`, for a limit that's too small to need its test of the result's size.
+fn merge_chunk(reports: [Histogram], limit: Limit, origin: Level) -> Histogram fails MergeError {
+  proved require limit <= chunk_size
+  claim never panics
+  claim if succeeds { result.is_merge_of(reports, limit, origin) }
+
+  plan = plan_merge(reports, limit, origin) else return Histogram.empty()
+  plan.carry_out(reports)
+}
+
 fn merge_any(reports: [Histogram], limit: Limit, origin: Level) -> Histogram fails MergeError {
+  claim never panics except [too_large_for_memory]
   claim if succeeds { result.size() <= limit }
   claim if succeeds { result.is_merge_of(reports, limit, origin) }
   claim if fails reason { reason.is_true_of(reports, limit, origin) }
 
+  plan = plan_merge(reports, limit, origin) else return Histogram.empty()
+  if plan.target.size > max_buckets { too_large_for_memory() }
+  plan.carry_out(reports)
+}
+
+data Plan { found: Survey, target: Grid }
+
+// Checks the reports and picks their grid. Returns none if none of them has any seconds.
+inline fn plan_merge(reports: [Histogram], limit: Limit, origin: Level) -> Plan? fails MergeError {
+  claim never panics
+  claim if succeeds {
+    all_line_up(reports, origin)
+      and if result is some(plan) {
+        is_finest_for(plan.target, reports, limit, origin) and plan.is_for(reports)
+      } else {
+        all_seconds(reports) == 0
+      }
+  }
+
+  claim if fails reason { reason.is_true_of(reports, limit, origin) }
+
   proof has_no_seconds(reports)
-  found = survey(reports, origin) else return Histogram.empty()
+  found = try survey(reports, origin)
   needs = Needs { low: found.low, high: found.high, origin, limit }
+  proof has_a_widest(found, reports, origin)
   widest = found.widest()
   finest = grid.finest_grid(needs, widest)
   proof finest_by_survey(finest, reports, found, widest, needs)
   target = finest else fail :no_grid_fits
   prove all_line_up(reports, origin)
   proof all_nest(target, reports, limit, origin)
-  sums = add_up(reports, target, found)
+  proof survey_suits(found, reports, target, widest, origin)
+  Plan { found, target }
+}
+
+fn Plan.carry_out(self, reports: [Histogram]) -> Histogram {
+  proved require @is_for(reports), @target.size <= max_buckets
+  claim never panics
+  claim result.size() == @target.size and result.grid() == @target
+  claim result.total_seconds() == all_seconds(reports) and result.has_the_seconds_of(reports)
+
+  sums = add_up(reports, @target, @found)
   spec list = sums.list()
-  proof sums_are_trimmed(list, reports, target)
-  if sums.sum(0, target.size) != found.total { panic("a merge keeps every second") }
-  merged = Histogram.of_sums(target, sums, found.total)
+  proof sums_are_trimmed(list, reports, @target)
+  if sums.sum(0, @target.size) != @found.total { panic("a merge keeps every second") }
+  merged = Histogram.of_sums(@target, sums, @found.total)
   proof has_the_sums(merged, list, reports)
   merged
 }
+
+// No list is longer than this.
+const max_buckets = 1 << 48
+
+fn too_large_for_memory() -> never { panic("this merge has more buckets than memory could hold") }
 
 simd fn Histogram.of_sums(span: Grid, take sums: Counters, total: u64) -> Histogram {
   proved require span.size >= 1,
     sums.has_size(span.size),
     seconds.is_trimmed(sums.list(), span.size, total)
+  claim never panics
   claim result.size() == span.size and result.grid() == span and result.total_seconds() == total
   claim every i in 0..span.size { result.count(i) == sums.list()[i] }
 
@@ -116,7 +182,8 @@ simd fn Histogram.of_sums(span: Grid, take sums: Counters, total: u64) -> Histog
 }
 
 // What the reports that have any seconds come to, between them. Each of their widths is `odd` times
-// a power of two, and `powers` has a bit for each of those.
+// a power of two, and `powers` has a bit for each of those. `buckets` only decides which way of
+// adding them up is fastest, so it stops at `max_buckets`.
 data Survey {
   low: Level,
   high: Level,
@@ -128,16 +195,19 @@ data Survey {
 }
 
 fn Survey.narrowest(self) -> Width {
-  proved require @odd % 2 == 1
+  proved require @has_widths()
+  claim never panics
   claim result.trailing_zeros() == @powers.trailing_zeros()
 
+  proof seconds.shift_grows(@odd, @powers.trailing_zeros(), @powers.bit_width() - 1)
   width: Width = @odd << @powers.trailing_zeros()
   proof grid.doubling_adds_zeros(width, @odd, @powers.trailing_zeros())
   width
 }
 
 fn Survey.widest(self) -> Width {
-  proved require @odd % 2 == 1
+  proved require @has_widths()
+  claim never panics
   claim @is_widest(result)
 
   width: Width = @odd << (@powers.bit_width() - 1)
@@ -148,6 +218,7 @@ fn Survey.widest(self) -> Width {
 // Checks that the reports can be merged, without reading their counters. Returns none if none of
 // them has any seconds.
 simd fn survey(reports: [Histogram], origin: Level) -> Survey? fails MergeError {
+  claim never panics
   claim if succeeds {
     if result is some(found) {
       found.describes(reports, reports.size, origin)
@@ -190,10 +261,12 @@ inline fn Survey.include(edit self, span: Grid, total: u64, origin: Level, first
   spec was = old self
   spec twos = span.width.trailing_zeros()
 
-  proved require @powers >= 0
+  proved require @powers >= 0, 0 <= @buckets <= max_buckets
+  claim never panics
   claim if succeeds {
     @includes(span, origin)
       and @odd == was.odd
+      and 0 <= @buckets <= max_buckets
       and @long_total == was.long_total
       and @total == was.total + total
       and @low == min(was.low, span.start)
@@ -223,7 +296,7 @@ inline fn Survey.include(edit self, span: Grid, total: u64, origin: Level, first
   @low = min(@low, span.start)
   @high = max(@high, span.end)
   @powers |= power
-  @buckets += span.size
+  @buckets = min(@buckets + span.size, max_buckets)
   @total = @total.checked_add(total) else fail :too_many_seconds
 }
 

@@ -244,7 +244,9 @@ pub inline fn try_add<From: Counter, To: Counter>(
   spec more = values(from)
 
   proved require before.size % lanes == 0, from.size % lanes == 0
+  proved require from.size >= lanes, at - at % lanes + from.size <= before.size
   proved require not seconds.has_sum_above(before, more, at, ceiling)
+  claim never panics
   claim if result { seconds.is_sum(values(to), before, more, at) } else { to == old to }
   claim result
     or From.max_count > To.max_count
@@ -393,6 +395,7 @@ inline fn rotated<C: Counter>(counts: [C], shift: u8) -> [C; lanes] {
 // at least as wide as a `From`.
 pub inline fn try_fold<From: Counter, To: Counter>(counts: [From]) -> List<To>? {
   proved require counts.size % lanes == 0, From.max_count <= To.max_count
+  claim never panics
   claim if result is some(sums) {
     sums.size == (counts.size / 2).round_up(lanes) and seconds.is_fold(values(sums), values(counts))
   } else {

@@ -8,7 +8,9 @@ part of levels
 // it fails, the total is left as it was.
 pub simd fn Histogram.add(edit self, report: Histogram, limit: Limit, origin: Level = 0)
     fails MergeError {
+  claim never panics except [too_large_for_memory]
   claim succeeds == can_merge([old self, report], limit, origin)
+  claim terminates
   claim if succeeds { @size() <= limit }
   claim if succeeds { @is_merge_of([old self, report], limit, origin) }
   claim if fails reason { reason.is_true_of([old self, report], limit, origin) }
@@ -33,6 +35,7 @@ simd fn merge_pair(
   origin: Level,
 ) -> Histogram fails MergeError {
   proved require pair == [total, report] or pair == [report, total]
+  claim never panics except [too_large_for_memory]
   claim if succeeds { result.size() <= limit }
   claim if succeeds { result.is_merge_of(pair, limit, origin) }
   claim if fails reason { reason.is_true_of(pair, limit, origin) }
@@ -62,6 +65,7 @@ data Placement { at: Size, folds: Size }
 
 spec fn Placement.is_for(self, report: Histogram, span: Grid) -> Bool {
   report.is_short()
+    and @folds <= max_block_folds
     and report.nests_in(span)
     and @at * report.width() == report.start() - span.start
     and @folds == span.width.trailing_zeros() - report.grid().width.trailing_zeros()
@@ -70,6 +74,7 @@ spec fn Placement.is_for(self, report: Histogram, span: Grid) -> Bool {
 // Returns where `report` goes, if it's short and merging it would leave this grid as it is. Returns
 // none for anything else, which includes all that a merge would refuse.
 inline fn Listed.place(self, report: Histogram, limit: Limit, origin: Level) -> Placement? {
+  claim never panics
   claim if result is some(placement) {
     placement.is_for(report, @grid())
       and @size <= limit
@@ -96,6 +101,7 @@ inline fn Listed.add(edit self, report: Histogram, placement: Placement) {
   spec span = (old self).grid()
 
   proved require placement.is_for(report, span), @total + report.total_seconds() <= u64.max_value()
+  claim never panics
   claim @grid() == span and @total == old @total + report.total_seconds()
   claim every i in 0..span.size + 1 {
     sum_before(@counters.list(), i) == sum_before(before, i) + report.seconds_below(span.edge(i))

@@ -9,6 +9,7 @@ spec fn Survey.describes(self, reports: [Histogram], done: Int, origin: Int) -> 
     and @long_total == share_total(reports[..done], false)
     and @odd % 2 == 1
     and @powers >= 0
+    and 0 <= @buckets <= max_buckets
     and (every i in 0..done {
       reports[i].size() == 0 or @includes(reports[i].grid(), origin)
     })
@@ -31,6 +32,37 @@ spec fn Survey.is_widest(self, width: Width) -> Bool {
   @powers > 0
     and grid.odd_factor(width) == @odd
     and width.trailing_zeros() == @powers.bit_width() - 1
+}
+
+spec fn Survey.has_widths(self) -> Bool {
+  @odd % 2 == 1 and @powers > 0 and @odd << (@powers.bit_width() - 1) <= 2 * grid.max_level
+}
+
+// All that adding up the reports needs. The quietest and the loudest reach the target's end
+// buckets.
+spec fn Plan.is_for(self, reports: [Histogram]) -> Bool {
+  @target.size >= 1
+    and 0 < @found.total
+    and @found.total == all_seconds(reports)
+    and @found.long_total == share_total(reports, false)
+    and @found.suits(reports, @target)
+    and (every report in reports { report.nests_in(@target) })
+    and (any report in reports {
+      report.size() > 0 and report.start() < @target.start + @target.width
+    })
+    and (any report in reports {
+      report.size() > 0 and report.grid().end > @target.end - @target.width
+    })
+}
+
+proof fn has_a_widest(found: Survey, reports: [Histogram], origin: Int) {
+  require found.describes(reports, reports.size, origin)
+  claim found.has_widths()
+
+  if reports.first_where(report => report.size() > 0 and found.is_widest(report.grid().width))
+      is some(widest) {
+    grid.width_splits(widest.grid().width)
+  }
 }
 
 proof fn one_more_power(powers: Int, twos: Int) {
@@ -109,6 +141,29 @@ proof fn finest_by_survey(
   } by {
     fits_by_survey(other, reports, found, widest, needs)
   }
+}
+
+proof fn survey_suits(
+  found: Survey,
+  reports: [Histogram],
+  target: Grid,
+  widest: Width,
+  origin: Int,
+) {
+  require found.describes(reports, reports.size, origin),
+    found.has_widths(),
+    found.is_widest(widest)
+  require grid.is_doubling(target.width, widest)
+  claim found.suits(reports, target)
+
+  grid.doubling_by_parts(target.width, widest)
+  grid.width_splits(target.width)
+  twos = target.width.trailing_zeros()
+  folds = twos - found.powers.trailing_zeros()
+  prove 0 <= folds <= twos
+  seconds.shift_grows(target.size, folds, twos)
+  prove 1 << twos <= target.width
+  mul_monotonic(1 << twos, target.width, target.size)
 }
 
 proof fn all_nest(target: Grid, reports: [Histogram], limit: Int, origin: Int) {

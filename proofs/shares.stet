@@ -24,9 +24,19 @@ spec fn is_share(sums: Counters, reports: [Histogram], is_short: Bool, target: G
 }
 
 spec fn can_add_up(reports: [Histogram], target: Grid, total: Int) -> Bool {
-  target.size >= 1
+  1 <= target.size <= max_buckets
     and all_seconds(reports) <= total
     and every report in reports { report.nests_in(target) }
+}
+
+// Whether no report is narrower than the survey says, and the target's range suits that width.
+spec fn Survey.suits(self, reports: [Histogram], target: Grid) -> Bool {
+  @has_widths()
+    and 0 <= @buckets <= max_buckets
+    and 0 <= target.width.trailing_zeros() - @powers.trailing_zeros() <= 60
+    and target.size << (target.width.trailing_zeros() - @powers.trailing_zeros())
+      <= 2 * grid.max_level
+    and is_within_folds(reports, target, target.width.trailing_zeros() - @powers.trailing_zeros())
 }
 
 // Whether no report that has seconds takes more folds than this to get to the target's width.
@@ -98,6 +108,20 @@ proof fn share_is_within_total(reports: [Histogram], done: Int, is_short: Bool, 
   shares_make_the_whole(reports[..done], target, target.size)
 }
 
+proof fn share_ends_with_its_total(reports: [Histogram], is_short: Bool, target: Grid) {
+  require every report in reports { report.nests_in(target) }
+  claim share(reports, is_short, target, target.size) == share_total(reports, is_short)
+
+  prove every report in reports {
+    report.seconds_below(target.edge(target.size)) == report.total_seconds()
+  } by {
+    is_well_formed(report)
+    below_is_within_total(report, target.edge(target.size))
+  }
+
+  unfold share(reports, is_short, target, target.size)
+}
+
 // All that adding the next report to its share depends on.
 proof fn is_next(reports: [Histogram], done: Int, target: Grid, at: Int, folds: Int) {
   require 0 <= done < reports.size
@@ -144,6 +168,7 @@ proof fn runs_are_in_place(report: Histogram, runs: [u64], at: Int, folds: Int, 
     report.size() >= 1,
     at + report.size() <= size << folds
   require seconds.is_folded(runs, report.list(), at & ((1 << folds) - 1), folds)
+  claim at >> folds <= (at + report.size() - 1) >> folds < size by { cases folds }
   claim seconds.ends_by(runs, size - (at >> folds)) and total_of(runs) == report.total_seconds()
   claim every i in 0..size + 1 {
     sum_before(runs, i - (at >> folds)) == sum_before(report.list(), (i << folds) - at)
