@@ -74,6 +74,25 @@ test "thousands of reports are only folded as far as the limit needs" {
   expect merge(reports, limit - 1).width() == 2
 }
 
+// Equality compares what's stored, so each way of making a histogram has to store it alike.
+test "a merge equals the report with its buckets, on either side of each limit of packing" {
+  start = each(-8_388_608, -8_388_607, 0, 8_388_607, 8_388_608)
+  width = each(1, 65_535, 65_536)
+  for size in [2, 64, 65, 128, 129, 256, 257] {
+    for first in [2, 3, 4, 15, 16, 252, 253, 254, 255] {
+      var counts = List.filled(size, u8(0))
+      (counts[0], counts[size - 1]) = (u8(first), 1)
+      whole = Histogram(start, width, counts)
+      counts[0] -= 1
+      var total = Histogram(start, width, counts)
+      one_more = Histogram(start, width, [u8(1)])
+      expect merge([total, one_more], size, start) == whole
+      total.add(one_more, size, start)
+      expect total == whole
+    }
+  }
+}
+
 test "widths that don't differ by a power of two are refused" {
   reports = [Histogram.empty(), Histogram(0, 10, [u8(1)]), Histogram(0, each(15, 30, 2), [u8(1)])]
   expect merge(reports, 100) fails :incompatible_widths(1, 2)
