@@ -37,7 +37,6 @@ fn add_up(reports: [Histogram], target: Grid, found: Survey) -> Counters {
   if found.long_total > 0 {
     long = add_up_long(reports, target, found)
     proof total_is_at_the_end(sums, target.size)
-    proof total_is_at_the_end(long, target.size)
     sums.add(long, 0, found.total)
   }
 
@@ -93,12 +92,10 @@ fn add_up_in_batches(reports: [Histogram], target: Grid, folds: Size, total: u64
   claim is_share(result, reports, true, target)
 
   var pending = Batch(target.size, folds)
-  spec first = pending
   var done = fill_batch(edit pending, reports, target)
   var sums = pending.folded()
   while done < reports.size {
     invariant done <= reports.size and is_share(sums, reports[..done], true, target)
-    invariant pending.has_shape_of(first)
     decreases reports.size - done
 
     pending.clear()
@@ -106,7 +103,6 @@ fn add_up_in_batches(reports: [Histogram], target: Grid, folds: Size, total: u64
     more = pending.folded()
     proof shares_join(reports, done, count, target)
     proof share_is_within_total(reports, done + count, true, target)
-    proof total_is_at_the_end(sums, target.size)
     proof total_is_at_the_end(more, target.size)
     sums.add(more, 0, total)
     done += count
@@ -129,16 +125,15 @@ simd fn fill_batch(edit pending: Batch, reports: [Histogram], target: Grid) -> S
     pending.seconds_before(i) == share(reports[..result], true, target, i)
   }
 
-  proof no_share(reports, true, target)
   proof batch.empty_has_no_seconds(pending)
 
   // A report's place in the batch is its distance from here, in its own buckets.
   base = target.start - (target.end - target.start)
   var room: u64 = batch.max_seconds
   for done, report in reports {
+    // The batch has the short reports so far, and few enough seconds that no counter can wrap.
     invariant pending.has_shape_of(old pending) and pending.is_foldable()
     invariant total_of(pending.list()) + room == batch.max_seconds
-    invariant done > 0 or room == batch.max_seconds
     invariant every i in 0..target.size + 1 {
       pending.seconds_before(i) == share(reports[..done], true, target, i)
     }
@@ -161,6 +156,7 @@ simd fn fill_batch(edit pending: Batch, reports: [Histogram], target: Grid) -> S
   reports.size
 }
 
+// Adds a short report, whose grid is `span`, to a batch that has room for its seconds.
 inline fn Histogram.add_to_batch(
   self,
   edit pending: Batch,
@@ -193,6 +189,7 @@ inline fn Histogram.add_to_batch(
   proof batch.report_is_counted(pending, before, @list(), within, folds)
 }
 
+// Adds a short report's counts to the batch's counters from `at` on.
 inline fn Histogram.add_blocks_to(self, edit pending: Batch, at: Int) {
   spec before = (old pending).list()
 
@@ -230,7 +227,6 @@ fn add_up_long(reports: [Histogram], target: Grid, found: Survey) -> Counters {
   while deepest > 0 and not is_worth_a_tally(deepest, target.size, found.buckets) {
     invariant 0 <= deepest <= 60 and target.size << deepest <= 2 * grid.max_level
 
-    proof seconds.shift_grows(target.size, deepest - 1, deepest)
     deepest -= 1
   }
 
@@ -288,7 +284,6 @@ fn add_up_long(reports: [Histogram], target: Grid, found: Survey) -> Counters {
   }
 
   proof share_ends_with_its_total(reports, false, target)
-  prove tallied(tallies, 1, target.size) == tally_before(tallies[0], target.size)
   tallies[0].take() else panic("some report is long")
 }
 
@@ -320,9 +315,6 @@ inline fn add_to(
   proof tally_is_within(tallies, tallies.size, folds, size)
   edit tally = tallies[folds]
   if tally is none { tally = counters.zeros(size << folds) }
-  prove every j in 0..(size << folds) + 1 {
-    tally_before(tally, j) == tally_before(before[folds], j)
-  }
 
   if edit tally is some(sums) {
     proof total_is_at_the_end(sums, size << folds)
@@ -361,7 +353,6 @@ inline fn fold_tally(edit tallies: [Counters?], size: ProofOnly<Int>, folds: Siz
     proof tally_folds(folded, finer, size, folds)
     if edit tallies[folds] is some(tally) {
       proof total_is_at_the_end(tally, size << folds)
-      proof total_is_at_the_end(folded, size << folds)
       tally.add(folded, 0, ceiling)
     } else {
       tallies[folds] = folded
@@ -371,7 +362,6 @@ inline fn fold_tally(edit tallies: [Counters?], size: ProofOnly<Int>, folds: Siz
   prove every i in 0..size + 1 {
     tallied(tallies, folds + 1, i) == tallied(before, folds + 2, i)
   } by {
-    prove 0 <= i << folds <= size << folds
     one_tally_changes(tallies, before, folds + 1, folds, i)
   }
 }
@@ -430,15 +420,14 @@ inline fn Histogram.add_short_to(self, edit sums: Counters, at: Size, folds: Siz
   }
 
   proof is_well_formed(self)
-  proof seconds.position_splits(at, folds)
   shift = at & ((1 << folds) - 1)
   var parts = @shifted_parts(shift)
   proof seconds.shifted_is_unfolded(blocks.joined(parts), @list(), shift)
   for done in 0..folds {
+    // Folding keeps the report's total, which fits in a byte, so no sum can wrap.
     invariant seconds.is_folded(blocks.joined(parts), @list(), shift, done)
 
     spec finer = blocks.joined(parts)
-    proof seconds.folded_at(finer, @list(), shift, done, 0)
     blocks.fold_parts(edit parts)
     proof seconds.folded_again(blocks.joined(parts), finer, @list(), shift, done)
   }
@@ -446,12 +435,8 @@ inline fn Histogram.add_short_to(self, edit sums: Counters, at: Size, folds: Siz
   first = at >> folds
   end = ((at + @size() - 1) >> folds) + 1
   spec folded = blocks.joined(parts)
-  prove at + @size() <= end << folds and first < end <= min(before.size, first + @size()) by {
-    cases folds
-  }
 
   proof seconds.folded_in_place(folded, @list(), first, shift, folds, end)
-  proof seconds.folded_in_place(folded, @list(), first, shift, folds, before.size)
   if add_parts(edit sums, parts, first, end) != @total_seconds() {
     panic("a merge keeps every second")
   }

@@ -55,17 +55,10 @@ pub fn Batch.new(size: Size, folds: Size) -> Batch {
   claim result.is_foldable() and result.is_empty() and result.result_size() == size
   claim every fewer in 0..folds + 1 { result.reaches(fewer) }
 
-  proof seconds.shift_grows(size, 1, folds + 1)
-  proof seconds.shift_once(size, folds)
-  prove every fewer in 0..folds + 1 { size << (fewer + 1) <= size << (folds + 1) } by {
-    seconds.shift_grows(size, fewer + 1, folds + 1)
-  }
-
   end = size << (folds + 1)
 
   // A report's blocks can end in up to five blocks of zeros.
   sums = List.filled(end.round_up(block_size) + 5 * block_size, u16(0))
-  proof seconds.sums_stop(values(sums), 0, 0)
   Batch { sums, size, end }
 }
 
@@ -132,7 +125,6 @@ pub simd fn Batch.folded(edit self) -> Counters {
   }
 
   folded = counters.narrowest(sums[@size..2 * @size])
-  prove every i in 0..@size { count_at(folded.list(), i) == subtree(before, @size + i) }
   prove every i in 0..@size + 1 {
     sum_before(folded.list(), i) == beyond(before, @size) - beyond(before, @size + i)
   } by {
@@ -146,5 +138,4 @@ pub fn Batch.clear(edit self) {
   claim @has_shape_of(old self) and @is_empty() and total_of(@list()) == 0
 
   @sums.fill(0)
-  proof seconds.sums_stop(@list(), 0, 0)
 }

@@ -140,7 +140,6 @@ pub inline fn add_to(edit sums: Block, more: Block) {
   proved require total_of(before) + total_of(values(more)) <= u8.max_value()
   claim total_of(values(sums)) == total_of(before) + total_of(values(more))
 
-  proof seconds.sums_are_within_totals(before, values(more), 0, u8.max_value())
   for k in 0..block_size { sums[k] = sums[k] +% more[k] }
   proof seconds.sums_add(values(sums), before, values(more), 0, 0)
 }
@@ -192,7 +191,6 @@ pub inline fn try_add<C: Counter>(edit counts: [C], at: Size, block: Block) -> B
   start = max(0, min(at, counts.size - block_size))
   edit target = counts[start..]
   shifted = rotated(block, at - start)
-  prove every k in 0..block_size { shifted[k] == count_at(values(block), start + k - at) }
   if target.size >= block_size { return try_add_lanes<C, 64>(edit target, shifted) }
   if target.size >= 48 { return try_add_lanes<C, 48>(edit target, shifted) }
   if target.size >= 32 { return try_add_lanes<C, 32>(edit target, shifted) }

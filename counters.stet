@@ -81,12 +81,7 @@ pub simd fn checked_total<C: Counter>(counts: [C]) -> u64? {
   if rows.largest(counts).checked_mul(u64(counts.size)) is not none { return rows.sum(counts) }
 
   var total: u64 = 0
-  for i, count in counts {
-    invariant total == sum_before(values(counts), i)
-
-    proof seconds.sums_grow(values(counts), i, i + 1)
-    total = try total.checked_add(count.to_u64())
-  }
+  for count in counts { total = try total.checked_add(count.to_u64()) }
 
   total
 }
@@ -177,15 +172,12 @@ pub inline fn Counters.add(edit self, more: Counters, at: Size, ceiling: u64) {
     sum_before(@list(), i) == sum_before(before, i) + sum_before(more.list(), i - at)
   }
 
-  proof seconds.sums_are_within_totals(before, more.list(), at, ceiling)
   while not @try_add(more, at, ceiling) {
     invariant @list() == before and @is_needed_for(more.list(), at)
     decreases 64 - @bits()
 
     self = @widened()
   }
-
-  proof seconds.all_sums_add(@list(), before, more.list(), at)
 }
 
 // Adds a block of counts to those from `at` on, where there has to be room for all but its zeros.
@@ -290,7 +282,6 @@ pub simd fn Counters.folded(self) -> Counters {
   claim result.is_tidy() and result.list().size == (@list().size / 2).round_up(lanes)
   claim seconds.is_fold(result.list(), @list())
 
-  proof seconds.pairs_are_within_total(@list())
   match self {
     :bits8(counts) => {
       if rows.try_fold<u8, u8>(counts) is some(sums) { return :bits8(sums) }

@@ -122,10 +122,6 @@ pub fn finest_grid(needs: Needs, width: Width) -> Grid? {
 
     decreases 4 * max_level - next
 
-    prove every folds in done..62 { (width << folds) % next == 0 } by {
-      doubling_gives_a_multiple(width, done, folds)
-    }
-
     prove every other: Grid {
       if other.meets(needs) and is_doubling(other.width, width) {
         is_doubling(other.width, next) and other.width % next == 0

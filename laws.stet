@@ -33,7 +33,6 @@ pub proof fn order_doesnt_matter(
     other.has_the_buckets_of(merged)
   }
 
-  any_order_stands_in(shuffled, reports, limit, origin)
   stand_ins_give_the_same(shuffled, reports, limit, origin)
 }
 
@@ -69,13 +68,6 @@ pub proof fn any_group_can_be_merged(
 ) {
   require from <= to <= reports.size, can_merge(reports, limit, origin)
   claim can_merge(reports[from..to], limit, origin)
-
-  prove 0 <= all_seconds(reports[from..to]) <= all_seconds(reports)
-  prove every span: Grid {
-    if has_room_for(span, reports, limit, origin) {
-      has_room_for(span, reports[from..to], limit, origin)
-    }
-  }
 }
 
 // `merge` and `add` both claim `is_merge_of`, and it allows only one answer, so the two agree.
@@ -101,7 +93,6 @@ pub proof fn time_is_within_its_bounds(report: Histogram, readings: [Int], thres
 
   readings_are_the_total(report, readings)
   readings_below_a_level(report, readings, threshold)
-  prove readings.count(level => level >= threshold) == readings.size - quieter(readings, threshold)
 }
 
 // The true percentile is within the bounds. It's the lowest level that enough seconds didn't
@@ -126,8 +117,6 @@ pub proof fn percentile_is_within_its_bounds(
   }
 
   if report.percentile(percent) is some(bounds) {
-    prove quieter(readings, bounds.at_least) == report.seconds_below(bounds.at_least)
-    prove quieter(readings, bounds.below) == report.seconds_below(bounds.below)
     if truth < bounds.at_least { quieter_grows(readings, truth + 1, bounds.at_least) }
     if truth >= bounds.below { quieter_grows(readings, bounds.below, truth) }
   }

@@ -77,10 +77,7 @@ pub simd fn Histogram.new<C: Counter>(start: Int, width: Int, counts: [C]) -> Hi
   proof seconds.total_is_the_sum(given)
   if width < 1 { fail ReportError.width_not_positive }
 
-  (first, end) = rows.used_range(counts) else {
-    proof seconds.sums_start(given, given.size)
-    return Histogram.empty()
-  }
+  (first, end) = rows.used_range(counts) else return Histogram.empty()
 
   proof seconds.count_is_within_total(given)
   prove given[first] != 0 and given[end - 1] != 0
@@ -94,9 +91,10 @@ pub simd fn Histogram.new<C: Counter>(start: Int, width: Int, counts: [C]) -> Hi
   span = Grid.checked(low, width, used.size) else fail ReportError.level_out_of_range
   total = counters.checked_total(used) else fail ReportError.too_many_seconds
   kept = counters.narrowest(used)
+
+  // The padding adds nothing to the total.
   proof seconds.total_of_part(values(used), kept.list(), 0)
   report = Histogram.listed(span, kept, total)
-  prove report.start() == start + first * width
   prove report.is_part_of(given, first)
   report
 }
@@ -203,7 +201,6 @@ pub fn Histogram.counter_bits(self) -> Int {
   claim every i in 0..@size() { @count(i) < 1 << result }
   claim result == 8 or any i in 0..@size() { @count(i) >= 1 << (result / 2) }
 
-  proof seconds.count_is_within_total(@list())
   match @form {
     :packed(_) => 8
     :listed(listed) => listed.counters.bits()
@@ -215,7 +212,6 @@ fn Histogram.seconds_in(self, from: Size, to: Size) -> u64 {
   proved require from <= to <= @size()
   claim result == sum_before(@list(), to) - sum_before(@list(), from)
 
-  proof seconds.sums_stop(@list(), @size(), @size())
   if from == to { return 0 }
   if to - from == @size() { return @total_seconds() }
 

@@ -30,7 +30,7 @@ MergeError is Shown {
 // merging some of them first, with the same limit and origin.
 //
 // Bucket edges are a whole number of buckets away from `origin`, in the result and in each report.
-// Reports with no seconds are ignored.
+// Reports with no seconds are ignored. rules.stet defines the terms in the claims.
 pub fn merge(reports: [Histogram], limit: Limit, origin: Level = 0) -> Histogram fails MergeError {
   claim never panics except [too_large_for_memory]
   claim succeeds == can_merge(reports, limit, origin)
@@ -138,7 +138,6 @@ inline fn plan_merge(reports: [Histogram], limit: Limit, origin: Level) -> Plan?
   finest = grid.finest_grid(needs, widest)
   proof finest_by_survey(finest, reports, found, widest, needs)
   target = finest else fail :no_grid_fits
-  prove all_line_up(reports, origin)
   proof all_nest(target, reports, limit, origin)
   proof survey_suits(found, reports, target, widest, origin)
   Plan { found, target }
@@ -199,7 +198,6 @@ fn Survey.narrowest(self) -> Width {
   claim never panics
   claim result.trailing_zeros() == @powers.trailing_zeros()
 
-  proof seconds.shift_grows(@odd, @powers.trailing_zeros(), @powers.bit_width() - 1)
   width: Width = @odd << @powers.trailing_zeros()
   proof grid.doubling_adds_zeros(width, @odd, @powers.trailing_zeros())
   width
@@ -235,7 +233,6 @@ simd fn survey(reports: [Histogram], origin: Level) -> Survey? fails MergeError 
   model = reports[first].grid()
   var found = Survey { low: model.start, high: model.end, odd: odd_part(model.width) }
   proof is_well_formed(reports[first])
-  proof grid.width_splits(model.width)
   for index, report in reports {
     invariant found.describes(reports, index, origin) and found.odd == grid.odd_factor(model.width)
 

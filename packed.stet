@@ -124,10 +124,6 @@ inline fn interleave<C: Counter, n>(counts: [C], first: Size) -> (Block, u8)? {
   bits = 8 / n
   var block = blocks.zeros, peaks = blocks.zeros, sums = blocks.zeros
   for layer in 0..n {
-    invariant every j in 0..block_size {
-      is_lane(values(counts), first + j, n, layer, block[j], peaks[j], sums[j])
-    }
-
     next = blocks.load(counts, first + layer * block_size)
 
     // These only wrap if a count has too many bits, which `peaks` then shows.
@@ -216,18 +212,8 @@ inline fn unpack<n>(block: Block, edit counts: [u8; max_size]) {
   claim every i in 0..max_size { counts[i] == counts_in(block, n)[i] }
 
   for layer in 0..n {
-    invariant every i in 0..max_size {
-      counts[i] == if i < layer * block_size { counts_in(block, n)[i] } else { 0 }
-    }
-
     next = layer_of<n>(block, layer)
-    for k in 0..block_size {
-      invariant every i in 0..max_size {
-        counts[i] == if i < layer * block_size + k { counts_in(block, n)[i] } else { 0 }
-      }
-
-      counts[layer * block_size + k] = next[k]
-    }
+    for k in 0..block_size { counts[layer * block_size + k] = next[k] }
   }
 }
 

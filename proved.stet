@@ -1,4 +1,4 @@
-// Laws about the package's calls.
+// Has the prover cover what the package's own programs don't call. The laws are in laws.stet.
 
 import ./levels { Histogram }
 

@@ -104,8 +104,6 @@ inline fn used_range_by<C: Counter, n>(counts: [C]) -> (Size, Size)? {
       u64(masks.bitmask_x32(k => block[k] != 0))
     }
 
-    prove every k in 0..n { ((used >> k) & 1 == 1) == (counts[at + k] != 0) }
-    prove n == 64 or used < 1 << 32
     proof ends_of_mask(used)
     prove if used == 0 {
       every i in at..at + n { counts[i] == 0 }
@@ -116,8 +114,6 @@ inline fn used_range_by<C: Counter, n>(counts: [C]) -> (Size, Size)? {
         and every i in at..at + n {
           used.trailing_zeros() <= i - at < used.bit_width() or counts[i] == 0
         }
-    } by {
-      prove every i in at..at + n { ((used >> (i - at)) & 1 == 1) == (counts[i] != 0) }
     }
 
     first_at = if first_used == 0 { at } else { first_at }
@@ -183,12 +179,7 @@ pub inline fn sum<C: Counter>(counts: [C]) -> u64 {
   claim result == total_of(values(counts))
 
   var total: u64 = 0
-  for i, count in counts {
-    invariant total == sum_before(values(counts), i)
-
-    proof seconds.sums_grow(values(counts), i, i + 1)
-    total = total +% count.to_u64()
-  }
+  for count in counts { total = total +% count.to_u64() }
 
   total
 }
@@ -199,7 +190,6 @@ pub inline fn sum_between<C: Counter>(counts: [C], from: Size, to: Size) -> u64 
   claim result == sum_before(values(counts), to) - sum_before(values(counts), from)
 
   proof seconds.sums_of_part(values(counts), values(counts[from..to]), from, to - from)
-  proof seconds.sums_grow(values(counts), from, to)
   sum(counts[from..to])
 }
 
@@ -257,7 +247,6 @@ pub inline fn try_add<From: Counter, To: Counter>(
   edit target = to[at - at % lanes..]
   shift = u8(at % lanes)
   spec was = values(target)
-  prove every i in 0..was.size { was[i] == before[at - shift + i] }
   if ceiling > To.max_count {
     zero: To = 0
     var lost = [zero; lanes]
@@ -268,7 +257,6 @@ pub inline fn try_add<From: Counter, To: Counter>(
         any i in 0..was.size { was[i] + count_at(more, i - shift) > To.max_count }
       }
 
-      prove every k in 0..lanes { row[k].to_u64() == count_at(more, start + k - shift) }
       note_overflows(target, start, row, edit lost)
     })
 
@@ -300,14 +288,7 @@ inline fn note_overflows<From: Counter, To: Counter>(
       target[i].to_u64() + row[i - start].to_u64() <= To.max_count
     })
 
-  spec was = lost
   for k in 0..lanes {
-    invariant every j in k..lanes { lost[j] == was[j] }
-    invariant every j in 0..k {
-      (lost[j] == 0)
-        == (was[j] == 0 and target[start + j].to_u64() + row[j].to_u64() <= To.max_count)
-    }
-
     count = To.from_low_bits(row[k].to_u64())
     lost[k] = if target[start + k].wrapping_add(count) < count { count } else { lost[k] }
   }
@@ -406,7 +387,6 @@ pub inline fn try_fold<From: Counter, To: Counter>(counts: [From]) -> List<To>? 
   var out = List.filled((counts.size / 2).round_up(lanes), zero), lost = [zero; lanes]
   pairs_of_rows = counts.size / (2 * lanes)
   for i in 0..pairs_of_rows {
-    invariant out.size == (counts.size / 2).round_up(lanes)
     invariant if is_clear(lost) {
       every j in 0..lanes * i { out[j].to_u64() == seconds.pair_at(values(counts), j) }
     } else {

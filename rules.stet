@@ -31,7 +31,8 @@ pub spec fn all_seconds_below(reports: [Histogram], level: Int) -> Int {
   reports.sum(report => report.seconds_below(level))
 }
 
-// Whether this is exactly what merging the reports should give.
+// Whether this is exactly what merging the reports should give: all of their seconds, each in its
+// bucket, on the finest grid that has room for them.
 pub spec fn Histogram.is_merge_of(self, reports: [Histogram], limit: Int, origin: Int) -> Bool {
   opaque
 

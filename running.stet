@@ -18,7 +18,6 @@ pub simd fn Histogram.add(edit self, report: Histogram, limit: Limit, origin: Le
 
   if edit @form is :listed(total) and total.place(report, limit, origin) is some(placement) {
     total.add(report, placement)
-    proof is_well_formed(report)
     proof stays_on_its_grid(self, old self, report, [old self, report], limit, origin)
     return
   }
@@ -51,7 +50,6 @@ simd fn merge_pair(
 
     sum.add(report, placement)
     merged = Histogram { form: :listed(sum) }
-    proof is_well_formed(report)
     proof stays_on_its_grid(merged, total, report, pair, limit, origin)
     return merged
   }
@@ -107,10 +105,7 @@ inline fn Listed.add(edit self, report: Histogram, placement: Placement) {
     sum_before(@counters.list(), i) == sum_before(before, i) + report.seconds_below(span.edge(i))
   }
 
-  proof is_well_formed(report)
   proof is_placed(report, span, placement.at, placement.folds)
-  proof total_is_at_the_end(@counters, @size)
-  prove @size << placement.folds <= before.size << placement.folds
   report.add_short_to(edit @counters, placement.at, placement.folds)
   @total += report.total_seconds()
   proof stays_trimmed(@counters.list(), before, span.size, report, placement.at, placement.folds)

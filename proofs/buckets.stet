@@ -7,27 +7,19 @@ proof fn is_well_formed(report: Histogram) {
   claim (report.total_seconds() == 0) == (report.size() == 0)
   claim sum_before(report.list(), report.size()) == report.total_seconds()
   claim report.grid().size == report.size()
-
-  seconds.count_is_within_total(report.list())
-  seconds.sums_stop(report.list(), report.size(), report.size())
 }
 
 proof fn counts_add_up(report: Histogram) {
   claim report.list()[..report.size()].sum() == report.total_seconds()
 
   is_well_formed(report)
-  seconds.total_of_part(report.list(), report.list()[..report.size()], 0)
-  seconds.total_is_the_sum(report.list()[..report.size()])
 }
 
 proof fn split_at(report: Histogram, level: Int, split: Int) {
   require every i in 0..report.size() { (report.edge(i) < level) == (i < split) }
   claim report.seconds_below(level) == sum_before(report.list(), split)
 
-  is_well_formed(report)
   split_part_at(report, level, split, report.size())
-  if split >= report.size() { seconds.sums_stop(report.list(), report.size(), split) }
-  unfold report.seconds_below(level)
 }
 
 proof fn split_part_at(report: Histogram, level: Int, split: Int, size: Int) {
@@ -49,10 +41,7 @@ proof fn readings_below_an_edge(report: Histogram, readings: [Int], bucket: Int)
   claim quieter(readings, report.edge(bucket)) == sum_before(report.list(), bucket)
   decreases bucket
 
-  if bucket > 0 {
-    readings_below_an_edge(report, readings, bucket - 1)
-    quieter_grows(readings, report.edge(bucket - 1), report.edge(bucket))
-  }
+  if bucket > 0 { readings_below_an_edge(report, readings, bucket - 1) }
 }
 
 proof fn quieter_grows(readings: [Int], low: Int, high: Int) {
@@ -79,22 +68,16 @@ proof fn readings_below_a_level(report: Histogram, readings: [Int], level: Int) 
   readings_are_the_total(report, readings)
   if level <= report.edge(0) {
     split_at(report, level, 0)
-    split_at(report, level - (report.width() - 1), 0)
   } else {
     if level >= report.edge(report.size()) {
-      split_at(report, level, report.size())
       split_at(report, level - (report.width() - 1), report.size())
     } else {
       low = (level - report.start()) / report.width()
       high = if report.edge(low) == level { low } else { low + 1 }
       prove report.edge(low) <= level < report.edge(low + 1)
-      prove 0 <= low < report.size()
       split_at(report, level, high)
       split_at(report, level - (report.width() - 1), low)
       readings_below_an_edge(report, readings, low)
-      readings_below_an_edge(report, readings, high)
-      quieter_grows(readings, report.edge(low), level)
-      quieter_grows(readings, level, report.edge(high))
     }
   }
 }
@@ -117,14 +100,12 @@ proof fn is_placed(report: Histogram, target: Grid, at: Int, folds: Int) {
     report.seconds_below(target.edge(i)) == sum_before(report.list(), (i << folds) - at)
   }
 
-  is_well_formed(report)
   grid.doubling_by_parts(target.width, report.grid().width)
   prove (target.size << folds) * report.width() == target.end - target.start
   prove (at + report.size()) * report.width() == report.grid().end - target.start
   prove every i in 0..target.size + 1 {
     report.seconds_below(target.edge(i)) == sum_before(report.list(), (i << folds) - at)
   } by {
-    prove target.edge(i) == report.edge((i << folds) - at)
     below_an_edge(report, (i << folds) - at)
   }
 }
@@ -142,9 +123,6 @@ proof fn below_is_within_total(report: Histogram, level: Int) {
     (level - report.start() - 1) / report.width() + 1
   }
 
-  if split > 0 { prove report.edge(split - 1) < level <= report.edge(split) }
   split_at(report, level, split)
-  seconds.sums_grow(report.list(), split, split)
   if split >= 1 { seconds.sums_grow(report.list(), 1, split) }
-  if level >= report.grid().end { seconds.sums_stop(report.list(), report.size(), split) }
 }

@@ -49,8 +49,6 @@ proof fn lane_grows(
   )
 
   byte_grows(n, layer, byte, next)
-  prove peak | next >= peak and peak | next >= next
-  unfold is_lane(counts, at, n, layer, byte, peak, sum)
 }
 
 proof fn byte_grows(n: Int, layer: Int, byte: u8, next: u8) {
@@ -60,8 +58,6 @@ proof fn byte_grows(n: Int, layer: Int, byte: u8, next: u8) {
       count_in(byte | (next <<% (layer * (8 / n))), n, other)
         == if other == layer { next } else { count_in(byte, n, other) }
     }
-  } by {
-    cases n, layer
   }
 }
 
@@ -85,22 +81,8 @@ proof fn lanes_hold_the_counts(
 
   all = counts_in(block, n)
   seconds.count_is_within_total(values(sums))
-  prove every k in 0..block_size { sums[k] == byte_sum(block[k], n) } by {
-    unfold is_lane(counts, first + k, n, n, block[k], peaks[k], sums[k])
-  }
-
-  prove every k in 0..block_size {
-    values(sums)[k] == all[k] + all[k + 64] + all[k + 128] + all[k + 192]
-  }
 
   sums_of_layers(all, values(sums), block_size)
-  prove every i in 0..max_size { all[i] == count_at(counts, first + i) } by {
-    k = i % block_size
-    prove is_lane(counts, first + k, n, n, block[k], peaks[k], sums[k])
-    unfold is_lane(counts, first + k, n, n, block[k], peaks[k], sums[k])
-    prove values(sums)[k] <= max_total
-    cases i / block_size
-  }
 }
 
 proof fn sums_of_layers(all: [u64], sums: [u64], lanes: Int) {

@@ -88,10 +88,6 @@ proof fn totals_grow(reports: [Histogram], done: Int) {
 proof fn has_no_seconds(reports: [Histogram]) {
   claim (all_seconds(reports) == 0) == every report in reports { report.size() == 0 }
   claim all_seconds(reports) >= 0
-
-  prove every report in reports { (report.total_seconds() == 0) == (report.size() == 0) } by {
-    is_well_formed(report)
-  }
 }
 
 // A grid has room for the reports exactly when it covers their range at a doubling of the widest.
@@ -134,13 +130,6 @@ proof fn finest_by_survey(
   }
 
   if target is some(span) { fits_by_survey(span, reports, found, widest, needs) }
-  prove every other: Grid {
-    if has_room_for(other, reports, needs.limit, needs.origin) {
-      target is some(span) and other.holds(span)
-    }
-  } by {
-    fits_by_survey(other, reports, found, widest, needs)
-  }
 }
 
 proof fn survey_suits(
@@ -160,17 +149,13 @@ proof fn survey_suits(
   grid.width_splits(target.width)
   twos = target.width.trailing_zeros()
   folds = twos - found.powers.trailing_zeros()
-  prove 0 <= folds <= twos
   seconds.shift_grows(target.size, folds, twos)
-  prove 1 << twos <= target.width
   mul_monotonic(1 << twos, target.width, target.size)
 }
 
 proof fn all_nest(target: Grid, reports: [Histogram], limit: Int, origin: Int) {
   require has_room_for(target, reports, limit, origin), all_line_up(reports, origin)
-  claim every report in reports { report.nests_in(target) } by {
-    if report.size() > 0 { grid.edges_are_shared(target, report.grid(), origin) }
-  }
+  claim every report in reports { report.nests_in(target) }
 }
 
 proof fn below_the_ends(reports: [Histogram], span: Grid, level: Int) {
@@ -182,7 +167,6 @@ proof fn below_the_ends(reports: [Histogram], span: Grid, level: Int) {
     (level > span.start or report.seconds_below(level) == 0)
       and (level < span.end or report.seconds_below(level) == report.total_seconds())
   } by {
-    is_well_formed(report)
     below_is_within_total(report, level)
   }
 }
@@ -198,10 +182,6 @@ proof fn one_report_counts(reports: [Histogram], index: Int, level: Int) {
   prove every one in reports { 0 <= one.seconds_below(level) <= one.total_seconds() } by {
     below_is_within_total(one, level)
   }
-
-  sum_without(reports, index, one => one.seconds_below(level))
-  sum_without(reports, index, one => one.total_seconds())
-  sum_le(reports.without(index), one => one.seconds_below(level), one => one.total_seconds())
 }
 
 // The quietest report has seconds in a tight grid's first bucket, and the loudest in its last.
@@ -238,7 +218,6 @@ proof fn sums_are_trimmed(sums: [u64], reports: [Histogram], target: Grid) {
   ) is some(last) {
     one_report_counts(reports, last, target.edge(target.size - 1))
     reaches_the_last_bucket(reports[last], target)
-    prove sum_before(sums, target.size - 1) < sum_before(sums, target.size)
   }
 }
 
@@ -254,8 +233,6 @@ proof fn reaches_the_last_bucket(report: Histogram, target: Grid) {
   is_well_formed(report)
   is_placed(report, target, at, folds)
   last = ((target.size - 1) << folds) - at
-  prove report.edge(last) == target.end - target.width
-  prove last < report.size()
   seconds.sums_grow(report.list(), last, report.size() - 1)
 }
 
@@ -272,7 +249,6 @@ proof fn has_the_sums(merged: Histogram, sums: [u64], reports: [Histogram]) {
   } by {
     below_an_edge(merged, i)
     seconds.sums_of_part(sums, merged.list(), 0, i)
-    prove merged.edge(i) == merged.grid().edge(i)
   }
 }
 
@@ -352,11 +328,8 @@ proof fn agrees_at_any_edge(
 
   unfold merged.is_merge_of(reports, limit, origin)
   is_well_formed(merged)
-  has_no_seconds(reports)
   below_is_within_total(merged, merged.edge(bucket))
   below_the_ends(reports, merged.grid(), merged.edge(bucket))
-  prove if bucket <= 0 { merged.edge(bucket) <= merged.grid().start }
-  prove if bucket >= merged.size() { merged.edge(bucket) >= merged.grid().end }
 }
 
 proof fn agrees_on_a_coarser_grid(
@@ -369,17 +342,8 @@ proof fn agrees_on_a_coarser_grid(
   require merged.is_merge_of(reports, limit, origin)
   claim agree_on(span, [merged], reports, limit, origin)
 
-  unfold merged.is_merge_of(reports, limit, origin)
-  is_well_formed(merged)
   has_no_seconds(reports)
-  if merged.size() == 0 {
-    prove every i in 0..span.size + 1 {
-      all_seconds_below([merged], span.edge(i)) == all_seconds_below(reports, span.edge(i))
-    } by {
-      below_is_within_total(merged, span.edge(i))
-      all_below_is_within_total(reports, span.edge(i))
-    }
-  } else {
+  if merged.size() == 0 {} else {
     if span.holds(merged.grid()) {
       prove every report in reports { report.size() == 0 or span.holds(report.grid()) } by {
         if report.size() > 0 {
@@ -389,7 +353,6 @@ proof fn agrees_on_a_coarser_grid(
     }
 
     if has_room_for(span, reports, limit, origin) {
-      prove span.holds(merged.grid())
       grid.edges_are_shared(span, merged.grid(), origin)
       folds = span.width.trailing_zeros() - merged.grid().width.trailing_zeros()
       at = (merged.start() - span.start) / merged.width()
@@ -401,14 +364,6 @@ proof fn agrees_on_a_coarser_grid(
         agrees_at_any_edge(merged, reports, limit, origin, (i << folds) - at)
       }
     }
-  }
-}
-
-proof fn all_below_is_within_total(reports: [Histogram], level: Int) {
-  claim 0 <= all_seconds_below(reports, level) <= all_seconds(reports)
-
-  prove every one in reports { 0 <= one.seconds_below(level) <= one.total_seconds() } by {
-    below_is_within_total(one, level)
   }
 }
 
@@ -424,10 +379,6 @@ proof fn merge_stands_for_its_reports(
   prove every span: Grid { agree_on(span, [merged], reports, limit, origin) } by {
     agrees_on_a_coarser_grid(merged, reports, limit, origin, span)
   }
-
-  is_well_formed(merged)
-  unfold merged.is_merge_of(reports, limit, origin)
-  unfold stands_for([merged], reports, limit, origin)
 }
 
 proof fn stand_ins_join(
@@ -441,27 +392,7 @@ proof fn stand_ins_join(
   require stands_for(a, for_a, limit, origin), stands_for(b, for_b, limit, origin)
   claim stands_for(a + b, for_a + for_b, limit, origin)
 
-  unfold stands_for(a, for_a, limit, origin)
   unfold stands_for(b, for_b, limit, origin)
-  prove every span: Grid { agree_on(span, a + b, for_a + for_b, limit, origin) } by {
-    prove agree_on(span, a, for_a, limit, origin) and agree_on(span, b, for_b, limit, origin)
-    lists_join(span, a, b, limit, origin)
-    lists_join(span, for_a, for_b, limit, origin)
-  }
-
-  prove all_line_up(a + b, origin) == (all_line_up(a, origin) and all_line_up(b, origin))
-  prove all_line_up(for_a + for_b, origin)
-    == (all_line_up(for_a, origin) and all_line_up(for_b, origin))
-  unfold stands_for(a + b, for_a + for_b, limit, origin)
-}
-
-proof fn lists_join(span: Grid, a: [Histogram], b: [Histogram], limit: Int, origin: Int) {
-  claim has_room_for(span, a + b, limit, origin)
-    == (has_room_for(span, a, limit, origin) and has_room_for(span, b, limit, origin))
-  claim every i in 0..span.size + 1 {
-    all_seconds_below(a + b, span.edge(i))
-      == all_seconds_below(a, span.edge(i)) + all_seconds_below(b, span.edge(i))
-  }
 }
 
 proof fn stand_ins_merge_alike(
@@ -474,27 +405,11 @@ proof fn stand_ins_merge_alike(
   require stands_for(parts, reports, limit, origin)
   claim merged.is_merge_of(parts, limit, origin) == merged.is_merge_of(reports, limit, origin)
 
-  unfold stands_for(parts, reports, limit, origin)
-  prove agree_on(merged.grid(), parts, reports, limit, origin)
-  prove every span: Grid {
-    has_room_for(span, parts, limit, origin) == has_room_for(span, reports, limit, origin)
-  } by {
-    prove agree_on(span, parts, reports, limit, origin)
-  }
-
-  is_well_formed(merged)
-  prove is_finest_for(merged.grid(), parts, limit, origin)
-    == is_finest_for(merged.grid(), reports, limit, origin)
   if has_room_for(merged.grid(), reports, limit, origin) {
     prove every i in 0..merged.size() + 1 {
       all_seconds_below(parts, merged.edge(i)) == all_seconds_below(reports, merged.edge(i))
-    } by {
-      prove merged.edge(i) == merged.grid().edge(i)
     }
   }
-
-  unfold merged.is_merge_of(parts, limit, origin)
-  unfold merged.is_merge_of(reports, limit, origin)
 }
 
 proof fn chunks_stand_for_all(
@@ -509,14 +424,7 @@ proof fn chunks_stand_for_all(
   claim stands_for(chunks[..count], reports[..min(count * chunk_size, reports.size)], limit, origin)
   decreases count
 
-  if count == 0 {
-    unfold stands_for(
-      chunks[..count],
-      reports[..min(count * chunk_size, reports.size)],
-      limit,
-      origin,
-    )
-  } else {
+  if count == 0 {} else {
     last = count - 1
     chunks_stand_for_all(chunks, reports, last, limit, origin)
     merge_stands_for_its_reports(chunks[last], chunk_of(reports, last), limit, origin)
@@ -528,9 +436,6 @@ proof fn chunks_stand_for_all(
       limit,
       origin,
     )
-    prove chunks[..count] == chunks[..last] + [chunks[last]]
-    prove reports[..min(count * chunk_size, reports.size)]
-      == reports[..last * chunk_size] + chunk_of(reports, last)
   }
 }
 
@@ -545,9 +450,6 @@ proof fn a_merge_was_possible(merged: Histogram, reports: [Histogram], limit: In
 
   about merged.is_merge_of(reports, limit, origin), can_merge(reports, limit, origin)
   claim can_merge(reports, limit, origin)
-
-  is_well_formed(merged)
-  unfold merged.is_merge_of(reports, limit, origin)
 }
 
 proof fn a_refusal_was_needed(reason: MergeError, reports: [Histogram], limit: Int, origin: Int) {
@@ -556,7 +458,6 @@ proof fn a_refusal_was_needed(reason: MergeError, reports: [Histogram], limit: I
   about reason.is_true_of(reports, limit, origin), can_merge(reports, limit, origin)
   claim not can_merge(reports, limit, origin)
 
-  unfold reason.is_true_of(reports, limit, origin)
   has_no_seconds(reports)
   if reason is :incompatible_widths(first, second) {
     a = reports[first].grid()
@@ -582,8 +483,6 @@ proof fn merges_are_alike(
 
   is_well_formed(a)
   is_well_formed(b)
-  unfold a.is_merge_of(reports, limit, origin)
-  unfold b.is_merge_of(reports, limit, origin)
   if a.size() > 0 {
     prove a.grid().holds(b.grid()) and b.grid().holds(a.grid())
     grid.doubling_by_parts(a.grid().width, b.grid().width)
@@ -592,7 +491,6 @@ proof fn merges_are_alike(
     prove every i in 0..a.size() + 1 { sum_before(a.list(), i) == sum_before(b.list(), i) } by {
       below_an_edge(a, i)
       below_an_edge(b, i)
-      prove a.edge(i) == b.edge(i)
     }
 
     prove every i in 0..a.size() { a.count(i) == b.count(i) } by {
@@ -614,32 +512,10 @@ proof fn stand_ins_give_the_same(
     other.has_the_buckets_of(merged)
   }
 
-  unfold stands_for(parts, reports, limit, origin)
-  prove every span: Grid {
-    has_room_for(span, parts, limit, origin) == has_room_for(span, reports, limit, origin)
-  } by {
-    prove agree_on(span, parts, reports, limit, origin)
-  }
-
   if merge(reports, limit, origin) returns merged and merge(parts, limit, origin) returns other {
     stand_ins_merge_alike(merged, parts, reports, limit, origin)
     merges_are_alike(other, merged, parts, limit, origin)
   }
-}
-
-proof fn any_order_stands_in(shuffled: [Histogram], reports: [Histogram], limit: Int, origin: Int) {
-  require is_permutation(shuffled, reports)
-  claim stands_for(shuffled, reports, limit, origin)
-
-  prove every span: Grid { agree_on(span, shuffled, reports, limit, origin) } by {
-    prove every i in 0..span.size + 1 {
-      all_seconds_below(shuffled, span.edge(i)) == all_seconds_below(reports, span.edge(i))
-    }
-  }
-
-  prove all_line_up(shuffled, origin) == all_line_up(reports, origin)
-
-  unfold stands_for(shuffled, reports, limit, origin)
 }
 
 proof fn a_group_stands_in(
@@ -655,12 +531,9 @@ proof fn a_group_stands_in(
 
   front = reports[..from]
   back = reports[to..]
-  any_order_stands_in(front, front, limit, origin)
-  any_order_stands_in(back, back, limit, origin)
   merge_stands_for_its_reports(group, reports[from..to], limit, origin)
   stand_ins_join(front, front, [group], reports[from..to], limit, origin)
   stand_ins_join(front + [group], front + reports[from..to], back, back, limit, origin)
-  prove front + reports[from..to] + back == reports
 }
 
 proof fn heard_below_an_edge(report: Histogram, readings: [Int], target: Grid, bucket: Int) {
@@ -669,10 +542,7 @@ proof fn heard_below_an_edge(report: Histogram, readings: [Int], target: Grid, b
 
   level = target.edge(bucket)
   readings_below_a_level(report, readings, level)
-  if report.size() == 0 {
-    is_well_formed(report)
-    below_is_within_total(report, level)
-  } else {
+  if report.size() == 0 {} else {
     folds = target.width.trailing_zeros() - report.grid().width.trailing_zeros()
     at = (report.start() - target.start) / report.width()
     is_placed(report, target, at, folds)
@@ -701,7 +571,6 @@ proof fn all_heard_below_an_edge(
     all_heard_below_an_edge(reports[..last], heard[..last], target, bucket)
     heard_below_an_edge(reports[last], heard[last], target, bucket)
     readings_are_the_total(reports[last], heard[last])
-    prove all == heard[..last].flat_map(readings => readings) + heard[last]
   }
 }
 
@@ -720,17 +589,13 @@ proof fn describes_all(
 
   span = merged.grid()
   unfold merged.is_merge_of(reports, limit, origin)
-  is_well_formed(merged)
   has_no_seconds(reports)
-  if merged.size() > 0 { all_nest(span, reports, limit, origin) }
   all_heard_below_an_edge(reports, heard, span, 0)
   prove every i in 0..merged.size() + 1 {
     quieter(all, merged.edge(i)) == sum_before(merged.list(), i)
   } by {
     all_heard_below_an_edge(reports, heard, span, i)
-    agrees_at_any_edge(merged, reports, limit, origin, i)
     below_an_edge(merged, i)
-    prove merged.edge(i) == span.edge(i)
   }
 
   describes_by_edges(merged, all)
@@ -751,6 +616,5 @@ proof fn describes_by_edges(report: Histogram, readings: [Int]) {
     report.count(i) == readings.count(level => report.edge(i) <= level < report.edge(i + 1))
   } by {
     quieter_grows(readings, report.edge(i), report.edge(i + 1))
-    prove quieter(readings, report.edge(i + 1)) == sum_before(report.list(), i + 1)
   }
 }

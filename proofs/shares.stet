@@ -52,9 +52,7 @@ spec fn Histogram.can_join(self, pending: Batch, target: Grid) -> Bool {
 }
 
 proof fn no_share(reports: [Histogram], is_short: Bool, target: Grid) {
-  claim every i in 0..target.size + 1 { share(reports[..0], is_short, target, i) == 0 } by {
-    unfold share(reports[..0], is_short, target, i)
-  }
+  claim every i in 0..target.size + 1 { share(reports[..0], is_short, target, i) == 0 }
 }
 
 proof fn share_grows(reports: [Histogram], done: Int, is_short: Bool, target: Grid) {
@@ -65,9 +63,6 @@ proof fn share_grows(reports: [Histogram], done: Int, is_short: Bool, target: Gr
     share(reports[..done + 1], is_short, target, i)
       == share(reports[..done], is_short, target, i)
         + if report.is_short() == is_short { report.seconds_below(target.edge(i)) } else { 0 }
-  } by {
-    unfold share(reports[..done + 1], is_short, target, i)
-    unfold share(reports[..done], is_short, target, i)
   }
 }
 
@@ -76,11 +71,6 @@ proof fn shares_join(reports: [Histogram], done: Int, more: Int, target: Grid) {
   claim every i in 0..target.size + 1 {
     share(reports[..done + more], true, target, i)
       == share(reports[..done], true, target, i) + share(reports[done..][..more], true, target, i)
-  } by {
-    prove reports[..done + more] == reports[..done] + reports[done..][..more]
-    unfold share(reports[..done + more], true, target, i)
-    unfold share(reports[..done], true, target, i)
-    unfold share(reports[done..][..more], true, target, i)
   }
 }
 
@@ -96,9 +86,6 @@ proof fn shares_make_the_whole(reports: [Histogram], target: Grid, bucket: Int) 
   } by {
     below_is_within_total(report, target.edge(bucket))
   }
-
-  unfold share(reports, true, target, bucket)
-  unfold share(reports, false, target, bucket)
 }
 
 proof fn share_is_within_total(reports: [Histogram], done: Int, is_short: Bool, target: Grid) {
@@ -116,10 +103,7 @@ proof fn share_ends_with_its_total(reports: [Histogram], is_short: Bool, target:
     report.seconds_below(target.edge(target.size)) == report.total_seconds()
   } by {
     is_well_formed(report)
-    below_is_within_total(report, target.edge(target.size))
   }
-
-  unfold share(reports, is_short, target, target.size)
 }
 
 // All that adding the next report to its share depends on.
@@ -149,16 +133,12 @@ proof fn is_next(reports: [Histogram], done: Int, target: Grid, at: Int, folds: 
 
   is_well_formed(report)
   is_placed(report, target, at, folds)
-  share_grows(reports, done, report.is_short(), target)
   share_is_within_total(reports, done + 1, report.is_short(), target)
-  seconds.sums_stop(report.list(), report.size(), (target.size << folds) - at)
 }
 
 proof fn total_is_at_the_end(sums: Counters, size: Int) {
   require sums.has_size(size)
   claim total_of(sums.list()) == sum_before(sums.list(), size)
-
-  seconds.sums_stop(sums.list(), size, size)
 }
 
 proof fn runs_are_in_place(report: Histogram, runs: [u64], at: Int, folds: Int, size: Int) {
@@ -168,13 +148,12 @@ proof fn runs_are_in_place(report: Histogram, runs: [u64], at: Int, folds: Int, 
     report.size() >= 1,
     at + report.size() <= size << folds
   require seconds.is_folded(runs, report.list(), at & ((1 << folds) - 1), folds)
-  claim at >> folds <= (at + report.size() - 1) >> folds < size by { cases folds }
+  claim at >> folds <= (at + report.size() - 1) >> folds < size
   claim seconds.ends_by(runs, size - (at >> folds)) and total_of(runs) == report.total_seconds()
   claim every i in 0..size + 1 {
     sum_before(runs, i - (at >> folds)) == sum_before(report.list(), (i << folds) - at)
   }
 
-  is_well_formed(report)
   seconds.position_splits(at, folds)
   seconds.folded_in_place(runs, report.list(), at >> folds, at & ((1 << folds) - 1), folds, size)
 }
@@ -247,10 +226,7 @@ proof fn tally_folds(coarse: Counters, finer: Counters, size: Int, folds: Int) {
     sum_before(coarse.list(), i << folds) == sum_before(finer.list(), i << (folds + 1))
   } by {
     seconds.sums_fold(coarse.list(), finer.list(), i << folds)
-    seconds.shift_once(i, folds)
   }
-
-  seconds.shift_once(size, folds)
 }
 
 proof fn runs_are_folded(report: Histogram, sums: [u64], padded: [u64], skipped: Int, folds: Int) {
@@ -272,9 +248,6 @@ proof fn runs_are_folded(report: Histogram, sums: [u64], padded: [u64], skipped:
   }
 
   runs_add_up(report, sums, padded, skipped, folds, padded.size)
-  prove sums.size << folds <= padded.size << folds
-  seconds.sums_stop(report.list(), report.size(), (padded.size << folds) - skipped)
-  unfold seconds.is_folded(padded, report.list(), skipped, folds)
 }
 
 proof fn runs_add_up(
@@ -300,14 +273,9 @@ proof fn runs_add_up(
   is_well_formed(report)
   if index > 0 {
     runs_add_up(report, sums, padded, skipped, folds, index - 1)
-    low = ((index - 1) << folds) - skipped
     high = (index << folds) - skipped
-    prove low < high
     if high >= report.size() { seconds.sums_stop(report.list(), report.size(), high) }
-    if index > sums.size {
-      prove sums.size << folds <= (index - 1) << folds
-      seconds.sums_stop(report.list(), report.size(), low)
-    }
+    if index > sums.size { prove sums.size << folds <= (index - 1) << folds }
   }
 }
 
@@ -333,10 +301,7 @@ proof fn stays_trimmed(
   seconds.sums_stop(before, size, size)
   seconds.sums_stop(report.list(), report.size(), (size << folds) - at)
   seconds.ends_at_its_total(sums, size)
-  seconds.sums_grow(report.list(), ((size - 1) << folds) - at, (size << folds) - at)
   prove sum_before(sums, 1) >= sum_before(before, 1)
-  prove sum_before(sums, size) - sum_before(sums, size - 1)
-    >= sum_before(before, size) - sum_before(before, size - 1)
 }
 
 proof fn fits_in_place(report: Histogram, span: Grid, at: Int, folds: Int) {
@@ -348,14 +313,7 @@ proof fn fits_in_place(report: Histogram, span: Grid, at: Int, folds: Int) {
   claim report.nests_in(span)
 
   is_well_formed(report)
-  grid.width_splits(span.width)
-  grid.width_splits(report.grid().width)
-  shift_of_sum(report.grid().width.trailing_zeros(), folds)
-  prove span.width
-    == (grid.odd_factor(span.width) << report.grid().width.trailing_zeros()) * (1 << folds)
-  prove span.width == report.width() << folds by { cases folds }
-  unfold grid.is_doubling(span.width, report.width())
-  prove at + report.size() <= span.size << folds by { cases folds }
+  prove span.width == report.width() << folds
   mul_monotonic(at + report.size(), span.size << folds, report.width())
   grid.is_a_multiple(report.start() - span.start, at, report.width())
 }

@@ -31,10 +31,6 @@ pub proof fn sums_start(counts: [u64], index: Int) {
 
 pub proof fn count_is_within_total(counts: [u64]) {
   claim every i in 0..counts.size { counts[i] <= total_of(counts) }
-
-  prove every i in 0..counts.size { counts[i] <= total_of(counts) } by {
-    sums_grow(counts, i, i + 1)
-  }
 }
 
 // Dropping zeros from either end of a list, or padding it, keeps its total.
@@ -44,8 +40,6 @@ pub proof fn total_of_part(counts: [u64], part: [u64], from: Int) {
   claim total_of(part) == total_of(counts)
 
   sums_of_part(counts, part, from, part.size)
-  sums_start(counts, from)
-  sums_stop(counts, from + part.size, from + part.size)
 }
 
 pub proof fn shift_once(n: Int, folds: Int) {
@@ -58,9 +52,7 @@ pub proof fn sums_add(sums: [u64], counts: [u64], more: [u64], at: Int, index: I
   claim sum_before(sums, index) == sum_before(counts, index) + sum_before(more, index - at)
   claim total_of(sums) == total_of(counts) + total_of(more)
 
-  sums_add_up_to(sums, counts, more, at, index)
   sums_add_up_to(sums, counts, more, at, sums.size)
-  sums_stop(more, counts.size - at, counts.size - at)
 }
 
 proof fn sums_add_up_to(sums: [u64], counts: [u64], more: [u64], at: Int, index: Int) {
@@ -75,9 +67,6 @@ proof fn sums_add_up_to(sums: [u64], counts: [u64], more: [u64], at: Int, index:
 pub proof fn sums_are_within_totals(counts: [u64], more: [u64], at: Int, ceiling: Int) {
   require total_of(counts) + total_of(more) <= ceiling
   claim not has_sum_above(counts, more, at, ceiling)
-
-  count_is_within_total(counts)
-  count_is_within_total(more)
 }
 
 pub proof fn shift_grows(n: Int, fewer: Int, more: Int) {
@@ -89,16 +78,11 @@ pub proof fn all_sums_add(sums: [u64], counts: [u64], more: [u64], at: Int) {
   require 0 <= at, is_sum(sums, counts, more, at), ends_by(more, counts.size - at)
   claim every i in 0..counts.size + 1 {
     sum_before(sums, i) == sum_before(counts, i) + sum_before(more, i - at)
-  } by {
-    sums_add(sums, counts, more, at, i)
   }
 }
 
 pub proof fn pairs_are_within_total(counts: [u64]) {
-  claim every i in 0..counts.size { pair_at(counts, i) <= total_of(counts) } by {
-    sums_grow(counts, 2 * i, 2 * i + 2)
-    prove sum_before(counts, 2 * i + 1) == sum_before(counts, 2 * i) + count_at(counts, 2 * i)
-  }
+  claim every i in 0..counts.size { pair_at(counts, i) <= total_of(counts) }
 }
 
 pub proof fn sums_fold(sums: [u64], counts: [u64], index: Int) {
@@ -106,24 +90,13 @@ pub proof fn sums_fold(sums: [u64], counts: [u64], index: Int) {
   claim sum_before(sums, index) == sum_before(counts, 2 * index)
   decreases max(index, 0)
 
-  if index > 0 {
-    sums_fold(sums, counts, index - 1)
-    prove sum_before(counts, 2 * index - 1)
-      == sum_before(counts, 2 * index - 2) + count_at(counts, 2 * index - 2)
-  }
+  if index > 0 { sums_fold(sums, counts, index - 1) }
 }
 
 // A list has only zeros after the index at which it reaches its total.
 pub proof fn ends_at_its_total(counts: [u64], end: Int) {
   require sum_before(counts, end) == total_of(counts)
   claim ends_by(counts, end)
-
-  prove every i in 0..counts.size { i < end or counts[i] == 0 } by {
-    if i >= end {
-      sums_grow(counts, end, i)
-      sums_grow(counts, i, i + 1)
-    }
-  }
 }
 
 pub proof fn folded_at(coarse: [u64], fine: [u64], skipped: Int, folds: Int, index: Int) {
@@ -133,7 +106,6 @@ pub proof fn folded_at(coarse: [u64], fine: [u64], skipped: Int, folds: Int, ind
 
   unfold is_folded(coarse, fine, skipped, folds)
   if index > coarse.size {
-    sums_stop(coarse, coarse.size, index)
     sums_grow(fine, (coarse.size << folds) - skipped, index * (1 << folds) - skipped)
   }
 }
@@ -143,14 +115,9 @@ pub proof fn shifted_is_unfolded(shifted: [u64], fine: [u64], skipped: Int) {
   require every i in 0..shifted.size { shifted[i] == count_at(fine, i - skipped) }
   claim is_folded(shifted, fine, skipped, 0)
 
-  prove every i in 0..shifted.size + 1 {
-    sum_before(shifted, i) == sum_before(fine, i - skipped)
-  } by {
-    sums_of_part(fine, shifted, -skipped, i)
-  }
+  prove every i in 0..shifted.size + 1 { sum_before(shifted, i) == sum_before(fine, i - skipped) }
 
   sums_stop(fine, shifted.size - skipped, shifted.size - skipped)
-  unfold is_folded(shifted, fine, skipped, 0)
 }
 
 pub proof fn folded_again(next: [u64], coarse: [u64], fine: [u64], skipped: Int, folds: Int) {
@@ -162,20 +129,16 @@ pub proof fn folded_again(next: [u64], coarse: [u64], fine: [u64], skipped: Int,
   } by {
     sums_fold(next, coarse, i)
     folded_at(coarse, fine, skipped, folds, 2 * i)
-    shift_once(i, folds)
   }
 
-  sums_fold(next, coarse, next.size)
   sums_stop(coarse, coarse.size, 2 * next.size)
-  folded_at(coarse, fine, skipped, folds, 0)
-  unfold is_folded(next, fine, skipped, folds + 1)
 }
 
 // A position is a whole number of runs, and some counts that are left over.
 pub proof fn position_splits(at: Int, folds: Int) {
   require 0 <= at <= 1 << 62, 0 <= folds <= 60
-  claim at == ((at >> folds) << folds) + (at & ((1 << folds) - 1)) by { cases folds }
-  claim 0 <= at & ((1 << folds) - 1) < 1 << folds and 0 <= at >> folds <= at by { cases folds }
+  claim at == ((at >> folds) << folds) + (at & ((1 << folds) - 1))
+  claim 0 <= at & ((1 << folds) - 1) < 1 << folds and 0 <= at >> folds <= at
 }
 
 // Counts that were folded by themselves, and then moved by whole runs, are in the right buckets.
@@ -204,7 +167,5 @@ pub proof fn folded_in_place(
     folded_at(coarse, fine, skipped, folds, i - runs)
   }
 
-  folded_at(coarse, fine, skipped, folds, size - runs)
   sums_stop(fine, (size << folds) - at, (size << folds) - at)
-  ends_at_its_total(coarse, size - runs)
 }

@@ -16,7 +16,6 @@ pub proof fn doubling_adds_zeros(wide: Width, narrow: Width, folds: Int) {
   decreases folds
 
   if folds > 0 {
-    prove wide == 2 * (narrow << (folds - 1))
     doubling_adds_zeros(narrow << (folds - 1), narrow, folds - 1)
     doubling_adds_a_zero(wide, narrow << (folds - 1))
   }
@@ -37,7 +36,6 @@ pub proof fn doubling_by_parts(wide: Width, narrow: Width) {
 
   width_splits(wide)
   width_splits(narrow)
-  unfold is_doubling(wide, narrow)
   prove every k in 0..62 {
     if wide == narrow << k { k == folds and odd_factor(wide) == odd_factor(narrow) }
   } by {
@@ -47,7 +45,6 @@ pub proof fn doubling_by_parts(wide: Width, narrow: Width) {
   if odd_factor(wide) == odd_factor(narrow) and folds >= 0 {
     shift_of_sum(narrow.trailing_zeros(), folds)
     prove wide == narrow << folds
-    doubling_gives_a_multiple(narrow, 0, folds)
   }
 }
 
@@ -68,29 +65,21 @@ pub proof fn multiple_by_parts(distance: Int, width: Width) {
   claim (distance % width == 0)
     == (distance & (power - 1) == 0 and distance % odd_factor(width) == 0)
 
-  width_splits(width)
   low_bits_are_a_remainder(distance, width.trailing_zeros())
   odd_and_even_factors(distance, odd_factor(width), width.trailing_zeros())
 }
 
 pub proof fn low_bits_are_a_remainder(distance: Int, twos: Int) {
   require -2 * max_level <= distance <= 2 * max_level, 0 <= twos <= 60
-  claim (distance & ((1 << twos) - 1) == 0) == (distance % (1 << twos) == 0) by { cases twos }
+  claim (distance & ((1 << twos) - 1) == 0) == (distance % (1 << twos) == 0)
 }
 
 proof fn odd_and_even_factors(distance: Int, odd: Int, twos: Int) {
   require odd >= 1, odd % 2 == 1, twos >= 0
   claim (distance % (odd << twos) == 0) == (distance % (1 << twos) == 0 and distance % odd == 0)
 
-  if distance % (odd << twos) == 0 {
-    times = distance / (odd << twos)
-    is_a_multiple(distance, times * odd, 1 << twos)
-    is_a_multiple(distance, times * (1 << twos), odd)
-  }
-
   if distance % (1 << twos) == 0 and distance % odd == 0 {
     twos_come_from_the_other_factor(odd, distance / odd, distance / (1 << twos), twos)
-    is_a_multiple(distance, distance / odd / (1 << twos), odd << twos)
   }
 }
 
@@ -100,13 +89,8 @@ proof fn twos_come_from_the_other_factor(odd: Int, other: Int, times: Int, twos:
   decreases twos
 
   if twos > 0 {
-    prove 1 << twos == 2 * (1 << (twos - 1))
-    prove odd == 2 * (odd / 2) + 1
     half = times * (1 << (twos - 1)) - (odd / 2) * other
-    prove other == 2 * half
-    prove odd * half == times * (1 << (twos - 1))
     twos_come_from_the_other_factor(odd, half, times, twos - 1)
-    is_a_multiple(other, half / (1 << (twos - 1)), 1 << twos)
   }
 }
 
@@ -119,25 +103,6 @@ pub proof fn is_a_multiple(distance: Int, times: Int, width: Int) {
 pub proof fn edges_are_shared(wide: Grid, narrow: Grid, origin: Int) {
   require is_doubling(wide.width, narrow.width), wide.lines_up_with(origin)
   claim narrow.lines_up_with(origin) == narrow.lines_up_with(wide.start)
-
-  doubling_by_parts(wide.width, narrow.width)
-  times = (wide.start - origin) / wide.width * (wide.width / narrow.width)
-  prove wide.start - origin == times * narrow.width
-  if narrow.lines_up_with(origin) {
-    is_a_multiple(
-      narrow.start - wide.start,
-      (narrow.start - origin) / narrow.width - times,
-      narrow.width,
-    )
-  }
-
-  if narrow.lines_up_with(wide.start) {
-    is_a_multiple(
-      narrow.start - origin,
-      (narrow.start - wide.start) / narrow.width + times,
-      narrow.width,
-    )
-  }
 }
 
 proof fn is_at_least_as_coarse(wide: Width, width: Width, done: Int) {
@@ -148,9 +113,7 @@ proof fn is_at_least_as_coarse(wide: Width, width: Width, done: Int) {
 
   doubling_by_parts(wide, width)
   folds = wide.trailing_zeros() - width.trailing_zeros()
-  prove folds >= done
   doubling_gives_a_multiple(width, done, folds)
   shift_of_sum(done, folds - done)
   prove wide == (width << done) << (folds - done)
-  unfold is_doubling(wide, width << done)
 }
