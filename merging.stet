@@ -110,7 +110,7 @@ fn merge_any(reports: [Histogram], limit: Limit, origin: Level) -> Histogram fai
   claim if fails reason { reason.is_true_of(reports, limit, origin) }
 
   plan = plan_merge(reports, limit, origin) else return Histogram.empty()
-  if plan.target.size > max_buckets { too_large_for_memory() }
+  if plan.target.size > max_buckets { too_large_for_memory(plan.target) }
   plan.carry_out(reports)
 }
 
@@ -161,7 +161,12 @@ fn Plan.carry_out(self, reports: [Histogram]) -> Histogram {
 // No list is longer than this.
 const max_buckets = 1 << 48
 
-fn too_large_for_memory() -> never { panic("this merge has more buckets than memory could hold") }
+// This is the one panic that the claims allow, so it can't be used for a smaller result.
+fn too_large_for_memory(target: Grid) -> never {
+  proved require target.size > 1 << 48
+
+  panic("a merge into {target.size} buckets is more than memory could hold")
+}
 
 simd fn Histogram.of_sums(span: Grid, take sums: Counters, total: u64) -> Histogram {
   proved require span.size >= 1,
