@@ -45,7 +45,7 @@ demo/main.stet is a longer example, which draws a chart. Build it with `stet bui
 - **Edges line up with `origin`.** Each report has to start a whole number of its own buckets away from it. If a monitor's 4 dB buckets start at 30 dB, pass `origin: 30`. Keep the same origin and limit when you merge in stages, and the result won't depend on the order or the grouping.
 - **A merge fails and doesn't guess** if two widths don't differ by a power of two, a report doesn't line up, the total passes 64 bits, or no grid fits. The origin stays an edge, so a limit of 1 can't hold levels on both sides of it.
 - **A report is refused** if its width is less than 1, its total passes 64 bits, or it has seconds in a bucket that reaches past ±10^18. A merged histogram has to stay in that range too.
-- **The limit is your memory budget.** Empty buckets between reports are stored, so with a huge limit, one stray report far from the rest makes a huge result.
+- **The limit is your memory budget.** Empty buckets between reports are stored, so with a huge limit, one stray report far from the rest makes a huge result. One of more than 2^48 buckets is a panic.
 
 ## Speed
 Shuffles shift a report into line and split odd lanes from even ones for a fold, and counters are widened just before a sum would overflow. Reports of the same width are added up first, so that their sum is folded once.
@@ -81,12 +81,33 @@ bench/main.stet times other merges. The scalar loop adds each count to a 64-bit 
 With 1,000 buckets, making a histogram takes about 110 ns, and either query about 45 ns.
 
 ## What's proved
-- A merged histogram never has more buckets than the limit, and nor does a total that's been added to.
-- If `add` fails, the total is unchanged.
-- Given the reports' range of levels and their widest width, the chosen buckets cover that range and line up with the origin, and no finer doubling of that width would fit. If any would fit, one is found. Working out that range and width from the reports is only tested. So are two shortcuts: keeping a running total's grid when a report fits in it, and merging thousands of reports in chunks.
-- For a threshold, the buckets picked for the lower count are exactly those wholly at or above it, and those for the upper count are exactly those that reach it. Adding up their seconds is only tested.
-- A percentile's rank is the fewest seconds, and at least one, that make up that share of the total. Finding that second's bucket is only tested.
+These hold for every input, through the packing, the vector code, the running total's shortcut and the parallel chunks. rules.stet defines the claims' terms, and `stet prove --list-claims` lists them.
 
-**Checked on every merge:** the result's buckets add up to the reports' total. When a short report goes straight into a running total, only the counts that are added are checked, against the report's total. Indexes that aren't proved safe are checked as the code runs too.
+**A histogram**
+- Making one keeps each count at its level, and only drops empty buckets at the ends. It's only refused for one of the three reasons above, and the reason that's given is true.
+- Every histogram's total is the sum of its stored counts, and its first and last buckets aren't empty. That includes a running total after each `add`.
+- Its counters are never wider than the smallest size that holds its largest count, and `counter_bits()` returns that size.
 
-**Only tested:** all of the vector code and the packing, and so that each second lands in the right bucket, that order and grouping don't matter, that `add` agrees with `merge`, and that counters neither overflow nor grow without need. The tests compare generated merges with a plain version (tests/model.tests), try every shift, lane and counter size (counters.tests, packed.tests and batch.tests), and check both kinds of bounds against the raw readings. Which reports are refused is also only tested.
+**`merge` and `add`**
+- No second is lost, made up or moved. The total is the reports' total, and each bucket has exactly the reports' seconds at its levels, so no overflow can spoil a count. If each report is the histogram of some readings, a merge is the histogram of them all.
+- The result is within the limit and lines up with the origin. No grid that could hold the reports is finer, or has a smaller range.
+- The same reports in any order give the same buckets, and so does merging a group of them first with the same limit and origin. If all of them can be merged, so can any group. `add` gives the same buckets as `merge`.
+- Reports are refused exactly when one doesn't line up with the origin, their total passes 64 bits, or no grid can hold them all. The reason that's given is true of the reports that it names. If `add` fails, the total is unchanged.
+
+**Bounds**
+- The lower count for a threshold is exactly the seconds in the buckets that are wholly at or above it, and the upper one is those in the buckets that reach it.
+- A percentile's bounds are the edges of the bucket that holds its nearest rank. It's none only if there are no seconds.
+- Whatever readings a histogram was made from, their true time above a threshold and their true percentile are within those bounds.
+
+**Panics.** Making a histogram, `counts()` and the two queries never panic. `merge` and `add` always end, and only panic if the result would have more than 2^48 buckets.
+
+**Where the proofs stop.** They don't cover running out of memory, which a huge limit can cause long before 2^48 buckets, and they say nothing of speed. They're about the source, so the compiler's vector instructions are only tested, by test/large.stet.
+
+**Also checked on every merge,** though it's proved: the result's buckets add up to the reports' total. When a short report goes straight into a running total, that check is of the counts that are added, and the proof covers what's stored.
+
+**Only tested:**
+- That histograms with the same buckets are `==`, which depends on packing each one that can be packed.
+- Which reason is given when several are true, that `add` gives the same one as `merge`, and the reasons' wording.
+- That an empty result has a start of 0 and a width of 1.
+
+The tests also compare generated merges and refusals with a plain version (tests/model.tests), try every shift, lane and counter size (counters.tests, packed.tests and batch.tests), and try both sides of the limits of a short report, a batch and a chunk (tests/merge.tests).
