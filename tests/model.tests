@@ -217,6 +217,16 @@ test "each small report is added to each small total, or refused, as in the plai
   }
 }
 
+test "the longest short report is folded into a total from every shift" {
+  folds = each(1..=7)
+  counts = List.filled_by(256, i => u64(if i % 2 == 1 or i == 0 { 1 } else { 0 }))
+  total = Report { start: 0, width: 1 << folds, counts: List.filled(200, u64(1000)) }
+  for start in 0..1 << folds {
+    report = Report { start, width: 1, counts }
+    Festival { reports: [total, report], limit: 200, origin: 0 }.expect_plain_outcome()
+  }
+}
+
 type Doublings = Int where 0 <= it < 60
 data FarReport { near: Level, doublings: Doublings, counts: [u8; 3] }
 type FewBuckets = Int where 2 <= it <= 40
