@@ -102,6 +102,14 @@ pub spec fn MergeError.is_true_of(self, reports: [Histogram], limit: Int, origin
   }
 }
 
+// Whether adding this report to the total shouldn't take longer for a total with more buckets.
+pub spec fn Histogram.is_small_beside(self, total: Histogram) -> Bool {
+  @total_seconds() <= 254
+    and total.total_seconds() > 254
+    and @size() <= 256
+    and (@size() == 0 or total.width() <= 64 * @width())
+}
+
 // Whether this is the histogram of some readings, each of which is the level during one second.
 pub spec fn Histogram.describes(self, readings: [Int]) -> Bool {
   (every level in readings { @edge(0) <= level < @edge(@size()) }) and every i in 0..@size() {

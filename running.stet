@@ -16,6 +16,11 @@ pub simd fn Histogram.add(edit self, report: Histogram, limit: Limit, origin: Le
   claim if fails reason { reason.is_true_of([old self, report], limit, origin) }
   claim if fails { self == old self }
 
+  // A short report only costs a full merge if it changes the grid, or the total is still small.
+  claim if succeeds and @grid() == (old self).grid() and report.is_small_beside(old self) {
+    merge_any never called
+  }
+
   if edit @form is :listed(total) and total.place(report, limit, origin) is some(placement) {
     total.add(report, placement)
     proof stays_on_its_grid(self, old self, report, [old self, report], limit, origin)
