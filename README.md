@@ -51,7 +51,7 @@ demo/main.stet is a longer example, which draws a chart. Build it with `stet bui
 Shuffles shift a report into line and split odd lanes from even ones for a fold, and counters are widened just before a sum would overflow. Reports of the same width are added up first, so that their sum is folded once.
 
 - **A short report takes 72 bytes and no allocation.** That's one with up to 254 seconds, in up to 64 buckets, or 128 with counts up to 15, or 256 with counts up to 3. Its start has to be within ±8,388,607 and its width under 65,536. Any other report also has a list of counters.
-- **A running total only takes a full merge when its grid changes,** as long as it's given reports of up to 254 seconds and 256 buckets, and its buckets are at most 64 times as wide as theirs.
+- **A running total only takes a full merge when its grid changes,** once it has more than 254 seconds. That's as long as it's given reports of up to 254 seconds and 256 buckets, and its buckets are at most 64 times as wide as theirs. A report with no seconds counts as one of those. Any other report, or one that's refused, costs a copy of the total, so `merge` many of them in one call.
 - **A merge of more than 8,192 reports uses every core,** if its limit is at most 4,096. `STET_CORES=1` keeps it to one.
 
 These times are from four cores of an AMD EPYC with AVX-512. bench/festival.stet runs a three-day festival of 864,000 reports, at limits from 32 to 1,024, and peaks at 75 MB.
@@ -93,6 +93,7 @@ These hold for every input, through the packing, the vector code, the running to
 - The result is within the limit and lines up with the origin. No grid that could hold the reports is finer, or has a smaller range.
 - The same reports in any order give the same buckets, and so does merging a group of them first with the same limit and origin. If all of them can be merged, so can any group. `add` gives the same buckets as `merge`.
 - Reports are refused exactly when one doesn't line up with the origin, their total passes 64 bits, or no grid can hold them all. The reason that's given is true of the reports that it names. If `add` fails, the total is unchanged.
+- `add` skips the full merge whenever "Speed" above says that it does. That it then doesn't copy the total is only tested.
 
 **Bounds**
 - The lower count for a threshold is exactly the seconds in the buckets that are wholly at or above it, and the upper one is those in the buckets that reach it.
@@ -101,7 +102,7 @@ These hold for every input, through the packing, the vector code, the running to
 
 **Panics.** Making a histogram, `counts()` and the two queries never panic. `merge` and `add` always end, and only panic if the result would have more than 2^48 buckets.
 
-**Where the proofs stop.** They don't cover running out of memory, which a huge limit can cause long before 2^48 buckets, and they say nothing of speed. They're about the source, so the compiler's vector instructions are only tested, by test/large.stet.
+**Where the proofs stop.** They don't cover running out of memory, which a huge limit can cause long before 2^48 buckets, and they put no limit on time. They're about the source, so the compiler's vector instructions are only tested, by test/large.stet.
 
 **Also checked on every merge,** though it's proved: the result's buckets add up to the reports' total. When a short report goes straight into a running total, that check is of the counts that are added, and the proof covers what's stored.
 

@@ -27,7 +27,20 @@ pub simd fn Histogram.add(edit self, report: Histogram, limit: Limit, origin: Le
     return
   }
 
+  if report.size() == 0 and is_allowed(@grid(), limit, origin) {
+    proof nothing_is_added(self, report, limit, origin)
+    return
+  }
+
+  proof is_well_formed(report)
+  prove if report.is_small_beside(self) {
+    not (is_allowed(@grid(), limit, origin)
+      and report.nests_in(@grid())
+      and @total_seconds() + report.total_seconds() <= u64.max_value())
+  }
+
   self = merge_any([copy self, report], limit, origin)
+  proof grid_had_room(self, old self, report, limit, origin)
 }
 
 // Merges `pair`, which has `total` and `report` in either order.
@@ -62,6 +75,13 @@ simd fn merge_pair(
   merge_any(pair, limit, origin)
 }
 
+// Whether a total can keep its grid. It may have been made with another limit or origin, or none.
+inline fn is_allowed(span: Grid, limit: Limit, origin: Level) -> Bool {
+  claim result == (span.size <= limit and span.lines_up_with(origin))
+
+  span.size <= limit and whole_buckets(span.start - origin, span.width) is not none
+}
+
 // Where a report goes on a grid: it starts `at` of its own buckets in, and takes `folds` to get to
 // the grid's width.
 data Placement { at: Size, folds: Size }
@@ -85,15 +105,24 @@ inline fn Listed.place(self, report: Histogram, limit: Limit, origin: Level) -> 
       and @total + report.total_seconds() <= u64.max_value()
   }
 
-  if @size > limit or not report.is_short() { return none }
+  claim if report.is_short()
+      and report.nests_in(@grid())
+      and @width <= 64 * report.width()
+      and is_allowed(@grid(), limit, origin)
+      and @total + report.total_seconds() <= u64.max_value() {
+    result is not none
+  }
+
+  if not report.is_short() or not is_allowed(@grid(), limit, origin) { return none }
   if @total.checked_add(report.total_seconds()) is none { return none }
-  if whole_buckets(@start - origin, @width) is none { return none }
 
   span = report.grid()
+  proof has_a_place(report, @grid())
   folds = folds_between(span.width, @width)
   if not (0 <= folds <= max_block_folds and @width >> folds == span.width) { return none }
 
   at = try whole_buckets(span.start - @start, span.width)
+  proof grid.is_a_multiple(span.start - @start, at, span.width)
   if at < 0 or (at + span.size - 1) >> folds >= @size { return none }
   proof fits_in_place(report, @grid(), at, folds)
   Placement { at, folds }

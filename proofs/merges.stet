@@ -294,6 +294,54 @@ proof fn stays_on_its_grid(
   unfold sum.is_merge_of(pair, limit, origin)
 }
 
+// A total is its own merge with a report that has no seconds, if its grid is allowed.
+proof fn nothing_is_added(total: Histogram, report: Histogram, limit: Int, origin: Int) {
+  spec span = total.grid()
+
+  require report.size() == 0, span.size <= limit, span.lines_up_with(origin)
+
+  claim total.is_merge_of([total, report], limit, origin)
+
+  is_well_formed(total)
+  is_well_formed(report)
+  grid.doubling_by_parts(span.width, span.width)
+  prove every i in 0..span.size + 1 {
+    total.seconds_below(total.edge(i)) == all_seconds_below([total, report], total.edge(i))
+  } by {
+    below_is_within_total(report, total.edge(i))
+  }
+
+  unfold total.is_merge_of([total, report], limit, origin)
+}
+
+// A merge only leaves a total's grid as it was if that's allowed, and has room for the report.
+proof fn grid_had_room(
+  sum: Histogram,
+  total: Histogram,
+  report: Histogram,
+  limit: Int,
+  origin: Int,
+) {
+  spec span = total.grid()
+
+  require sum.is_merge_of([total, report], limit, origin)
+
+  claim if sum.grid() == span and total.total_seconds() > 0 {
+    span.size <= limit
+      and span.lines_up_with(origin)
+      and report.nests_in(span)
+      and total.total_seconds() + report.total_seconds() <= u64.max_value()
+  }
+
+  is_well_formed(sum)
+  is_well_formed(total)
+  is_well_formed(report)
+  unfold sum.is_merge_of([total, report], limit, origin)
+  if sum.grid() == span and total.total_seconds() > 0 and report.size() > 0 {
+    grid.edges_are_shared(span, report.grid(), origin)
+  }
+}
+
 // Whether merging some parts can't be told from merging the reports.
 spec fn stands_for(parts: [Histogram], reports: [Histogram], limit: Int, origin: Int) -> Bool {
   opaque

@@ -304,6 +304,29 @@ proof fn stays_trimmed(
   prove sum_before(sums, 1) >= sum_before(before, 1)
 }
 
+proof fn has_a_place(report: Histogram, span: Grid) {
+  spec width = report.grid().width
+  spec folds = span.width.trailing_zeros() - width.trailing_zeros()
+  spec distance = report.start() - span.start
+
+  require report.size() >= 1
+
+  claim if report.nests_in(span) and span.width <= 64 * width {
+    0 <= folds <= max_block_folds
+      and span.width >> folds == width
+      and distance % width == 0
+      and distance / width >= 0
+      and (distance / width + report.size() - 1) >> folds < span.size
+  }
+
+  if report.nests_in(span) and span.width <= 64 * width {
+    is_placed(report, span, distance / width, folds)
+    prove folds <= max_block_folds by { cases folds }
+    prove span.width >> folds == width by { cases folds }
+    prove (distance / width + report.size() - 1) >> folds < span.size by { cases folds }
+  }
+}
+
 proof fn fits_in_place(report: Histogram, span: Grid, at: Int, folds: Int) {
   require report.size() >= 1, 0 <= folds <= max_block_folds, span.width >> folds == report.width()
   require folds == span.width.trailing_zeros() - report.grid().width.trailing_zeros()

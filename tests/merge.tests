@@ -159,6 +159,15 @@ test "a short report can still make a total longer or coarser" {
   expect buckets(merge([total, Histogram(5, 1, [u8(1)])], 2)) == (0, 4, [3000, 3001])
 }
 
+test "a report with no seconds still holds a total to the limit and the origin" {
+  var total = Histogram(0, 2, [u16(1000), 2000, 3000])
+  expect total.add(Histogram.empty(), 3, origin: 1) fails :off_grid(0)
+  total.add(Histogram.empty(), 3)
+  expect buckets(total) == (0, 2, [1000, 2000, 3000])
+  total.add(Histogram.empty(), 2)
+  expect buckets(total) == (0, 4, [3000, 3000])
+}
+
 test "a refusal names the right reports, however many there are" {
   var reports = List.filled(9000, Histogram(0, 2, [u8(1)]))
   reports[0] = Histogram.empty()
