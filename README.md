@@ -102,7 +102,7 @@ These hold for every input, through the packing, the vector code, the running to
 
 **Panics.** Making a histogram, `counts()` and the two queries never panic. `merge` and `add` always end, and only panic if the result would have more than 2^48 buckets.
 
-**Where the proofs stop.** They don't cover running out of memory, which a huge limit can cause long before 2^48 buckets, and they put no limit on time. They're about the source, so the compiler's vector instructions are only tested, by test/large.stet.
+**Where the proofs stop.** They don't cover running out of memory, which a huge limit can cause long before 2^48 buckets, and they put no limit on time. They're about the source, so the compiler's vector instructions are only tested, by test/vectors.sh, which runs test/large.stet with and without AVX-512.
 
 **Also checked on every merge,** though it's proved: the result's buckets add up to the reports' total. When a short report goes straight into a running total, that check is of the counts that are added, and the proof covers what's stored.
 
