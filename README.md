@@ -85,7 +85,7 @@ These hold for every input, through the packing, the vector code, the running to
 
 **A histogram**
 - Making one keeps each count at its level, and only drops empty buckets at the ends. It's only refused for one of the three reasons above, and the reason that's given is true.
-- Every histogram's total is the sum of its stored counts, and its first and last buckets aren't empty. That includes a running total after each `add`.
+- Every histogram's total is the sum of its stored counts, and its first and last buckets aren't empty. That includes a running total after each `add`. One with no seconds has no buckets, a start of 0 and a width of 1.
 - Its counters are never wider than the smallest size that holds its largest count, and `counter_bits()` returns that size.
 
 **`merge` and `add`**
@@ -109,6 +109,5 @@ These hold for every input, through the packing, the vector code, the running to
 **Only tested:**
 - That histograms with the same buckets are `==`, which depends on packing each one that can be packed.
 - Which reason is given when several are true, that `add` gives the same one as `merge`, and the reasons' wording.
-- That an empty result has a start of 0 and a width of 1.
 
 The tests also compare generated merges and refusals with a plain version (tests/model.tests), try every shift, lane and counter size (counters.tests, packed.tests and batch.tests), and try both sides of the limits of a short report, a batch and a chunk (tests/merge.tests).

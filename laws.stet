@@ -2,6 +2,14 @@ part of levels
 
 // What a user relies on, in terms of the levels that were really heard, or of several calls.
 
+// However a histogram with no seconds was made, it reads as `Histogram.empty()` does.
+pub proof fn empty_ones_are_alike(report: Histogram) {
+  require report.total_seconds() == 0
+  claim report.size() == 0 and report.start() == 0 and report.width() == 1
+
+  is_well_formed(report)
+}
+
 // No second is lost, made up or moved: a merge is the histogram of all that its reports heard.
 pub proof fn each_second_is_in_its_bucket(
   reports: [Histogram],

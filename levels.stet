@@ -45,6 +45,7 @@ type Form = packed(Packed) | listed(Listed)
 type Listed { start: Level, width: Width, size: Size, total: u64, counters: Counters }
   where start + size * width <= grid.max_level
   claim @counters.has_size(@size) and seconds.is_trimmed(@counters.list(), @size, @total)
+  claim @size > 0 or (@start == 0 and @width == 1)
 
 Listed is Equal
 pub Histogram is Equal
@@ -101,6 +102,7 @@ pub simd fn Histogram.new<C: Counter>(start: Int, width: Int, counts: [C]) -> Hi
 
 fn Histogram.listed(span: Grid, take counts: Counters, total: u64) -> Histogram {
   proved require counts.has_size(span.size), seconds.is_trimmed(counts.list(), span.size, total)
+  proved require span.size > 0 or (span.start == 0 and span.width == 1)
   claim result.size() == span.size and result.grid() == span
   claim result.list() == counts.list() and result.total_seconds() == total
 
