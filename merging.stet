@@ -33,6 +33,7 @@ MergeError is Shown {
 // Reports with no seconds are ignored. rules.stet defines the terms in the claims.
 pub fn merge(reports: [Histogram], limit: Limit, origin: Level = 0) -> Histogram fails MergeError {
   claim never panics except [too_large_for_memory]
+  claim before too_large_for_memory(target) { is_too_large(target, reports, limit, origin) }
   claim succeeds == can_merge(reports, limit, origin)
   claim terminates
   claim if succeeds { result.size() <= limit }
@@ -64,6 +65,7 @@ fn merge_in_chunks(reports: [Histogram], limit: Limit, origin: Level) -> Histogr
     fails MergeError {
   proved require limit <= chunk_size
   claim never panics except [too_large_for_memory]
+  claim before too_large_for_memory(target) { is_too_large(target, reports, limit, origin) }
   claim if succeeds { result.size() <= limit }
   claim if succeeds { result.is_merge_of(reports, limit, origin) }
   claim if fails reason { reason.is_true_of(reports, limit, origin) }
@@ -105,6 +107,7 @@ fn merge_chunk(reports: [Histogram], limit: Limit, origin: Level) -> Histogram f
 
 fn merge_any(reports: [Histogram], limit: Limit, origin: Level) -> Histogram fails MergeError {
   claim never panics except [too_large_for_memory]
+  claim before too_large_for_memory(target) { is_too_large(target, reports, limit, origin) }
   claim if succeeds { result.size() <= limit }
   claim if succeeds { result.is_merge_of(reports, limit, origin) }
   claim if fails reason { reason.is_true_of(reports, limit, origin) }

@@ -73,6 +73,11 @@ spec fn is_finest_for(span: Grid, reports: [Histogram], limit: Int, origin: Int)
   }
 }
 
+// Whether this is the grid that the reports should be merged on, and no list could hold it.
+spec fn is_too_large(span: Grid, reports: [Histogram], limit: Int, origin: Int) -> Bool {
+  span.size > 1 << 48 and is_finest_for(span, reports, limit, origin)
+}
+
 // Whether the reports can be merged exactly.
 pub spec fn can_merge(reports: [Histogram], limit: Int, origin: Int) -> Bool {
   opaque

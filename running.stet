@@ -9,6 +9,10 @@ part of levels
 pub simd fn Histogram.add(edit self, report: Histogram, limit: Limit, origin: Level = 0)
     fails MergeError {
   claim never panics except [too_large_for_memory]
+  claim before too_large_for_memory(target) {
+    is_too_large(target, [old self, report], limit, origin)
+  }
+
   claim succeeds == can_merge([old self, report], limit, origin)
   claim terminates
   claim if succeeds { @size() <= limit }
@@ -53,6 +57,7 @@ simd fn merge_pair(
 ) -> Histogram fails MergeError {
   proved require pair == [total, report] or pair == [report, total]
   claim never panics except [too_large_for_memory]
+  claim before too_large_for_memory(target) { is_too_large(target, pair, limit, origin) }
   claim if succeeds { result.size() <= limit }
   claim if succeeds { result.is_merge_of(pair, limit, origin) }
   claim if fails reason { reason.is_true_of(pair, limit, origin) }
