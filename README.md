@@ -45,7 +45,8 @@ demo/main.stet is a longer example, which draws a chart. Build it with `stet bui
 - **Edges line up with `origin`.** Each report has to start a whole number of its own buckets away from it. If a monitor's 4 dB buckets start at 30 dB, pass `origin: 30`. Keep the same origin and limit when you merge in stages, and the result won't depend on the order or the grouping.
 - **A merge fails and doesn't guess** if two widths don't differ by a power of two, a report doesn't line up, the total passes 64 bits, or no grid fits. The origin stays an edge, so a limit of 1 can't hold levels on both sides of it.
 - **A report is refused** if its width is less than 1, its total passes 64 bits, or it has seconds in a bucket that reaches past ±10^18. A merged histogram has to stay in that range too.
-- **The limit is your memory budget.** Empty buckets between reports are stored, so with a huge limit, one stray report far from the rest makes a huge result. One of more than 2^48 buckets is a panic.
+- **The limit is your memory budget.** Empty buckets between reports are stored, so with a huge limit, one stray report far from the rest makes a huge result. If that runs out of memory, or has more than 2^48 buckets, the program stops, and `catch` doesn't help. So don't pass `Int.max_value()` to mean no limit.
+- **An argument that's out of range is a panic at your call.** That's a limit under 1, an origin past ±10^18 or a percent outside 0 to 100. Check one from outside with `Limit.of`, `Level.of` or `Percent.of`.
 
 ## Speed
 Shuffles shift a report into line and split odd lanes from even ones for a fold, and counters are widened just before a sum would overflow. Reports of the same width are added up first, so that their sum is folded once.
@@ -100,7 +101,7 @@ These hold for every input, through the packing, the vector code, the running to
 - A percentile's bounds are the edges of the bucket that holds its nearest rank. It's none only if there are no seconds.
 - Whatever readings a histogram was made from, their true time above a threshold and their true percentile are within those bounds.
 
-**Panics.** Making a histogram, `counts()` and the two queries never panic. `merge` and `add` always end, and only panic if the result would have more than 2^48 buckets.
+**Panics.** Given arguments that are in range, making a histogram, `counts()` and the two queries never panic. `merge` and `add` always end, and only panic if the result would have more than 2^48 buckets.
 
 **Where the proofs stop.** They don't cover running out of memory, which a huge limit can cause long before 2^48 buckets, and they put no limit on time. They're about the source, so the compiler's vector instructions are only tested, by test/vectors.sh, which runs test/large.stet with and without AVX-512.
 
