@@ -233,7 +233,6 @@ fn add_up_long(reports: [Histogram], target: Grid, found: Survey) -> Counters {
   prove target.size << deepest <= 4 * max_buckets
 
   var tallies = List<Counters?>.filled(deepest + 1, none)
-  proof no_share(reports, false, target)
   prove every i in 0..target.size + 1 { tallied(tallies, deepest + 1, i) == 0 } by {
     nothing_tallied(tallies, deepest + 1, i)
   }
@@ -325,7 +324,6 @@ inline fn add_to(
     tallied(tallies, tallies.size, i)
       == tallied(before, before.size, i) + sum_before(more.list(), (i << folds) - at)
   } by {
-    prove 0 <= i << folds <= size << folds
     one_tally_changes(tallies, before, tallies.size, folds, i)
   }
 }

@@ -131,7 +131,6 @@ pub fn finest_grid(needs: Needs, width: Width) -> Grid? {
     }
 
     found = try tightest_grid(needs, next)
-    proof unfold is_doubling(found.width, width)
     if found.size <= needs.limit { return found }
     next *= 2
     spec done += 1

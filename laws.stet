@@ -6,8 +6,6 @@ part of levels
 pub proof fn empty_ones_are_alike(report: Histogram) {
   require report.total_seconds() == 0
   claim report.size() == 0 and report.start() == 0 and report.width() == 1
-
-  is_well_formed(report)
 }
 
 // No second is lost, made up or moved: a merge is the histogram of all that its reports heard.

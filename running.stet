@@ -37,12 +37,6 @@ pub simd fn Histogram.add(edit self, report: Histogram, limit: Limit, origin: Le
   }
 
   proof is_well_formed(report)
-  prove if report.is_small_beside(self) {
-    not (is_allowed(@grid(), limit, origin)
-      and report.nests_in(@grid())
-      and @total_seconds() + report.total_seconds() <= u64.max_value())
-  }
-
   self = merge_any([copy self, report], limit, origin)
   proof grid_had_room(self, old self, report, limit, origin)
 }

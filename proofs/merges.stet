@@ -150,7 +150,6 @@ proof fn survey_suits(
   twos = target.width.trailing_zeros()
   folds = twos - found.powers.trailing_zeros()
   seconds.shift_grows(target.size, folds, twos)
-  mul_monotonic(1 << twos, target.width, target.size)
 }
 
 proof fn all_nest(target: Grid, reports: [Histogram], limit: Int, origin: Int) {
@@ -273,11 +272,6 @@ proof fn stays_on_its_grid(
 
   claim sum.is_merge_of(pair, limit, origin)
 
-  is_well_formed(total)
-  is_well_formed(report)
-  is_well_formed(sum)
-  prove span.size > 0
-  prove pair == [pair[0], pair[1]]
   grid.edges_are_shared(span, report.grid(), origin)
   grid.doubling_by_parts(span.width, span.width)
   prove every i in 0..span.size + 1 {
@@ -301,17 +295,6 @@ proof fn nothing_is_added(total: Histogram, report: Histogram, limit: Int, origi
   require report.size() == 0, span.size <= limit, span.lines_up_with(origin)
 
   claim total.is_merge_of([total, report], limit, origin)
-
-  is_well_formed(total)
-  is_well_formed(report)
-  grid.doubling_by_parts(span.width, span.width)
-  prove every i in 0..span.size + 1 {
-    total.seconds_below(total.edge(i)) == all_seconds_below([total, report], total.edge(i))
-  } by {
-    below_is_within_total(report, total.edge(i))
-  }
-
-  unfold total.is_merge_of([total, report], limit, origin)
 }
 
 // A merge only leaves a total's grid as it was if that's allowed, and has room for the report.
@@ -334,9 +317,6 @@ proof fn grid_had_room(
   }
 
   is_well_formed(sum)
-  is_well_formed(total)
-  is_well_formed(report)
-  unfold sum.is_merge_of([total, report], limit, origin)
   if sum.grid() == span and total.total_seconds() > 0 and report.size() > 0 {
     grid.edges_are_shared(span, report.grid(), origin)
   }

@@ -246,8 +246,6 @@ proof fn runs_are_folded(report: Histogram, sums: [u64], padded: [u64], skipped:
   } by {
     runs_add_up(report, sums, padded, skipped, folds, i)
   }
-
-  runs_add_up(report, sums, padded, skipped, folds, padded.size)
 }
 
 proof fn runs_add_up(
@@ -321,9 +319,8 @@ proof fn has_a_place(report: Histogram, span: Grid) {
 
   if report.nests_in(span) and span.width <= 64 * width {
     is_placed(report, span, distance / width, folds)
-    prove folds <= max_block_folds by { cases folds }
-    prove span.width >> folds == width by { cases folds }
-    prove (distance / width + report.size() - 1) >> folds < span.size by { cases folds }
+    prove folds <= max_block_folds
+    prove span.width >> folds == width
   }
 }
 
@@ -335,8 +332,8 @@ proof fn fits_in_place(report: Histogram, span: Grid, at: Int, folds: Int) {
     (at + report.size() - 1) >> folds < span.size
   claim report.nests_in(span)
 
-  is_well_formed(report)
   prove span.width == report.width() << folds
+
   mul_monotonic(at + report.size(), span.size << folds, report.width())
   grid.is_a_multiple(report.start() - span.start, at, report.width())
 }

@@ -104,7 +104,6 @@ pub proof fn folded_at(coarse: [u64], fine: [u64], skipped: Int, folds: Int, ind
   claim sum_before(coarse, index) == sum_before(fine, index * (1 << folds) - skipped)
   claim total_of(coarse) == total_of(fine) and 0 <= skipped
 
-  unfold is_folded(coarse, fine, skipped, folds)
   if index > coarse.size {
     sums_grow(fine, (coarse.size << folds) - skipped, index * (1 << folds) - skipped)
   }
@@ -166,6 +165,4 @@ pub proof fn folded_in_place(
   } by {
     folded_at(coarse, fine, skipped, folds, i - runs)
   }
-
-  sums_stop(fine, (size << folds) - at, (size << folds) - at)
 }

@@ -65,13 +65,7 @@ pub proof fn multiple_by_parts(distance: Int, width: Width) {
   claim (distance % width == 0)
     == (distance & (power - 1) == 0 and distance % odd_factor(width) == 0)
 
-  low_bits_are_a_remainder(distance, width.trailing_zeros())
   odd_and_even_factors(distance, odd_factor(width), width.trailing_zeros())
-}
-
-pub proof fn low_bits_are_a_remainder(distance: Int, twos: Int) {
-  require -2 * max_level <= distance <= 2 * max_level, 0 <= twos <= 60
-  claim (distance & ((1 << twos) - 1) == 0) == (distance % (1 << twos) == 0)
 }
 
 proof fn odd_and_even_factors(distance: Int, odd: Int, twos: Int) {
