@@ -1,10 +1,7 @@
 # Notes
 
 ## Open questions
-- **Where do the edges go when buckets are folded?** SPEC.md doesn't say which neighbors pair up. If that depended on the reports, merging in stages could give different buckets. So every grid has an edge at one level, the `origin`, which is 0 unless the caller says otherwise. A report whose buckets don't line up with it is refused, since its seconds could only be split by guessing. That goes even for reports that all line up with each other. It can also make a result coarser than a freely placed grid: levels 3 to 6 at a limit of 2 get a width of 4, and levels 63 and 64 at a limit of 1 get 128. The alternative is to place the edges by the reports, and give up merging in stages.
-- **Should a result that's too large for memory be refused?** The caller's limit is taken as what they can afford, so it isn't. Two reports 10^13 buckets apart, at a limit of `Int.max_value()`, stop the program. The alternative is a largest limit, which SPEC.md doesn't give.
-- **Is a second at exactly the threshold above it?** It's counted. A bucket includes its lower edge, so this is the only reading that gives an exact answer for a threshold on an edge.
-- **Do empty buckets count toward the size limit?** Those at either end of a report don't, and a report with no seconds has no effect on a merge, whatever its width.
+None.
 
 ## Rules that must always hold
 1. No second is lost, made up or moved: each one ends up in the bucket that holds its level.
@@ -13,3 +10,15 @@
 4. A counter never overflows, and a histogram's counters are never wider than the smallest of 8, 16, 32 and 64 bits that holds its largest count.
 5. The true time above a threshold, and the true percentile, are always within the bounds that are given.
 6. Reports that can't be merged exactly are refused.
+7. The origin is a fixed edge of every merged grid. A report that doesn't line up with it is refused, even if all the reports line up with each other, and even though a freely placed grid could be finer.
+8. The size limit is the caller's memory budget. There's no largest limit, and a result isn't refused for being too large for memory.
+9. A second at exactly the threshold counts as above it.
+10. Empty buckets at either end of a report don't count toward the size limit, and a report with no seconds has no effect, whatever its width.
+11. The true Leq is never outside its bounds, wherever in its bucket each second's level is.
+12. An Leq bound is the figure for the buckets' edges, rounded outward to a whole unit. It's only one unit wider if that figure is within a thousandth of a unit of a whole number, and it's never outside the edges of the buckets that have seconds.
+13. Keeping to a safe level never breaks the limit, and "broken" is only said when it's so. Rounding may give a lower level or "no promise", but only as far as an error of a thousandth of a unit in the period's Leq would.
+14. The same reports in any order give exactly the same Leq bounds and allowance.
+15. The Leq and the allowance work for every level and count that a histogram can hold, in a time that goes by the number of buckets given, however far apart the reports are.
+
+## Other rules
+- A total that passes 64 bits also leaves no seconds in any period. The allowance is then refused for its total.
