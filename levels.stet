@@ -5,11 +5,13 @@
 
 pub module
 
-part merging, adding, running, rules, laws, proofs/buckets, proofs/shares, proofs/merges
+part merging, adding, running, leq, rules, laws, proofs/buckets, proofs/shares, proofs/merges
 
 import ./batch { Batch }
 import ./blocks { Block, Parts, block_size }
 import ./counters { Counters }
+import ./energy { Side }
+import ./exposure { Exposure }
 import ./grid { Grid, Needs, Width }
 import ./packed { Packed }
 import ./rows { Counter, values }

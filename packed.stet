@@ -164,6 +164,13 @@ pub inline fn Packed.grid(self) -> Grid {
   Grid { start, width, end: start + @size() * width, size: @size() }
 }
 
+pub inline fn Packed.get(self, index: Size) -> u64 {
+  require index < @size()
+
+  bits = if @size() <= block_size { 8 } else if @size() <= 2 * block_size { 4 } else { 2 }
+  (@block[index % block_size] >> (index / block_size * bits)) & u8((1 << bits) - 1)
+}
+
 pub simd fn Packed.sum(self, from: Size, to: Size) -> u64 {
   claim result == sum_before(@list(), to) - sum_before(@list(), from)
 

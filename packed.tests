@@ -14,6 +14,7 @@ test "counts come back from wherever they were in the report" {
       counts = scattered(before, size, after)
       short = pack(-7, 3, counts, before, before + size) else panic("these counts fit")
       expect short.unpacked().map(count => u16(count)) == scattered(0, size, max_size - size)
+      expect List.filled_by(size, i => u16(short.get(i))) == scattered(0, size, 0)
       expect short.total() == counts.sum(count => u64(count))
       expect short.grid() == Grid { start: -7, width: 3, end: -7 + 3 * size, size }
     }
@@ -26,6 +27,7 @@ test "a count is packed if it fills its bits, and not if it needs more" {
     var counts = List.filled(size, u16(0))
     counts[bucket] = u16(most)
     expect pack(0, 1, counts, 0, size)?.unpacked()[bucket] == u8(most)
+    expect pack(0, 1, counts, 0, size)?.get(bucket) == u64(most)
     for count in [most + 1, 256, 257] {
       counts[bucket] = u16(count)
       expect not packs(counts)
