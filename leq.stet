@@ -15,6 +15,25 @@ pub fn Histogram.leq(self, units_per_decibel: UnitsPerDecibel) -> LevelBounds? {
   leq_between(@start(), lower, upper)
 }
 
+// Why a list of reports has no Leq.
+pub type LeqError = too_many_seconds
+
+LeqError is Shown {
+  fn text(self) -> LogLine { "the reports' total doesn't fit in 64 bits" }
+}
+
+// Bounds the Leq of all the reports' seconds, as `Histogram.leq` does. Each second stays in its own
+// report's bucket, so any widths and starts will do, and the bounds are closer than a merge's.
+pub fn leq(reports: [Histogram], units_per_decibel: UnitsPerDecibel) -> LevelBounds?
+    fails LeqError {
+  total = checked_seconds(reports) else fail LeqError.too_many_seconds
+  if total == 0 { return none }
+
+  lower = exposure_of(reports, loudest_edge(reports, :lower), units_per_decibel, :lower)
+  upper = exposure_of(reports, loudest_edge(reports, :upper), units_per_decibel, :upper)
+  leq_between(quietest_edge(reports), lower, upper)
+}
+
 // Bounds the Leq of some seconds, from the lowest of their edges and their two exposures.
 fn leq_between(quietest: Level, lower: Exposure, upper: Exposure) -> LevelBounds {
   at_least = last_where(quietest, lower.top + 1, level => lower.is_at_least(lower.seconds, level))
@@ -32,6 +51,41 @@ inline fn last_where(from: Int, to: Int, passes: pure fn(Int) -> Bool) -> Int {
   }
 
   passed
+}
+
+// Returns none if the reports' total doesn't fit in 64 bits.
+fn checked_seconds(reports: [Histogram]) -> u64? {
+  var total: u64 = 0
+  for report in reports { total = try total.checked_add(report.total_seconds()) }
+
+  total
+}
+
+// The lowest edge of a bucket that has seconds, of which there has to be one.
+fn quietest_edge(reports: [Histogram]) -> Level {
+  var quietest: Level = grid.max_level
+  for report in reports {
+    if report.size() > 0 { quietest = min(quietest, report.start()) }
+  }
+
+  quietest
+}
+
+// The highest edge on this side of a bucket that has seconds, of which there has to be one.
+fn loudest_edge(reports: [Histogram], side: Side) -> Level {
+  var loudest: Level = -grid.max_level
+  for report in reports {
+    if report.size() > 0 { loudest = max(loudest, report.last_edge(side)) }
+  }
+
+  loudest
+}
+
+fn exposure_of(reports: [Histogram], top: Int, units: UnitsPerDecibel, side: Side) -> Exposure {
+  var heard = Exposure(top, units, side)
+  for report in reports { heard = report.added_to(heard) }
+
+  heard
 }
 
 // The lower or upper edge of a bucket.
