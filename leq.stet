@@ -34,6 +34,58 @@ pub fn leq(reports: [Histogram], units_per_decibel: UnitsPerDecibel) -> LevelBou
   leq_between(quietest_edge(reports), lower, upper)
 }
 
+// What's left of a limit on a period's Leq.
+pub type Allowance =
+  // All the remaining seconds can be spent at this level, or below it.
+  | safe(Level)
+  // The seconds so far already have the energy of a whole period at the limit, or more.
+  | broken
+  // The reports don't show that any level is safe, or that the limit is broken.
+  | no_promise
+
+// Why there's no allowance. A total that passes 64 bits is `too_many_seconds`, whatever the period.
+pub type AllowanceError = no_seconds_remain | too_many_seconds
+
+AllowanceError is Shown {
+  fn text(self) -> LogLine {
+    match self {
+      :no_seconds_remain => "the reports leave no seconds of the period"
+      :too_many_seconds => "the reports' total doesn't fit in 64 bits"
+    }
+  }
+}
+
+// Says how loud the rest of a period may be, given the reports so far, if its Leq mustn't pass
+// `limit`. `period` is its whole length in seconds. A safe level is the highest that's safe with
+// the seconds so far at their upper edges, and `broken` goes by their lower edges. Rounding may
+// give a lower level or `no_promise`, as far as an error of a thousandth of a unit in the Leq
+// would.
+pub fn allowance(
+  reports: [Histogram],
+  units_per_decibel: UnitsPerDecibel,
+  limit: Level,
+  period: u64,
+) -> Allowance fails AllowanceError {
+  so_far = checked_seconds(reports) else fail AllowanceError.too_many_seconds
+  if so_far >= period { fail AllowanceError.no_seconds_remain }
+  if so_far == 0 { return :safe(limit) }
+
+  // One second at this level would break the limit in any period.
+  too_loud = limit + energy.decades_in_a_count * 10 * units_per_decibel
+
+  upper_top = max(too_loud, loudest_edge(reports, :upper))
+  upper = exposure_of(reports, upper_top, units_per_decibel, :upper)
+  highest = last_where(-grid.max_level - 1, min(too_loud, grid.max_level + 1), level => {
+    upper.plus(period - so_far, level).is_at_most(period, limit)
+  })
+
+  if highest >= -grid.max_level { return :safe(highest) }
+
+  lower_top = max(too_loud, loudest_edge(reports, :lower))
+  lower = exposure_of(reports, lower_top, units_per_decibel, :lower)
+  if lower.is_at_least(period, limit) { :broken } else { :no_promise }
+}
+
 // Bounds the Leq of some seconds, from the lowest of their edges and their two exposures.
 fn leq_between(quietest: Level, lower: Exposure, upper: Exposure) -> LevelBounds {
   at_least = last_where(quietest, lower.top + 1, level => lower.is_at_least(lower.seconds, level))

@@ -1,4 +1,4 @@
-import levels { Histogram, LevelBounds, UnitsPerDecibel, leq, merge }
+import levels { Allowance, Histogram, Level, LevelBounds, UnitsPerDecibel, allowance, leq, merge }
 
 const max_level = 1_000_000_000_000_000_000
 
@@ -94,4 +94,69 @@ test "a list's total can fill 64 bits, and no more" {
   full = report(0, 1, [u64(1)] + List.filled(89, u64(0)) + [u64.max_value() - 1])
   expect leq([full], 1) == bounds(89, 91)
   expect leq([full, report(0, 1, [1])], 1) fails :too_many_seconds
+}
+
+// A limit of 100 dB over 15 minutes.
+fn left_after(reports: [Histogram]) -> Allowance {
+  allowance(reports, 10, limit: 1000, period: 900) catch e { panic("{e}") }
+}
+
+test left_after {
+  []                       => :safe(1000)
+  [report(900, 5, [600])]  => :safe(1044)
+  [report(1000, 5, [600])] => :safe(987)
+  [report(1000, 5, [300]), report(950, 40, [200, 100])] => :safe(983)
+  [report(1015, 5, [600])] => :no_promise
+  [report(1020, 5, [600])] => :broken
+}
+
+test "a period can use exactly its limit" {
+  expect left_after([report(995, 5, [600])]) == :safe(1000)
+
+  // These have all of the period's energy, at their upper edge and then at their lower one.
+  expect left_after([report(1095, 5, [90])]) == :no_promise
+  expect left_after([report(1100, 5, [90])]) == :broken
+  expect left_after([report(1100, 5, [89])]) == :no_promise
+}
+
+test "with no seconds so far, the safe level is the limit" (units: UnitsPerDecibel, limit: Level) {
+  period = each(u64(1), 900, u64.max_value())
+  expect allowance([Histogram.empty()], units, limit, period) == :safe(limit)
+}
+
+test "a period has to have seconds left" {
+  reports = [report(each(1015, 1020), 5, [600])]
+  expect allowance(reports, 10, 1000, each(u64(0), 599, 600)) fails :no_seconds_remain
+  expect allowance([], 10, 1000, 0) fails :no_seconds_remain
+}
+
+test "a total past 64 bits has its own reason" {
+  full = report(0, 1, [u64.max_value()])
+  expect allowance([full], 1, 0, u64.max_value()) fails :no_seconds_remain
+  period = each(u64(0), u64.max_value())
+  expect allowance([full, report(0, 1, [1])], 1, 0, period) fails :too_many_seconds
+}
+
+test "the last second of the longest period can have all of its energy" {
+  silence = report(-max_level, 1, [u64.max_value() - 1])
+  expect allowance([silence], 1000, 0, u64.max_value()) == :safe(192_659)
+}
+
+test "one second can break the longest period" {
+  expect allowance([report(191, 1, [1])], 1, 0, u64.max_value()) == :safe(-9)
+  expect allowance([report(192, 1, [1])], 1, 0, u64.max_value()) == :no_promise
+  expect allowance([report(193, 1, [1])], 1, 0, u64.max_value()) == :broken
+}
+
+test "a safe level stays within the range of levels" {
+  quietest = report(-max_level, 1, [600])
+  expect allowance([quietest], 10, max_level, 900) == :safe(max_level)
+  expect allowance([quietest], 10, -max_level + 1, 900) == :safe(-max_level + 1)
+  expect allowance([quietest], 10, -max_level, 900) == :no_promise
+  expect allowance([report(max_level - 1, 1, [1])], 10, -max_level, 900) == :broken
+}
+
+test "a very wide bucket is broken by its lower edge alone" {
+  expect left_after([report(1020, max_level - 1020, [600])]) == :broken
+  expect left_after([report(1015, max_level - 1015, [600])]) == :no_promise
 }

@@ -1,6 +1,7 @@
-// Compares the Leq with the formula in floating point, which shares no code with the package.
+// Compares the Leq and the allowance with their formulas in floating point, which share no code
+// with the package.
 
-import levels { Histogram, UnitsPerDecibel, leq }
+import levels { Histogram, UnitsPerDecibel, allowance, leq }
 import random
 
 const max_level = 1_000_000_000_000_000_000
@@ -63,12 +64,47 @@ test "the bounds are the edges' Leqs, rounded outward" (seed: Int, units: UnitsP
   expect upper.any(spell => spell.level >= bounds.below)
 }
 
-test "order and silent reports don't change the bounds" (seed: Int, units: UnitsPerDecibel) {
+// A period with seconds left, and a limit that's usually close to what the reports have used of it.
+fn draw_licence(edit rng: random.Rng, reports: [Histogram], units: Int) -> (Int, u64) {
+  total = reports.sum(report => report.total_seconds())
+  period = [total + 1, total + 1 + total / 2, total + 900, u64.max_value()][rng.below(4)]
+  spells = spells_at(reports, rng.below(2))
+  loudest = spells.map(spell => spell.level).max() else return (rng.below(1000), period)
+  used = loudest + (excess(spells, period, loudest, units).to_int() else panic("it's small"))
+  spread = [2, 10 * units, 400 * units, max_level][rng.below(4)]
+  ((used - spread + rng.below(2 * spread + 1)).clamp(-max_level, max_level), period)
+}
+
+test "an allowance is true, and gives up at most a thousandth" (seed: Int, units: UnitsPerDecibel) {
+  var rng = random.new(seed)
+  reports = draw_reports(edit rng, units)
+  (limit, period) = draw_licence(edit rng, reports, units)
+  left = period - reports.sum(report => report.total_seconds())
+  (lower, upper) = (spells_at(reports, 0), spells_at(reports, 1))
+  match allowance(reports, units, limit, period) {
+    :safe(level) => {
+      expect excess(upper + [Spell { seconds: left, level }], period, limit, units) <= noise
+      louder = Spell { seconds: left, level: level + 1 }
+      expect level == max_level or excess(upper + [louder], period, limit, units) > -0.001
+    }
+    :broken => expect excess(lower, period, limit, units) >= -noise
+    :no_promise => {
+      quietest = Spell { seconds: left, level: -max_level }
+      expect excess(upper + [quietest], period, limit, units) > -0.001
+      expect excess(lower, period, limit, units) < 0.001
+    }
+  }
+}
+
+test "order and silent reports change no answer" (seed: Int, units: UnitsPerDecibel) {
   var rng = random.new(seed)
   reports = draw_reports(edit rng, units)
   var shuffled = reports + [Histogram.empty()]
   rng.shuffle(edit shuffled)
   expect leq(shuffled, units) == leq(reports, units)
+
+  (limit, period) = draw_licence(edit rng, reports, units)
+  expect allowance(shuffled, units, limit, period) == allowance(reports, units, limit, period)
 }
 
 test "a list of one answers as that histogram does" (seed: Int, units: UnitsPerDecibel) {
