@@ -15,10 +15,9 @@ pub fn Side.opposite(self) -> Side {
 }
 
 inline fn Side.divide(self, dividend: Int, divisor: Int) -> Int {
-  match self {
-    :lower => dividend / divisor
-    :upper => dividend.ceil_div(divisor)
-  }
+  require dividend >= 0, divisor >= 1
+
+  (dividend + if self is :upper { divisor - 1 } else { 0 }) / divisor
 }
 
 // A number from 0 to 1, in which `one` stands for 1.
@@ -61,7 +60,7 @@ fn Table.new(side: Side) -> Table {
 const lower_table = Table(:lower)
 const upper_table = Table(:upper)
 
-inline fn Table.fraction(self, steps: Int) -> Fraction {
+inline fn Table.fraction(self, steps: Size) -> Fraction {
   fine = @side.divide(@low[steps % radix] * @middle[steps / radix % radix], one)
   @side.divide(fine * @high[steps / (radix * radix)], one)
 }
@@ -96,7 +95,7 @@ pub inline fn energy_at(depth: Int, units: UnitsPerDecibel, side: Side) -> Energ
   }
 
   // More steps leave less energy.
-  steps = side.opposite().divide(depth * steps_per_decade, decade)
+  steps: Size = side.opposite().divide(depth * steps_per_decade, decade)
   table = if side is :lower { lower_table } else { upper_table }
   table.fraction(steps % steps_per_decade) * powers_of_ten[max_decades - steps / steps_per_decade]
 }

@@ -35,11 +35,13 @@ pub fn Exposure.is_at_most(self, seconds: u64, level: Int) -> Bool {
 // The number `high * split + low`, which has room for a 64-bit count of any energy.
 type Wide { high: i128 = 0, low: i128 = 0 } where high >= 0 and 0 <= low < split
 
-const split = 1 << 62
+const low_bits = 62
+const split = 1 << low_bits
 
 inline fn Wide.plus(self, seconds: u64, each: Energy) -> Wide {
-  low = @low + seconds * (each % split)
-  Wide { high: @high + seconds * (each / split) + low / split, low: low % split }
+  // Dividing an i128 is slow, even by a power of two.
+  low = @low + seconds * (each & (split - 1))
+  Wide { high: @high + seconds * (each >> low_bits) + (low >> low_bits), low: low & (split - 1) }
 }
 
 fn Wide.is_at_most(self, other: Wide) -> Bool { (@high, @low) <= (other.high, other.low) }

@@ -1,6 +1,6 @@
 // Times the package beside a scalar loop, and checks that the two agree.
 
-import levels { Histogram, merge }
+import levels { Histogram, UnitsPerDecibel, allowance, leq, merge }
 import random
 import extra/timing
 
@@ -77,9 +77,21 @@ fn time_other_calls(name: Str, counts: [u16]) {
     bench.time("counts", histograms, histogram => histogram.counts())
     bench.time("percentile", histograms, histogram => histogram.percentile(90))
     bench.time("threshold", histograms, histogram => histogram.seconds_at_or_above(302))
+    bench.time("leq", histograms, histogram => histogram.leq(10))
   })
 
   Console.print(name)
+  Console.print(report.text())
+}
+
+fn time_energy(load: Load) {
+  units = timing.inputs([UnitsPerDecibel(10)])
+  report = timing.run(timing.Options { rounds: 20 }, (edit bench) => {
+    bench.time("leq", units, each => leq(load.reports, each))
+    bench.time("allowance", units, each => allowance(load.reports, each, 1200, 1 << 40))
+  })
+
+  Console.print("{load.name}: {load.counts.sum(counts => counts.size).with_commas()} buckets")
   Console.print(report.text())
 }
 
@@ -99,4 +111,8 @@ fn main() {
   time_other_calls("One histogram of 1,000 buckets", List.filled_by(1000, i => u16(1 + i % 300)))
   time_other_calls("One of 200 small counts", List.filled_by(200, i => u16(1 - i % 2)))
   time_other_calls("One of 3 buckets", [20, 30, 10])
+  time_energy(make_short_load("2 tiny reports", 2, 4, 16, 64))
+  time_energy(make_short_load("10,000 short reports", 10_000, 200, 800, 64))
+  time_energy(make_load("1,000 reports", 1000, 600, 400, 64))
+  time_energy(make_load("1,000 scattered reports", 1000, 600, 1 << 40, 64))
 }
