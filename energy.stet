@@ -1,6 +1,8 @@
 // The energy of a second, as a share of that at some louder level. It's a power of ten that's
 // seldom a fraction, so it's worked out in whole numbers, and always rounded to a chosen side.
 
+part proofs/powers
+
 // How many units of level make a decibel.
 pub type UnitsPerDecibel = Int where 1 <= it <= 1000
 
@@ -14,8 +16,25 @@ pub fn Side.opposite(self) -> Side {
   }
 }
 
+pub spec fn Side.allows(self, rounded: Int, exact: Int) -> Bool {
+  if self is :lower { rounded <= exact } else { rounded >= exact }
+}
+
+// Whether `value` is on this side of `whole * 10^(-down / per_decade)`. Raising both to the power
+// `per_decade` leaves only whole numbers to compare.
+pub spec fn Side.bounds(self, value: Int, whole: Int, down: Int, per_decade: Int) -> Bool {
+  opaque
+
+  value >= 0
+    and whole >= 1
+    and down >= 0
+    and per_decade >= 1
+    and @allows(value.power(per_decade) * Int(10).power(down), whole.power(per_decade))
+}
+
 inline fn Side.divide(self, dividend: Int, divisor: Int) -> Int {
   require dividend >= 0, divisor >= 1
+  claim result >= 0 and @allows(result * divisor, dividend)
 
   (dividend + if self is :upper { divisor - 1 } else { 0 }) / divisor
 }
@@ -27,18 +46,28 @@ const one = 1 << 31
 
 // A decade is 10 dB, and leaves a tenth of the energy. It's divided into steps, so that the same
 // tables serve every unit of level. A number of steps has three digits in base 512.
-const radix = 512
-const steps_per_decade = radix * radix * radix
+const step_bits = 27
+const steps_per_decade = 1 << step_bits
+const radix = 1 << (step_bits / 3)
 
 // What's left of the energy after some steps. Each pass adds a decade to the steps so far if its
 // bit is set, and then halves them by a square root.
 fn slow_fraction(steps: Int, side: Side) -> Fraction {
-  var fraction: Fraction = one, place = 1
-  while place < steps_per_decade {
-    square = side.divide(fraction * one, if steps / place % 2 == 1 { 10 } else { 1 })
+  require 0 <= steps < steps_per_decade
+  claim side.bounds(result, one, steps, steps_per_decade)
+
+  var fraction: Fraction = one
+  proof exact_decades(side, one, 0, 1)
+  for bit in 0..step_bits {
+    invariant side.bounds(fraction, one, steps % (1 << bit), 1 << bit)
+
+    decades = steps / (1 << bit) % 2
+    square = side.divide(fraction * one, if decades == 1 { 10 } else { 1 })
     root = square.isqrt()
-    fraction = if side is :upper and root * root < square { root + 1 } else { root }
-    place *= 2
+    next = if side is :upper and root * root < square { root + 1 } else { root }
+    proof halved(side, fraction, next, steps % (1 << bit), decades, 1 << bit)
+    prove steps % (1 << (bit + 1)) == steps % (1 << bit) + decades * (1 << bit) by { cases bit }
+    fraction = next
   }
 
   fraction
@@ -47,6 +76,11 @@ fn slow_fraction(steps: Int, side: Side) -> Fraction {
 // The fraction for each digit, in each of the three places.
 type Table { side: Side, low: List<Fraction>, middle: List<Fraction>, high: List<Fraction> }
   where low.size == radix and middle.size == radix and high.size == radix
+  claim every digit in 0..radix {
+    @side.bounds(@low[digit], one, digit, steps_per_decade)
+      and @side.bounds(@middle[digit], one, digit * radix, steps_per_decade)
+      and @side.bounds(@high[digit], one, digit * radix * radix, steps_per_decade)
+  }
 
 fn Table.new(side: Side) -> Table {
   Table {
@@ -61,8 +95,15 @@ const lower_table = Table(:lower)
 const upper_table = Table(:upper)
 
 inline fn Table.fraction(self, steps: Size) -> Fraction {
-  fine = @side.divide(@low[steps % radix] * @middle[steps / radix % radix], one)
-  @side.divide(fine * @high[steps / (radix * radix)], one)
+  require steps < steps_per_decade
+  claim @side.bounds(result, one, steps, steps_per_decade)
+
+  (first, second, third) = (steps % radix, steps / radix % radix, steps / (radix * radix))
+  fine = @side.divide(@low[first] * @middle[second], one)
+  proof multiplied(@side, @low[first], @middle[second], fine, first, second * radix)
+  all = @side.divide(fine * @high[third], one)
+  proof multiplied(@side, fine, @high[third], all, first + second * radix, third * radix * radix)
+  all
 }
 
 // One second outweighs any 64-bit count of seconds that are this many decades quieter.
@@ -73,7 +114,7 @@ pub const decades_in_a_count = 20
 const max_decades = decades_in_a_count + 8
 
 // The energy of a second at the top level.
-const full_energy = one * 10_000_000_000_000_000_000_000_000_000
+pub const full_energy = one * 10_000_000_000_000_000_000_000_000_000
 
 pub type Energy = i128 where 0 <= it <= full_energy
 
@@ -88,14 +129,21 @@ fn power_of_ten(exponent: Int) -> i128 {
 // The energy of a second that's `depth` units below the top level.
 pub inline fn energy_at(depth: Int, units: UnitsPerDecibel, side: Side) -> Energy {
   require depth >= 0
+  claim never panics
+  claim side.bounds(result, full_energy, depth, 10 * units)
 
   decade = 10 * units
   if depth > max_decades * decade {
+    proof past_the_last_decade(depth, decade)
     return if side is :lower { 0 } else { one }
   }
 
   // More steps leave less energy.
   steps: Size = side.opposite().divide(depth * steps_per_decade, decade)
   table = if side is :lower { lower_table } else { upper_table }
-  table.fraction(steps % steps_per_decade) * powers_of_ten[max_decades - steps / steps_per_decade]
+  fraction = table.fraction(steps % steps_per_decade)
+  shift = max_decades - steps / steps_per_decade
+  prove powers_of_ten[shift] == Int(10).power(shift) by { cases shift }
+  proof in_its_decade(side, fraction, steps, depth, decade)
+  fraction * powers_of_ten[shift]
 }
