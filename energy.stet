@@ -147,3 +147,13 @@ pub inline fn energy_at(depth: Int, units: UnitsPerDecibel, side: Side) -> Energ
   proof in_its_decade(side, fraction, steps, depth, decade)
   fraction * powers_of_ten[shift]
 }
+
+// `energy_at` as claims use it, for any depth.
+pub spec fn rounded_energy(depth: Int, units: UnitsPerDecibel, side: Side) -> Int {
+  claim 0 <= result <= full_energy
+  claim if depth >= 0 { side.bounds(result, full_energy, depth, 10 * units) } by {
+    if depth > max_decades * 10 * units { past_the_last_decade(depth, 10 * units) }
+  }
+
+  energy_at(max(0, min(depth, Int.max_value())), units, side)
+}

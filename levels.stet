@@ -10,8 +10,8 @@ part merging, adding, running, leq, rules, laws, proofs/buckets, proofs/shares, 
 import ./batch { Batch }
 import ./blocks { Block, Parts, block_size }
 import ./counters { Counters }
-import ./energy { Side }
-import ./exposure { Exposure }
+import ./energy { Side, rounded_energy }
+import ./exposure { Exposure, Reach }
 import ./grid { Grid, Needs, Width }
 import ./packed { Packed }
 import ./rows { Counter, values }

@@ -166,6 +166,7 @@ pub inline fn Packed.grid(self) -> Grid {
 
 pub inline fn Packed.get(self, index: Size) -> u64 {
   require index < @size()
+  claim result == @list()[index]
 
   bits = if @size() <= block_size { 8 } else if @size() <= 2 * block_size { 4 } else { 2 }
   (@block[index % block_size] >> (index / block_size * bits)) & u8((1 << bits) - 1)

@@ -144,3 +144,86 @@ pub spec fn is_enough(count: Int, percent: Percent, total: Int) -> Bool {
 pub spec fn quieter(readings: [Int], level: Int) -> Int {
   readings.count(reading => reading < level)
 }
+
+// A bucket's lower or upper edge.
+spec fn Histogram.side_edge(self, side: Side, bucket: Int) -> Int {
+  if side is :lower { @edge(bucket) } else { @edge(bucket + 1) }
+}
+
+// Whether no bucket has its edge on this side above a level.
+spec fn are_up_to(reports: [Histogram], side: Side, level: Int) -> Bool {
+  every report in reports {
+    report.size() == 0 or report.side_edge(side, report.size() - 1) <= level
+  }
+}
+
+// Whether no bucket starts below a level.
+spec fn are_from(reports: [Histogram], level: Int) -> Bool {
+  every report in reports { report.size() == 0 or report.start() >= level }
+}
+
+// The energy of the seconds at their edges on one side, beside a second's at `top`. Each energy is
+// rounded to that side too, as `rounded_energy` claims, so no true energy is past this.
+spec fn Histogram.energy(self, top: Int, units: UnitsPerDecibel, side: Side) -> Int {
+  opaque
+
+  range_list(0, @size())
+    .sum(i => @count(i) * rounded_energy(top - @side_edge(side, i), units, side))
+}
+
+spec fn all_energy(reports: [Histogram], top: Int, units: UnitsPerDecibel, side: Side) -> Int {
+  reports.sum(report => report.energy(top, units, side))
+}
+
+// Whether the reports have at least the energy of a period at a level, even with every second at
+// its lower edge and every rounding against them. `top` only sets the scale.
+pub spec fn surely_reach(
+  reports: [Histogram],
+  units: UnitsPerDecibel,
+  period: Int,
+  level: Int,
+) -> Bool {
+  any top: Reach {
+    level <= top
+      and are_up_to(reports, :lower, top)
+      and all_energy(reports, top, units, :lower)
+        >= period * rounded_energy(top - level, units, :upper)
+  }
+}
+
+// Whether the reports, with the rest of a period spent at `rest`, have at most the energy of that
+// period at a level, even with every second at its upper edge and every rounding against them.
+pub spec fn surely_keep_to(
+  reports: [Histogram],
+  units: UnitsPerDecibel,
+  period: Int,
+  level: Int,
+  rest: Int,
+) -> Bool {
+  any top: Reach {
+    max(level, rest) <= top
+      and are_up_to(reports, :upper, top)
+      and all_energy(reports, top, units, :upper)
+          + (period - all_seconds(reports)) * rounded_energy(top - rest, units, :upper)
+        <= period * rounded_energy(top - level, units, :lower)
+  }
+}
+
+// Whether the true Leq is within these bounds, wherever each second is in its bucket. A bound
+// either has every bucket on its inner side, or is borne out by the energies.
+pub spec fn LevelBounds.hold_the_leq_of(
+  self,
+  reports: [Histogram],
+  units: UnitsPerDecibel,
+) -> Bool {
+  total = all_seconds(reports)
+  (are_from(reports, @at_least) or surely_reach(reports, units, total, @at_least))
+    and (are_up_to(reports, :upper, @below)
+      or surely_keep_to(reports, units, total, @below, @below))
+}
+
+// Whether neither bound is outside the edges of the reports' buckets.
+pub spec fn LevelBounds.are_within(self, reports: [Histogram]) -> Bool {
+  not are_from(reports, min(@at_least, @below) + 1)
+    and not are_up_to(reports, :upper, max(@at_least, @below) - 1)
+}
