@@ -127,3 +127,35 @@ pub proof fn percentile_is_within_its_bounds(
     if truth >= bounds.below { quieter_grows(readings, bounds.below, truth) }
   }
 }
+
+// The same reports in another order give exactly the same Leq bounds and allowance.
+pub proof fn order_doesnt_change_the_energy(
+  reports: [Histogram],
+  shuffled: [Histogram],
+  units: UnitsPerDecibel,
+  limit: Level,
+  period: u64,
+) {
+  require is_permutation(shuffled, reports)
+
+  // These decide the refusals.
+  claim all_seconds(shuffled) == all_seconds(reports)
+  claim if leq(reports, units) returns bounds and leq(shuffled, units) returns other {
+    other == bounds
+  }
+
+  claim if allowance(reports, units, limit, period) returns left
+      and allowance(shuffled, units, limit, period) returns other {
+    other == left
+  }
+
+  permutation_sum(shuffled, reports, report => report.total_seconds())
+  same_edges(reports, shuffled)
+  if all_seconds(reports) <= u64.max_value() {
+    too_loud = limit + energy.decades_in_a_count * 10 * units
+    same_exposure(reports, shuffled, loudest_edge(reports, :lower), units, :lower)
+    same_exposure(reports, shuffled, loudest_edge(reports, :upper), units, :upper)
+    same_exposure(reports, shuffled, max(too_loud, loudest_edge(reports, :lower)), units, :lower)
+    same_exposure(reports, shuffled, max(too_loud, loudest_edge(reports, :upper)), units, :upper)
+  }
+}

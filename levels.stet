@@ -5,7 +5,16 @@
 
 pub module
 
-part merging, adding, running, leq, rules, laws, proofs/buckets, proofs/shares, proofs/merges
+part merging
+part adding
+part running
+part leq
+part rules
+part laws
+part proofs/buckets
+part proofs/shares
+part proofs/merges
+part proofs/orders
 
 import ./batch { Batch }
 import ./blocks { Block, Parts, block_size }
