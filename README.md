@@ -1,5 +1,5 @@
 # levels
-A Stet package that merges histograms of sound levels. Each noise monitor reports the seconds that it spent at each level, with its own range and bucket width. As long as the widths differ by powers of two, `merge` combines the reports exactly, at the finest resolution that fits your limit. You can then ask for percentiles and for the time above a threshold, and get honest bounds.
+A Stet package that merges histograms of sound levels. Each noise monitor reports the seconds that it spent at each level, with its own range and bucket width. As long as the widths differ by powers of two, `merge` combines the reports exactly, at the finest resolution that fits your limit. You can then ask for percentiles, the time above a threshold and the average level (Leq), and get honest bounds. `allowance` says how loud the rest of a period may be.
 
 Add it to your project with `stet add DIR festival/levels`, where DIR is this folder.
 
@@ -30,6 +30,43 @@ the median is 92 to 96 dB
 
 demo/main.stet is a longer example, which draws a chart. Build it with `stet build demo/main.stet -o tmp/demo`.
 
+## The average level, and what's left of a limit
+A licence usually limits the Leq, which is the level whose energy is the mean of the seconds' energies. You say how many units of level make a decibel, and with u of them, a second at level x has the energy 10^(x / 10u). This is demo/licence.stet:
+
+```stet
+import festival/levels { Histogram, allowance, leq }
+
+fn main() {
+  // Levels are in tenths of a decibel. These are the first 10 minutes, from two kinds of monitor.
+  reports = [
+    Histogram(start: 1000, width: 5, counts: [u16(300)]),
+    Histogram(start: 950, width: 40, counts: [u16(200), 100]),
+  ]
+
+  if leq(reports, units_per_decibel: 10) is some(average) {
+    Console.print("the Leq so far is at least {average.at_least}, and below {average.below}")
+  }
+
+  // The licence allows 100 dB over 15 minutes.
+  match allowance(reports, units_per_decibel: 10, limit: 1000, period: 900) {
+    :safe(level) => Console.print("the rest can be at {level}")
+    :broken => Console.print("the limit is already broken")
+    :no_promise => Console.print("no level is sure to keep to the limit")
+  }
+}
+```
+```text
+the Leq so far is at least 986, and below 1007
+the rest can be at 983
+```
+
+- **Pass the reports as they are.** Each second stays in its own report's bucket, so one coarse monitor doesn't blur the others, as it does in a merge. Any widths and starts will do, and there's no size limit or origin. Reports with no seconds have no effect.
+- **The bounds** are the Leq with every second at its bucket's lower edge, rounded down, and at its upper edge, rounded up. If such a figure is within a thousandth of a unit of a whole number, its bound may be one unit wider. Neither is outside the edges of the buckets that have seconds.
+- **`:safe(level)`** is the highest whole level within ±10^18 at which all the remaining seconds can be spent, with those so far at their upper edges. With no seconds so far, it's the limit.
+- **`:broken`** means that even at their lower edges, the seconds so far have the energy of a whole period at the limit, or more.
+- **`:no_promise`** is neither. Rounding may give it, or a lower safe level, as far as an error of a thousandth of a unit in the period's Leq would.
+- **A list whose total passes 64 bits is refused** with `:too_many_seconds`. Otherwise `allowance` fails with `:no_seconds_remain` if the reports fill the period or overrun it.
+
 ## Calls
 | Call | What it does |
 |-|-|
@@ -38,6 +75,9 @@ demo/main.stet is a longer example, which draws a chart. Build it with `stet bui
 | `total.add(report, limit, origin = 0)` | Merges a report into a running total, in place. It gives what `merge([total, report], …)` would, a little faster. If it fails, the total is unchanged. |
 | `seconds_at_or_above(threshold)` | Returns `at_least` and `at_most`. They're equal if the threshold is on an edge, and otherwise differ by the seconds of the bucket that it's in. |
 | `percentile(percent)` | Returns the edges of the bucket that holds the nearest-rank percentile, or none if there are no seconds. It takes up to six decimal places. The L10 of acoustics is `percentile(90)`. |
+| `histogram.leq(units_per_decibel)` | Returns `at_least` and `below` for the Leq, or none if there are no seconds. |
+| `leq(reports, units_per_decibel)` | The same for a list of reports, without merging them. |
+| `allowance(reports, units_per_decibel, limit, period)` | Returns `:safe(level)`, `:broken` or `:no_promise`. Here `limit` is a level, and `period` is the whole period's length in seconds. |
 | `start()`, `width()`, `size()`, `counts()`, `total_seconds()` | Read the buckets. Save `start()`, `width()` and `counts()` to make the same histogram later. |
 | `counter_bits()` | Returns the smallest of 8, 16, 32 and 64 bits that holds every count. Counts are stored in that many, or in fewer if they're packed. |
 | `Histogram.empty()` | Has no seconds, and so no effect on a merge. A running total can start from it. |
@@ -46,7 +86,7 @@ demo/main.stet is a longer example, which draws a chart. Build it with `stet bui
 - **A merge fails and doesn't guess** if two widths don't differ by a power of two, a report doesn't line up, the total passes 64 bits, or no grid fits. The origin stays an edge, so a limit of 1 can't hold levels on both sides of it.
 - **A report is refused** if its width is less than 1, its total passes 64 bits, or it has seconds in a bucket that reaches past ±10^18. A merged histogram has to stay in that range too.
 - **The limit is your memory budget.** Empty buckets between reports are stored, so with a huge limit, one stray report far from the rest makes a huge result. If that runs out of memory, or has more than 2^48 buckets, the program stops, and `catch` doesn't help. So don't pass `Int.max_value()` to mean no limit.
-- **An argument that's out of range is a panic at your call.** That's a limit under 1, an origin past ±10^18 or a percent outside 0 to 100. Check one from outside with `Limit.of`, `Level.of` or `Percent.of`.
+- **An argument that's out of range is a panic at your call.** That's a size limit under 1, an origin or an Leq limit past ±10^18, a percent outside 0 to 100, or units per decibel outside 1 to 1,000. Check one from outside with `Limit.of`, `Level.of`, `Percent.of` or `UnitsPerDecibel.of`.
 
 ## Speed
 Shuffles shift a report into line and split odd lanes from even ones for a fold, and counters are widened just before a sum would overflow. Reports of the same width are added up first, so that their sum is folded once.
@@ -79,7 +119,9 @@ bench/main.stet times other merges. The scalar loop adds each count to a 64-bit 
 | 8 very long reports | 14,000,000 | 730,000 | 2.3 ms | 3.9x |
 | 100,000 reports that are far apart | 28,000,000 | 64 | 0.9 ms | 24x |
 
-With 1,000 buckets, making a histogram takes about 110 ns, and either query about 45 ns.
+With 1,000 buckets, making a histogram takes about 110 ns, and a percentile or a threshold about 45 ns.
+
+The Leq and the allowance take a time that goes by the number of buckets given, however far apart the reports are. On one core of an Intel Xeon, that's about 20 ns a bucket for the Leq. An allowance takes 1 µs, and half as long a bucket if there's a safe level.
 
 ## What's proved
 These hold for every input, through the packing, the vector code, the running total's shortcut and the parallel chunks. rules.stet defines the claims' terms, and `stet prove --list-claims` lists them.
@@ -101,7 +143,15 @@ These hold for every input, through the packing, the vector code, the running to
 - A percentile's bounds are the edges of the bucket that holds its nearest rank. It's none only if there are no seconds.
 - Whatever readings a histogram was made from, their true time above a threshold and their true percentile are within those bounds.
 
-**Panics.** Given arguments that are in range, making a histogram, `counts()` and the two queries never panic. `merge` and `add` always end, and only panic if the result would have more than 2^48 buckets.
+**The Leq and the allowance**
+- The Leq of the buckets' lower edges is at least the lower bound, and that of their upper edges is at most the upper one. So the true Leq, which is between those two, is within the bounds. Neither bound is outside the edges of the buckets that have seconds, and there's no answer only if there are no seconds.
+- Spending the rest of the period at a safe level keeps to the limit, with the seconds so far at their upper edges. With no seconds so far, it's the limit. "Broken" is only said if their lower edges already have a whole period's energy.
+- The same reports in any order give exactly the same bounds and allowance.
+- They're refused exactly when the total passes 64 bits, or an allowance has no seconds left, and the reason tells the two apart.
+
+The prover has no real numbers, so the first two are proved in two parts: each second's energy is rounded to a known side of its true power of ten, and the answer holds with every energy rounded against it.
+
+**Panics.** Given arguments that are in range, making a histogram, `counts()`, the queries, `leq` and `allowance` never panic. `merge` and `add` always end, and only panic if the result would have more than 2^48 buckets.
 
 **Where the proofs stop.** They don't cover running out of memory, which a huge limit can cause long before 2^48 buckets, and they put no limit on time. They're about the source, so the compiler's vector instructions are only tested, by test/vectors.sh, which runs test/large.stet with and without AVX-512.
 
@@ -109,6 +159,8 @@ These hold for every input, through the packing, the vector code, the running to
 
 **Only tested:**
 - That histograms with the same buckets are `==`, which depends on packing each one that can be packed.
-- Which reason is given when several are true, that `add` gives the same one as `merge`, and the reasons' wording.
+- Which reason a merge gives when several are true, that `add` gives the same one, and the reasons' wording.
+- That the Leq's bounds are no wider, and an allowance no more careful, than the thousandth of a unit allows. tests/leq_model.tests compares them with the formulas in floating point, and test/leq.stet tries both sides of that thousandth in every unit.
+- That the Leq of a list of one is that histogram's, and that reports with no seconds don't change an Leq or an allowance.
 
 The tests also compare generated merges and refusals with a plain version (tests/model.tests), try every shift, lane and counter size (counters.tests, packed.tests and batch.tests), and try both sides of the limits of a short report, a batch and a chunk (tests/merge.tests).
