@@ -57,7 +57,6 @@ fn slow_fraction(steps: Int, side: Side) -> Fraction {
   claim side.bounds(result, one, steps, steps_per_decade)
 
   var fraction: Fraction = one
-  proof exact_decades(side, one, 0, 1)
   for bit in 0..step_bits {
     invariant side.bounds(fraction, one, steps % (1 << bit), 1 << bit)
 
@@ -66,7 +65,6 @@ fn slow_fraction(steps: Int, side: Side) -> Fraction {
     root = square.isqrt()
     next = if side is :upper and root * root < square { root + 1 } else { root }
     proof halved(side, fraction, next, steps % (1 << bit), decades, 1 << bit)
-    prove steps % (1 << (bit + 1)) == steps % (1 << bit) + decades * (1 << bit) by { cases bit }
     fraction = next
   }
 
@@ -143,7 +141,6 @@ pub inline fn energy_at(depth: Int, units: UnitsPerDecibel, side: Side) -> Energ
   table = if side is :lower { lower_table } else { upper_table }
   fraction = table.fraction(steps % steps_per_decade)
   shift = max_decades - steps / steps_per_decade
-  prove powers_of_ten[shift] == Int(10).power(shift) by { cases shift }
   proof in_its_decade(side, fraction, steps, depth, decade)
   fraction * powers_of_ten[shift]
 }

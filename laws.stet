@@ -149,8 +149,9 @@ pub proof fn order_doesnt_change_the_energy(
     other == left
   }
 
-  permutation_sum(shuffled, reports, report => report.total_seconds())
   same_edges(reports, shuffled)
+
+  // Each answer comes from two exposures, one for each side.
   if all_seconds(reports) <= u64.max_value() {
     too_loud = limit + energy.decades_in_a_count * 10 * units
     same_exposure(reports, shuffled, loudest_edge(reports, :lower), units, :lower)

@@ -206,10 +206,11 @@ fn exposure_of(reports: [Histogram], top: Reach, units: UnitsPerDecibel, side: S
   var heard = Exposure(top, units, side)
   for index, report in reports {
     invariant heard.top == top and heard.units == units and heard.side == side
+
+    // It has the reports so far.
     invariant heard.seconds == all_seconds(reports[..index])
     invariant heard.energy() == all_energy(reports[..index], top, units, side)
 
-    proof totals_grow(reports, index)
     heard = report.added_to(heard)
   }
 

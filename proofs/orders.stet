@@ -20,6 +20,6 @@ proof fn same_exposure(
   require are_up_to(reports, side, top), all_seconds(reports) <= u64.max_value()
   claim exposure_of(shuffled, top, units, side) == exposure_of(reports, top, units, side)
 
-  permutation_sum(shuffled, reports, report => report.total_seconds())
+  // Only each second's energy is rounded, so this is an exact sum.
   permutation_sum(shuffled, reports, report => report.energy(top, units, side))
 }

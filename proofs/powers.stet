@@ -6,15 +6,8 @@ proof fn exact_decades(side: Side, value: Int, decades: Int, per_decade: Int) {
   require value >= 1, decades >= 0, per_decade >= 1
   claim side.bounds(value, value * Int(10).power(decades), decades * per_decade, per_decade)
 
-  power_grows_with_exponent(10, 0, decades)
   power_of_product(value, Int(10).power(decades), per_decade)
   power_of_power(10, decades, per_decade)
-}
-
-proof fn products_keep_their_side(side: Side, a: Int, b: Int, exact_a: Int, exact_b: Int) {
-  require a >= 0, b >= 0, exact_a >= 0, exact_b >= 0
-  require side.allows(a, exact_a), side.allows(b, exact_b)
-  claim side.allows(a * b, exact_a * exact_b)
 }
 
 proof fn powers_keep_their_side(side: Side, rounded: Int, exact: Int, n: Int) {
@@ -24,7 +17,6 @@ proof fn powers_keep_their_side(side: Side, rounded: Int, exact: Int, n: Int) {
 
   if rounded < exact { powers_differ(rounded, exact, n) }
   if exact < rounded { powers_differ(exact, rounded, n) }
-  power_grows_with_base(rounded, rounded, n)
 }
 
 proof fn powers_differ(low: Int, high: Int, n: Int) {
@@ -33,13 +25,6 @@ proof fn powers_differ(low: Int, high: Int, n: Int) {
   decreases n
 
   if n > 1 { powers_differ(low, high, n - 1) }
-}
-
-proof fn is_positive(base: Int, n: Int) {
-  require base >= 1, n >= 0
-  claim base.power(n) >= 1
-
-  power_grows_with_exponent(base, 0, n)
 }
 
 // Multiplying adds the exponents.
@@ -60,16 +45,6 @@ proof fn product(
   power_of_product(whole_a, whole_b, n)
   power_of_sum(10, down_a, down_b)
   powers_keep_their_side(side, a, whole_a, n)
-  powers_keep_their_side(side, b, whole_b, n)
-  is_positive(10, down_a)
-  is_positive(10, down_b)
-  products_keep_their_side(
-    side,
-    a.power(n) * Int(10).power(down_a),
-    b.power(n) * Int(10).power(down_b),
-    whole_a.power(n),
-    whole_b.power(n),
-  )
 }
 
 // A value and its whole can be divided by the same number, and rounded to the same side.
@@ -86,19 +61,9 @@ proof fn divided(
   require side.bounds(value, whole * divisor, down, n), side.allows(rounded * divisor, value)
   claim side.bounds(rounded, whole, down, n)
 
-  spec ten = Int(10).power(down)
   powers_keep_their_side(side, rounded * divisor, value, n)
   power_of_product(rounded, divisor, n)
   power_of_product(whole, divisor, n)
-  is_positive(10, down)
-  is_positive(divisor, n)
-  products_keep_their_side(side, (rounded * divisor).power(n), ten, value.power(n), ten)
-  cancels(side, rounded.power(n) * ten, whole.power(n), divisor.power(n))
-}
-
-proof fn cancels(side: Side, a: Int, b: Int, factor: Int) {
-  require factor >= 1, side.allows(a * factor, b * factor)
-  claim side.allows(a, b)
 }
 
 // A bound holds for any exponent that's further to its own side.
@@ -115,25 +80,10 @@ proof fn other_exponent(
   require side.allows(new_down * n, down * new_n)
   claim side.bounds(value, whole, new_down, new_n)
 
-  spec both = value.power(n * new_n)
-  is_positive(10, down)
-  is_positive(10, new_down)
-  powers_keep_their_side(side, value, whole, n)
-  powers_keep_their_side(side, value, whole, new_n)
   raised(side, value, whole, down, n, new_n)
   raised(side, value, whole, new_down, new_n, n)
   power_grows_with_exponent(10, new_down * n, down * new_n)
   power_grows_with_exponent(10, down * new_n, new_down * n)
-  is_positive(10, new_down * n)
-  is_positive(10, down * new_n)
-  power_grows_with_base(value, value, n * new_n)
-  products_keep_their_side(
-    side,
-    both,
-    Int(10).power(new_down * n),
-    both,
-    Int(10).power(down * new_n),
-  )
 }
 
 proof fn raised(side: Side, value: Int, whole: Int, down: Int, n: Int, times: Int) {
@@ -141,13 +91,9 @@ proof fn raised(side: Side, value: Int, whole: Int, down: Int, n: Int, times: In
   claim side.bounds(value, whole, down, n)
     == side.allows(value.power(n * times) * Int(10).power(down * times), whole.power(n * times))
 
-  is_positive(10, down)
-  powers_keep_their_side(side, value, whole, n)
   powers_keep_their_side(side, value.power(n) * Int(10).power(down), whole.power(n), times)
   power_of_product(value.power(n), Int(10).power(down), times)
   power_of_power(value, n, times)
-  power_of_power(whole, n, times)
-  power_of_power(10, down, times)
 }
 
 proof fn square_root(side: Side, root: Int, whole: Int, down: Int, n: Int) {
@@ -155,7 +101,6 @@ proof fn square_root(side: Side, root: Int, whole: Int, down: Int, n: Int) {
   claim side.bounds(root, whole, down, 2 * n)
 
   power_of_product(root, root, n)
-  power_of_product(whole, whole, n)
   power_of_sum(root, n, n)
   power_of_sum(whole, n, n)
 }
@@ -194,7 +139,6 @@ proof fn in_its_decade(side: Side, fraction: Int, steps: Int, depth: Int, decade
   claim side.bounds(fraction * shifted, full_energy, depth, decade)
 
   spec all = Int(10).power(max_decades)
-  is_positive(10, max_decades - decades)
   exact_decades(side, shifted, decades, steps_per_decade)
   power_of_sum(10, max_decades - decades, decades)
   product(
@@ -215,7 +159,6 @@ proof fn past_the_last_decade(depth: Int, decade: Int) {
   claim Side.lower.bounds(0, full_energy, depth, decade)
   claim Side.upper.bounds(one, full_energy, depth, decade)
 
-  is_positive(full_energy, decade)
   exact_decades(:upper, one, max_decades, decade)
   other_exponent(:upper, one, full_energy, max_decades * decade, decade, depth, decade)
 }
