@@ -29,7 +29,7 @@ LeqError is Shown {
 }
 
 // Bounds the Leq of all the reports' seconds, as `Histogram.leq` does. Each second stays in its own
-// report's bucket, so any widths and starts will do, and the bounds are closer than a merge's.
+// report's bucket, so any widths and starts will do, and a coarse report doesn't blur the others.
 pub fn leq(reports: [Histogram], units_per_decibel: UnitsPerDecibel) -> LevelBounds?
     fails LeqError {
   claim never panics
