@@ -1,7 +1,8 @@
 # Notes
 
 ## Open questions
-None.
+- **Should regrouping ever guess about a bucket that a band's edge cuts?** The ticket sends each bucket's seconds to the band in which the bucket starts. Where an edge is inside a bucket that has seconds, that breaks rules 1 and 5. In bands of 50, (940, 20, [60]) would become (900, 50, [60]), and say that there was no time at or above 950, though all of it may have been at 955. So the rules are kept, and just those histograms are refused. A guess would need a result of another type, with no bounds and no merging.
+- **Does a histogram have to line up with the bands' origin?** The ticket says that the origin "is checked as a merge's is". That's taken to mean its range, so one past ±10^18 is a panic at the call. A histogram that doesn't line up is still regrouped if no bucket with seconds is cut, since the answer is exact: (903, 5, [60]) in bands of 50 is (900, 50, [60]). The alternative is to refuse it, as rule 7 has a merge do.
 
 ## Rules that must always hold
 1. No second is lost, made up or moved: each one ends up in the bucket that holds its level.
@@ -19,6 +20,11 @@ None.
 13. Keeping to a safe level never breaks the limit, and "broken" is only said when it's so. Rounding may give a lower level or "no promise", but only as far as an error of a thousandth of a unit in the period's Leq would.
 14. The same reports in any order give exactly the same Leq bounds and allowance.
 15. The Leq and the allowance work for every level and count that a histogram can hold, in a time that goes by the number of buckets given, however far apart the reports are.
+16. Regrouping puts each bucket's seconds in the band in which the bucket starts. The bands' edges are the origin and every whole number of band widths from it. It's refused if an edge is inside a bucket that has seconds, and an empty bucket may be cut.
+17. A regrouped histogram is like any other. It equals the one made from its own start, width and counts, and it can be merged and asked every question.
+18. Regrouping has no size limit, and its time goes by the histogram's number of buckets, however wide the bands are.
 
 ## Other rules
 - A total that passes 64 bits also leaves no seconds in any period. The allowance is then refused for its total.
+- The empty histogram's width is 1, so bands of 0 or less are too narrow even for it.
+- If there are several reasons to refuse a regrouping, bands that are too narrow come first, then a band that's out of range, and then the lowest edge that cuts a bucket.
