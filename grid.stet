@@ -68,6 +68,15 @@ pub fn Grid.cut_at(self, threshold: Int) -> Cut {
   Cut { possibly: distance / @width, surely: distance.ceil_div(@width) }
 }
 
+// The bands of this width that line up with `origin`, from the one in which the first bucket starts
+// to the one in which the last does. Returns none if an edge would be out of range.
+pub fn Grid.bands(self, width: Int, origin: Level) -> Grid? {
+  require @size >= 1, width >= @width
+
+  start = i128(@start) - (@start - origin).floor_mod(width)
+  Grid.checked(start, width, Int((@end - @width - start) / width) + 1)
+}
+
 // A number of buckets.
 pub type Limit = Int where it >= 1
 

@@ -9,6 +9,7 @@ part merging
 part adding
 part running
 part leq
+part bands
 part rules
 part laws
 part proofs/buckets
