@@ -78,6 +78,9 @@ fn time_other_calls(name: Str, counts: [u16]) {
     bench.time("percentile", histograms, histogram => histogram.percentile(90))
     bench.time("threshold", histograms, histogram => histogram.seconds_at_or_above(302))
     bench.time("leq", histograms, histogram => histogram.leq(10))
+    bench.time("bands of 1", histograms, histogram => histogram.in_bands(1))
+    bench.time("bands of 10", histograms, histogram => histogram.in_bands(10))
+    bench.time("bands of 10^17", histograms, histogram => histogram.in_bands(10.pow(17)))
   })
 
   Console.print(name)
