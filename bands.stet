@@ -24,21 +24,53 @@ BandError is Shown {
 // a whole number of bands away from `origin`. The width can be any from the histogram's own up, as
 // long as each bucket that has seconds is wholly in one band.
 pub fn Histogram.in_bands(self, width: Int, origin: Level = 0) -> Histogram fails BandError {
+  claim never panics
+  claim terminates
+  claim (fails :too_narrow) == (width < @width())
+  claim if fails reason { reason.is_true_of(self, width, origin) }
+  claim if succeeds {
+    result.is_bands_of(self, width, origin) and result.size() <= @size()
+  }
+
+  proof is_well_formed(self)
   if width < @width() { fail BandError.too_narrow }
   if @size() == 0 { return Histogram.empty() }
 
   bands = @grid().bands(width, origin) else fail BandError.level_out_of_range
   sums = @seconds_in_each(bands)
-  Histogram.of_sums(bands, counters.narrowest(sums), @total_seconds())
+  kept = counters.narrowest(sums)
+  spec list = kept.list()
+  proof band_sums_are_trimmed(list, self, bands)
+  regrouped = Histogram.of_sums(bands, kept, @total_seconds())
+  proof has_the_band_sums(regrouped, list, self)
+  regrouped
 }
 
 // Adds up the buckets that start in each band.
 fn Histogram.seconds_in_each(self, bands: Grid) -> List<u64> fails BandError {
+  proved require bands.start <= @start(), bands.size <= @size()
+  claim never panics
+  claim if succeeds {
+    result.size == bands.size and @has_band_sums(result, bands, bands.size)
+  }
+
+  claim if fails reason {
+    reason is :splits_a_bucket(edge) and bands.lines_up_with(edge) and @is_split_at(edge)
+  }
+
+  proof is_well_formed(self)
+  proof below_is_within_total(self, bands.start)
   span = @grid()
   var sums = List.filled(bands.size, u64(0)), from: Size = 0
   for band in 0..bands.size {
+    invariant sums.size == bands.size and @has_band_sums(sums, bands, band)
+    invariant from <= @size() and sum_before(@list(), from) == @seconds_below(bands.edge(band))
+    invariant from == 0 or @edge(from - 1) < bands.edge(band)
+
     top = bands.start + (band + 1) * bands.width
     cut = span.cut_at(top)
+    proof split_at(self, top, cut.surely)
+    proof splits_by_cut(self, top, cut.possibly, cut.surely)
     if @seconds_in(cut.possibly, cut.surely) != 0 { fail BandError.splits_a_bucket(top) }
     sums[band] = @seconds_in(from, cut.surely)
     from = cut.surely

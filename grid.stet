@@ -71,7 +71,21 @@ pub fn Grid.cut_at(self, threshold: Int) -> Cut {
 // The bands of this width that line up with `origin`, from the one in which the first bucket starts
 // to the one in which the last does. Returns none if an edge would be out of range.
 pub fn Grid.bands(self, width: Int, origin: Level) -> Grid? {
-  require @size >= 1, width >= @width
+  spec last = @end - @width
+
+  proved require 1 <= @size <= 1 << 56, width >= @width
+  claim never panics
+  claim (result is none)
+    == (@start - (@start - origin).floor_mod(width) < -max_level
+      or last - (last - origin).floor_mod(width) + width > max_level)
+
+  claim if result is some(bands) {
+    bands.width == width and bands.lines_up_with(origin) and 1 <= bands.size <= @size
+  }
+
+  claim if result is some(bands) {
+    bands.start <= @start < bands.start + width and bands.end - width <= last < bands.end
+  }
 
   start = i128(@start) - (@start - origin).floor_mod(width)
   Grid.checked(start, width, Int((@end - @width - start) / width) + 1)

@@ -25,6 +25,22 @@ pub proof fn each_second_is_in_its_bucket(
   }
 }
 
+// Nor does regrouping move a second: bands are the histogram of the same readings. So the bounds
+// that they give are true, and so are those of a merge that they go into.
+pub proof fn each_second_is_in_its_band(
+  report: Histogram,
+  readings: [Int],
+  width: Int,
+  origin: Level,
+) {
+  require report.describes(readings)
+  claim if report.in_bands(width, origin) returns bands { bands.describes(readings) }
+
+  if report.in_bands(width, origin) returns bands {
+    bands_describe(bands, report, readings, width, origin)
+  }
+}
+
 // The same reports in another order give the same buckets, or are refused too.
 pub proof fn order_doesnt_matter(
   reports: [Histogram],

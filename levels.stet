@@ -16,6 +16,7 @@ part proofs/buckets
 part proofs/shares
 part proofs/merges
 part proofs/orders
+part proofs/regrouping
 
 import ./batch { Batch }
 import ./blocks { Block, Parts, block_size }

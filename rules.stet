@@ -135,6 +135,37 @@ pub spec fn reaches_out_of_range(start: Int, width: Int, counts: [u64]) -> Bool 
   }
 }
 
+// Whether a level is inside a bucket that has seconds, and not on its edge.
+pub spec fn Histogram.is_split_at(self, level: Int) -> Bool {
+  opaque
+
+  any i in 0..@size() { @count(i) != 0 and @edge(i) < level < @edge(i + 1) }
+}
+
+// Whether this has all of a report's seconds, each in the band in which its bucket starts, and no
+// edge of these bands splits a bucket that has seconds.
+pub spec fn Histogram.is_bands_of(self, report: Histogram, width: Int, origin: Int) -> Bool {
+  @total_seconds() == report.total_seconds()
+    and (@size() == 0
+      or (@width() == width and @grid().lines_up_with(origin) and every i in 0..@size() + 1 {
+        @seconds_below(@edge(i)) == report.seconds_below(@edge(i))
+          and not report.is_split_at(@edge(i))
+      }))
+}
+
+// Whether what this refusal says about a report's bands is true.
+pub spec fn BandError.is_true_of(self, report: Histogram, width: Int, origin: Int) -> Bool {
+  match self {
+    :too_narrow => width < report.width()
+    :level_out_of_range => width >= 1 and any i in 0..report.size() {
+      band = report.edge(i) - (report.edge(i) - origin).floor_mod(width)
+      report.count(i) != 0 and (band < -grid.max_level or band + width > grid.max_level)
+    }
+    :splits_a_bucket(edge) =>
+      width >= 1 and (edge - origin) % width == 0 and report.is_split_at(edge)
+  }
+}
+
 // Whether these seconds make up this share of the total, and there's at least one.
 pub spec fn is_enough(count: Int, percent: Percent, total: Int) -> Bool {
   count >= 1 and count * 100_000_000 >= total * percent.units
