@@ -58,11 +58,10 @@ fn Histogram.seconds_in_each(self, bands: Grid) -> List<u64> fails BandError {
     reason is :splits_a_bucket(edge) and bands.lines_up_with(edge) and @is_split_at(edge)
   }
 
-  proof is_well_formed(self)
-  proof below_is_within_total(self, bands.start)
   span = @grid()
   var sums = List.filled(bands.size, u64(0)), from: Size = 0
   for band in 0..bands.size {
+    // The bands so far are done, and `from` is the first bucket that starts in none of them.
     invariant sums.size == bands.size and @has_band_sums(sums, bands, band)
     invariant from <= @size() and sum_before(@list(), from) == @seconds_below(bands.edge(band))
     invariant from == 0 or @edge(from - 1) < bands.edge(band)

@@ -18,12 +18,6 @@ proof fn splits_by_cut(report: Histogram, level: Int, possibly: Int, surely: Int
   require every i in 0..report.size() { (i >= possibly) == (report.edge(i + 1) > level) }
   claim report.is_split_at(level)
     == (sum_before(report.list(), surely) != sum_before(report.list(), possibly))
-
-  unfold report.is_split_at(level)
-  if possibly < surely {
-    prove report.edge(possibly) < level < report.edge(possibly + 1)
-    prove surely == possibly + 1
-  }
 }
 
 proof fn band_sums_add_up(sums: [u64], report: Histogram, bands: Grid, band: Int) {
@@ -32,7 +26,6 @@ proof fn band_sums_add_up(sums: [u64], report: Histogram, bands: Grid, band: Int
   claim sum_before(sums, band) == report.seconds_below(bands.edge(band))
   decreases band
 
-  below_is_within_total(report, bands.start)
   if band > 0 { band_sums_add_up(sums, report, bands, band - 1) }
 }
 
@@ -50,7 +43,6 @@ proof fn band_sums_are_trimmed(sums: [u64], report: Histogram, bands: Grid) {
   is_well_formed(report)
   band_sums_add_up(sums, report, bands, bands.size)
   split_at(report, bands.end, report.size())
-  seconds.sums_stop(sums, bands.size, bands.size)
   below_is_within_total(report, bands.edge(0))
   below_is_within_total(report, bands.edge(1))
   misses_the_last_bucket(report, bands.edge(bands.size - 1))
@@ -78,12 +70,10 @@ proof fn has_the_band_sums(regrouped: Histogram, sums: [u64], report: Histogram)
   }
 
   is_well_formed(regrouped)
-  unfold report.is_split_at(bands.start)
   prove every i in 0..regrouped.size() + 1 {
     regrouped.seconds_below(regrouped.edge(i)) == report.seconds_below(regrouped.edge(i))
   } by {
     below_an_edge(regrouped, i)
-    seconds.sums_of_part(sums, regrouped.list(), 0, i)
     band_sums_add_up(sums, report, bands, i)
   }
 }
@@ -93,10 +83,8 @@ proof fn readings_below_a_clean_cut(report: Histogram, readings: [Int], level: I
   require report.describes(readings), not report.is_split_at(level)
   claim quieter(readings, level) == report.seconds_below(level)
 
-  is_well_formed(report)
   cut = report.grid().cut_at(level)
   splits_by_cut(report, level, cut.possibly, cut.surely)
-  split_at(report, level, cut.surely)
   split_at(report, level - (report.width() - 1), cut.possibly)
   readings_below_a_level(report, readings, level)
 }
@@ -111,7 +99,6 @@ proof fn bands_describe(
   require report.describes(readings), bands.is_bands_of(report, width, origin)
   claim bands.describes(readings)
 
-  is_well_formed(bands)
   readings_are_the_total(report, readings)
   if bands.size() > 0 {
     prove every i in 0..bands.size() + 1 {
