@@ -1,5 +1,5 @@
 # levels
-A Stet package that merges histograms of sound levels. Each noise monitor reports the seconds that it spent at each level, with its own range and bucket width. As long as the widths differ by powers of two, `merge` combines the reports exactly, at the finest resolution that fits your limit. You can then ask for percentiles, the time above a threshold and the average level (Leq), and get honest bounds. `allowance` says how loud the rest of a period may be.
+A Stet package that merges histograms of sound levels. Each noise monitor reports the seconds that it spent at each level, with its own range and bucket width. As long as the widths differ by powers of two, `merge` combines the reports exactly, at the finest resolution that fits your limit. You can then ask for percentiles, the time above a threshold and the average level (Leq), and get honest bounds. `allowance` says how loud the rest of a period may be, and `in_bands` regroups a histogram into bands of a width that you choose.
 
 Add it to your project with `stet add DIR festival/levels`, where DIR is this folder.
 
@@ -67,12 +67,40 @@ the rest can be at 983
 - **`:no_promise`** is neither. Rounding may give it, or a lower safe level, as far as an error of a thousandth of a unit in the period's Leq would.
 - **A list whose total passes 64 bits is refused** with `:too_many_seconds`. Otherwise `allowance` fails with `:no_seconds_remain` if the reports fill the period or overrun it.
 
+## Bands of a chosen width
+A merge only doubles the width. For any other, such as the 5 dB bands of a noise report, regroup the histogram. This is demo/bands.stet:
+
+```stet
+import levels { Histogram, merge }
+
+fn main() {
+  // Levels are in tenths of a decibel, so these are 0.5 dB buckets and 5 dB bands.
+  fine = Histogram(start: 935, width: 5, counts: [u8(80), 90, 100, 110, 120])
+  bands = fine.in_bands(50)
+  Console.print("from {bands.start()} by {bands.width()}: {bands.counts()}")
+
+  // Now it can be merged with a monitor that reports in 5 dB buckets.
+  coarse = Histogram(start: 850, width: 50, counts: [u8(20), 40])
+  site = merge([bands, coarse], limit: 8)
+  Console.print("from {site.start()} by {site.width()}: {site.counts()}")
+}
+```
+```text
+from 900 by 50: [270, 230]
+from 850 by 50: [20, 310, 230]
+```
+
+- **The bands' edges** are the origin and every whole number of band widths above and below it. Each bucket's seconds go to the band in which it starts, and one that starts on an edge is in the band above. Empty bands between others are kept, and there's no size limit. To merge the result, use the same origin.
+- **It fails and doesn't guess if an edge is inside a bucket that has seconds,** since they could be on either side. The reason is `:splits_a_bucket(edge)`. That can't happen if the band width is a multiple of the histogram's, and the histogram lines up with the origin. Any other width or origin works as long as its edges only cut empty buckets.
+- **It also fails** with `:too_narrow` if the band width is less than the histogram's own, and with `:level_out_of_range` if a band with seconds would reach past ±10^18.
+
 ## Calls
 | Call | What it does |
 |-|-|
 | `Histogram(start, width, counts)` | Makes a report from u8, u16, u32 or u64 counts. Bucket `i` runs from `start + i * width` up to, but not including, the next. Empty buckets at either end are dropped. |
 | `merge(reports, limit, origin = 0)` | Combines reports into at most `limit` buckets. The width is the widest report's, doubled as few times as it takes. The result can be merged again. |
 | `total.add(report, limit, origin = 0)` | Merges a report into a running total, in place. It gives what `merge([total, report], …)` would, a little faster. If it fails, the total is unchanged. |
+| `histogram.in_bands(width, origin = 0)` | Returns a new histogram whose buckets are bands of this width, in the histogram's own units. With no seconds, it's the empty histogram. |
 | `seconds_at_or_above(threshold)` | Returns `at_least` and `at_most`. They're equal if the threshold is on an edge, and otherwise differ by the seconds of the bucket that it's in. |
 | `percentile(percent)` | Returns the edges of the bucket that holds the nearest-rank percentile, or none if there are no seconds. It takes up to six decimal places. The L10 of acoustics is `percentile(90)`. |
 | `histogram.leq(units_per_decibel)` | Returns `at_least` and `below` for the Leq, or none if there are no seconds. |
@@ -123,6 +151,8 @@ With 1,000 buckets, making a histogram takes about 110 ns, and a percentile or a
 
 The Leq and the allowance take a time that goes by the number of buckets given, however far apart the reports are. On one core of an Intel Xeon, that's about 20 ns a bucket for the Leq. An allowance takes 1 µs, and half as long a bucket if there's a safe level.
 
+Regrouping takes a time that goes by the histogram's number of buckets, however wide the bands are. On that Xeon, 1,000 buckets take at most about 4 µs, which is when each is a band. It needs 8 bytes a band while it works, beside the result.
+
 ## What's proved
 These hold for every input, through the packing, the vector code, the running total's shortcut and the parallel chunks. rules.stet defines the claims' terms, and `stet prove --list-claims` lists them.
 
@@ -138,6 +168,11 @@ These hold for every input, through the packing, the vector code, the running to
 - Reports are refused exactly when one doesn't line up with the origin, their total passes 64 bits, or no grid can hold them all. The reason that's given is true of the reports that it names. If `add` fails, the total is unchanged.
 - `add` skips the full merge whenever "Speed" above says that it does. That it then doesn't copy the total is only tested.
 
+**`in_bands`**
+- The bands have the width that was asked for, line up with the origin, and are no more in number than the buckets. Each has exactly the seconds of the buckets that start in it, and the total is the same.
+- No second is moved. If the histogram is that of some readings, so are its bands. What's proved of merges and bounds therefore holds for the same readings after regrouping.
+- It's only refused for one of the three reasons above, and the reason that's given is true. Bands that are too narrow, or that split a bucket with seconds, are always refused.
+
 **Bounds**
 - The lower count for a threshold is exactly the seconds in the buckets that are wholly at or above it, and the upper one is those in the buckets that reach it.
 - A percentile's bounds are the edges of the bucket that holds its nearest rank. It's none only if there are no seconds.
@@ -151,16 +186,16 @@ These hold for every input, through the packing, the vector code, the running to
 
 The prover has no real numbers, so the first two are proved in two parts: each second's energy is rounded to a known side of its true power of ten, and the answer holds with every energy rounded against it.
 
-**Panics.** Given arguments that are in range, making a histogram, `counts()`, the queries, `leq` and `allowance` never panic. `merge` and `add` always end, and only panic if the result would have more than 2^48 buckets.
+**Panics.** Given arguments that are in range, making a histogram, `counts()`, the queries, `in_bands`, `leq` and `allowance` never panic. `merge` and `add` always end, and only panic if the result would have more than 2^48 buckets.
 
 **Where the proofs stop.** They don't cover running out of memory, which a huge limit can cause long before 2^48 buckets, and they put no limit on time. They're about the source, so the compiler's vector instructions are only tested, by test/vectors.sh, which runs test/large.stet with and without AVX-512.
 
 **Also checked on every merge,** though it's proved: the result's buckets add up to the reports' total. When a short report goes straight into a running total, that check is of the counts that are added, and the proof covers what's stored.
 
 **Only tested:**
-- That histograms with the same buckets are `==`, which depends on packing each one that can be packed.
-- Which reason a merge gives when several are true, that `add` gives the same one, and the reasons' wording.
+- That histograms with the same buckets are `==`, which depends on packing each one that can be packed. That includes bands, and the histogram that's made from their start, width and counts.
+- Which reason a merge or `in_bands` gives when several are true, that `add` gives a merge's, and the reasons' wording.
 - That the Leq's bounds are no wider, and an allowance no more careful, than the thousandth of a unit allows. tests/leq_model.tests compares them with the formulas in floating point, and test/leq.stet tries both sides of that thousandth in every unit.
 - That the Leq of a list of one is that histogram's, and that reports with no seconds don't change an Leq or an allowance.
 
-The tests also compare generated merges and refusals with a plain version (tests/model.tests), try every shift, lane and counter size (counters.tests, packed.tests and batch.tests), and try both sides of the limits of a short report, a batch and a chunk (tests/merge.tests).
+The tests also compare generated merges and refusals with a plain version (tests/model.tests), do the same for bands (tests/bands_model.tests), try every shift, lane and counter size (counters.tests, packed.tests and batch.tests), and try both sides of the limits of a short report, a batch and a chunk (tests/merge.tests).
