@@ -151,7 +151,7 @@ With 1,000 buckets, making a histogram takes about 110 ns, and a percentile or a
 
 The Leq and the allowance take a time that goes by the number of buckets given, however far apart the reports are. On one core of an Intel Xeon, that's about 20 ns a bucket for the Leq. An allowance takes 1 µs, and half as long a bucket if there's a safe level.
 
-Regrouping takes a time that goes by the histogram's number of buckets, however wide the bands are. On that Xeon, 1,000 buckets take at most about 4 µs, which is when each is a band. It needs 8 bytes a band while it works, beside the result.
+Regrouping takes a time that goes by the histogram's number of buckets, however wide the bands are. On one core of an AMD EPYC, 1,000 buckets take at most about 4 µs, which is when each is a band. It needs 8 bytes a band while it works, beside the result.
 
 ## What's proved
 These hold for every input, through the packing, the vector code, the running total's shortcut and the parallel chunks. rules.stet defines the claims' terms, and `stet prove --list-claims` lists them.
