@@ -61,6 +61,7 @@ the rest can be at 983
 ```
 
 - **Pass the reports as they are.** Each second stays in its own report's bucket, so one coarse monitor doesn't blur the others, as it does in a merge. Any widths and starts will do, and there's no size limit or origin. Reports with no seconds have no effect.
+- **An allowance's reports mustn't overlap in time.** It takes their total as the time that has passed. If two monitors report the same minutes, it thinks that less time remains, and can give a level that's too loud.
 - **The bounds** are the Leq with every second at its bucket's lower edge, rounded down, and at its upper edge, rounded up. If such a figure is within a thousandth of a unit of a whole number, its bound may be one unit wider. Neither is outside the edges of the buckets that have seconds.
 - **`:safe(level)`** is the highest whole level within ±10^18 at which all the remaining seconds can be spent, with those so far at their upper edges. With no seconds so far, it's the limit.
 - **`:broken`** means that even at their lower edges, the seconds so far have the energy of a whole period at the limit, or more.
@@ -71,7 +72,7 @@ the rest can be at 983
 A merge only doubles the width. For any other, such as the 5 dB bands of a noise report, regroup the histogram. This is demo/bands.stet:
 
 ```stet
-import levels { Histogram, merge }
+import festival/levels { Histogram, merge }
 
 fn main() {
   // Levels are in tenths of a decibel, so these are 0.5 dB buckets and 5 dB bands.
@@ -163,10 +164,10 @@ These hold for every input, through the packing, the vector code, the running to
 
 **`merge` and `add`**
 - No second is lost, made up or moved. The total is the reports' total, and each bucket has exactly the reports' seconds at its levels, so no overflow can spoil a count. If each report is the histogram of some readings, a merge is the histogram of them all.
-- The result is within the limit and lines up with the origin. No grid that could hold the reports is finer, or has a smaller range.
+- The result is within the limit and lines up with the origin. Of all the grids that do both and can hold the reports, it has the narrowest buckets and the smallest range. Another origin may allow a finer one.
 - The same reports in any order give the same buckets, and so does merging a group of them first with the same limit and origin. If all of them can be merged, so can any group. `add` gives the same buckets as `merge`.
-- Reports are refused exactly when one doesn't line up with the origin, their total passes 64 bits, or no grid can hold them all. The reason that's given is true of the reports that it names. If `add` fails, the total is unchanged.
-- `add` skips the full merge whenever "Speed" above says that it does. That it then doesn't copy the total is only tested.
+- Reports are refused exactly when two widths don't differ by a power of two, one doesn't line up with the origin, their total passes 64 bits, or no grid within the limit and ±10^18 can hold them all. The reason that's given is true of the reports that it names. If `add` fails, the total is unchanged.
+- `add` skips the full merge whenever "Speed" above says that it does. It's only tested that it then makes no copy of the total.
 
 **`in_bands`**
 - The bands have the width that was asked for, line up with the origin, and are no more in number than the buckets. Each has exactly the seconds of the buckets that start in it, and the total is the same.
@@ -180,13 +181,16 @@ These hold for every input, through the packing, the vector code, the running to
 
 **The Leq and the allowance**
 - The Leq of the buckets' lower edges is at least the lower bound, and that of their upper edges is at most the upper one. So the true Leq, which is between those two, is within the bounds. Neither bound is outside the edges of the buckets that have seconds, and there's no answer only if there are no seconds.
-- Spending the rest of the period at a safe level keeps to the limit, with the seconds so far at their upper edges. With no seconds so far, it's the limit. "Broken" is only said if their lower edges already have a whole period's energy.
+- Spending the rest of the period at a safe level keeps to the limit, even if the seconds so far were at their upper edges. The rest is the period less the reports' total. With no seconds so far, the safe level is the limit.
+- "Broken" is only said if the seconds so far, at their lower edges, already have the energy of a whole period at the limit.
 - The same reports in any order give exactly the same bounds and allowance.
-- They're refused exactly when the total passes 64 bits, or an allowance has no seconds left, and the reason tells the two apart.
+- Reports are refused exactly when their total passes 64 bits, or an allowance has no seconds left, and the reason tells the two apart.
 
-The prover has no real numbers, so the first two are proved in two parts: each second's energy is rounded to a known side of its true power of ten, and the answer holds with every energy rounded against it.
+These proofs say that an answer is never wrong, and not that it's the best one. They'd allow wider bounds, a lower safe level, or "no promise" for a limit that's plainly broken. Only tests rule those out.
 
-**Panics.** Given arguments that are in range, making a histogram, `counts()`, the queries, `in_bands`, `leq` and `allowance` never panic. `merge` and `add` always end, and only panic if the result would have more than 2^48 buckets.
+The prover has no real numbers, so it proves two things about energies: each second's is rounded up or down as intended, and the answer holds even with every rounding against it. The step from those to the true Leq is reasoned by hand.
+
+**Panics.** Given arguments that are in range, making a histogram, `counts()`, `seconds_at_or_above`, `percentile`, `in_bands`, `leq` and `allowance` never panic. `merge` and `add` always end, and only panic if the result would have more than 2^48 buckets.
 
 **Where the proofs stop.** They don't cover running out of memory, which a huge limit can cause long before 2^48 buckets, and they put no limit on time. They're about the source, so the compiler's vector instructions are only tested, by test/vectors.sh, which runs test/large.stet with and without AVX-512.
 
@@ -194,8 +198,8 @@ The prover has no real numbers, so the first two are proved in two parts: each s
 
 **Only tested:**
 - That histograms with the same buckets are `==`, which depends on packing each one that can be packed. That includes bands, and the histogram that's made from their start, width and counts.
-- Which reason a merge or `in_bands` gives when several are true, that `add` gives a merge's, and the reasons' wording.
-- That the Leq's bounds are no wider, and an allowance no more careful, than the thousandth of a unit allows. tests/leq_model.tests compares them with the formulas in floating point, and test/leq.stet tries both sides of that thousandth in every unit.
+- Which reason a merge or `in_bands` gives when several are true, that `add` gives the same reason as `merge`, and the reasons' wording.
+- That the Leq's bounds are the closest ones, a safe level is the highest one, and a broken limit is called broken, each to within a thousandth of a unit in the Leq. tests/leq_model.tests compares them with the formulas in floating point, and test/leq.stet tries both sides of that thousandth in every unit.
 - That the Leq of a list of one is that histogram's, and that reports with no seconds don't change an Leq or an allowance.
 
 The tests also compare generated merges and refusals with a plain version (tests/model.tests), do the same for bands (tests/bands_model.tests), try every shift, lane and counter size (counters.tests, packed.tests and batch.tests), and try both sides of the limits of a short report, a batch and a chunk (tests/merge.tests).
