@@ -20,3 +20,28 @@ Each of these was seen, and none breaks a rule in NOTES.md.
 3. **Should one stray report be able to stop the program?** Merging (900, 1, [60]) and (10^13, 1, [1]) at a limit of `Int.max_value()` ran out of memory. With the second at 10^18 − 1, it panicked. README.md warns of both, and rule 8 allows them.
 4. **Should the size limit also bound a merge's working memory?** README.md calls it the memory budget, but a merge of long reports can need far more than its result. Five reports that cover the levels 0 to 16,000,000 with counts of 1, at widths of 1, 2, 4, 8 and 16, and a count of 2^40 at each of those widths, take 35 MB. Merging them at a limit of 1,000,000 gave an 8 MB result, and peaked at 330 MB.
 5. **Should `add` be quick for reports of more than 254 seconds, such as five minutes?** At a limit of 1,000,000, one stray report at level 999,000 makes a total of 998,101 buckets. Adding 100,000 reports near level 900 then took 3 ms if each had 254 seconds, and 39 s if each had 255. One `merge` of them took 2 ms. README.md warns of this, and at a limit of 1,024 the adds took 34 ms.
+
+## 2027-01-09, at 7dd0779
+One bug was found: a user's program that calls `in_bands` can't be released. No wrong answer, lost second or unexpected panic was found.
+
+### What was tried
+This review kept to what the one above left out.
+
+- **Shipping.** Fresh projects added the package and ran `stet release`. README.md's first two examples passed, and so did a program that makes every call but `in_bands`. The bands example failed (bug 1).
+- **Other targets.** A program made about 130,000 calls in chains, so that merges, running totals and bands were each other's inputs. Its levels were around 0, ±2^23, 2^31, ±2^53 and 2^59. All agreed with a new model in Python, and the output was the same byte for byte natively, with `--min`, as JavaScript and as Wasm. A shorter run in a release build, without `in_bands`, agreed too. ARM is still untried, as the toolchain here has no runtime for it.
+- **Several callers.** Eight merges of 50,000 reports ran at once in tasks, in a parallel loop and in isolated tasks, and eight tasks added to one shared total. A merge of a million reports ran in a canceled task, and again after ten others were stopped midway by a CPU limit. All gave the same buckets as a plain call.
+- **Other ways to hold a histogram.** It worked as a constant, in a `Frozen` and as a Set's key, and with counts of a ranged type. Editing a copy left the original alone.
+- **Time and memory.** 225 merges of 300,000 one-bucket reports, with different counts, spreads, widths and limits, each took under 20 ms. A million `add`s with a level that keeps rising took 0.3 s. Memory stayed under 17 MB through ten million adds and regroupings, of which six million were refused.
+
+### Bugs
+1. **A program that calls `in_bands` can't be released.** Make a project with `stet new DIR tool`, and remove its sample's rules and tests. Add the package with `stet add DIR festival/levels`, put README.md's bands example in src/main.stet, and run `stet check --fix` and then `stet release`.
+   - **The right answer:** it should write out/main, as it does for README.md's other two examples. SPEC.md asks for a package that other programs import, `in_bands` is a documented call, and a release is how a Stet program ships.
+   - **What it did:** it exited with 1, and built nothing. It said "release: FAILED: 2 claims aren't proved (deps/festival.levels/adding.stet:9, deps/festival.levels/grid.stet:78)". For the first it names proofs/regrouping.stet:56, where it "couldn't prove that `report.grid().cut_at(level)` fits its new type", with `level = -9223372036854775809`. For the second, "the search reached its limit". The user's `stet prove` fails on the same two.
+   - **A smaller input:** a `main` that only prints `Histogram(900, 5, [u8(10), 20]).in_bands(50).counts()` fails too, naming bands.stet:51 and grid.stet:78.
+   - **What didn't help:** `--fresh`, `--thorough`, `--no-tests`, running `stet prove deps` first, or copying this package's proofs/found/ into the project.
+   - **Where it doesn't show:** the package's own `stet release` and `stet prove --thorough --fresh` pass. So do the user's `stet prove deps` and `stet build`, and the built program's answers are right. So try a fix from a separate project.
+
+### For the owner to decide
+This was seen, and breaks no rule in NOTES.md.
+
+1. **Should the allowance know about a report that never arrived?** This is the other side of the first question above. With 10 units to a decibel, a limit of 1000 and a period of 900 s, say that ten minutes have passed, as (900, 5, [300]) and (1035, 5, [300]). Both reports give a safe level of 957. If the second is lost, the first alone gives 1015, and the last five minutes at that level make an Leq of 1009 to 1014, which breaks the licence. README.md says that the reports' total is taken as the time that has passed, but only warns of reports that overlap.
