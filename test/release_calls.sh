@@ -1,5 +1,5 @@
 #!/bin/sh
-# Releases programs that regroup, each from a project of its own.
+# Releases programs that regroup, and then one that makes every call. slow/ has more.
 . test/user/project.sh
 
 released_prints only_bands '900 50 [30]' <<'END'
@@ -64,3 +64,33 @@ fn main() {
   }
 }
 END
+
+cat > "$folder/every_call.stet" <<'END'
+import festival/levels { Histogram, allowance, leq, merge }
+
+fn main() {
+  reports = [Histogram.new(945, 5, [u8(16), 20])]
+  var total = Histogram.empty()
+  total.add(merge(reports, limit: 8), limit: 8)
+  bands = total.in_bands(50)
+  Console.print("{bands.start()} {bands.width()} {bands.size()} {bands.counts()}")
+  Console.print("{bands.total_seconds()} {bands.counter_bits()}")
+  Console.print("{bands.seconds_at_or_above(950).at_least} {bands.percentile(50)?.below else 0}")
+  Console.print("{bands.leq(10)?.below else 0} {leq(reports, 10)?.below else 0}")
+  Console.print("{allowance(reports, 10, limit: 800, period: 900) is :broken}")
+}
+END
+
+# A new call has to be added to that program.
+calls=$(sed -nE 's/^pub (simd |inline )?fn (Histogram\.)?([a-z0-9_]+).*/\3/p' \
+  levels.stet $(grep -l '^part of levels' ./*.stet))
+
+for call in $calls; do
+  grep -q "[^a-z_]$call(" "$folder/every_call.stet" || { echo "$call isn't tried"; exit 1; }
+done
+
+released_prints every_call '900 50 2 [16, 20]
+36 8
+20 1000
+985 953
+true' < "$folder/every_call.stet"
