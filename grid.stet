@@ -88,6 +88,9 @@ pub fn Grid.bands(self, width: Int, origin: Level) -> Grid? {
   }
 
   start = i128(@start) - (@start - origin).floor_mod(width)
+
+  // `start` lines up with the origin, so the last bucket is as far into its band from either.
+  prove (last - origin).floor_mod(width) == (last - start) % width
   Grid.checked(start, width, Int((@end - @width - start) / width) + 1)
 }
 

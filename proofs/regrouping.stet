@@ -48,7 +48,7 @@ proof fn band_sums_are_trimmed(sums: [u64], report: Histogram, bands: Grid) {
   misses_the_last_bucket(report, bands.edge(bands.size - 1))
 }
 
-proof fn misses_the_last_bucket(report: Histogram, level: Int) {
+proof fn misses_the_last_bucket(report: Histogram, level: Level) {
   require report.size() >= 1, level <= report.edge(report.size() - 1)
   claim report.seconds_below(level) < report.total_seconds()
 
@@ -79,7 +79,7 @@ proof fn has_the_band_sums(regrouped: Histogram, sums: [u64], report: Histogram)
 }
 
 // The buckets say exactly how many readings are below a level that doesn't split one.
-proof fn readings_below_a_clean_cut(report: Histogram, readings: [Int], level: Int) {
+proof fn readings_below_a_clean_cut(report: Histogram, readings: [Int], level: Level) {
   require report.describes(readings), not report.is_split_at(level)
   claim quieter(readings, level) == report.seconds_below(level)
 
