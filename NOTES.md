@@ -17,7 +17,7 @@
 10. Empty buckets at either end of a report don't count toward the size limit, and a report with no seconds has no effect, whatever its width.
 11. The true Leq is never outside its bounds, wherever in its bucket each second's level is.
 12. An Leq bound is the figure for the buckets' edges, rounded outward to a whole unit. It's only one unit wider if that figure is within a thousandth of a unit of a whole number, and it's never outside the edges of the buckets that have seconds.
-13. Keeping to a safe level never breaks the limit, and "broken" is only said when it's so. Rounding may give a lower level or "no promise", but only as far as an error of a thousandth of a unit in the period's Leq would.
+13. An allowance takes the reports' total as the time that has passed, and they must cover each second so far exactly once. A gap is filled with one bucket that spans every level that its seconds could have had. Keeping to a safe level then never breaks the limit, and "broken" is only said when it's so. Rounding may give a lower level or "no promise", but only as far as an error of a thousandth of a unit in the period's Leq would.
 14. The same reports in any order give exactly the same Leq bounds and allowance.
 15. The Leq and the allowance work for every level and count that a histogram can hold, in a time that goes by the number of buckets given, however far apart the reports are.
 16. Regrouping puts each bucket's seconds in the band in which the bucket starts. The bands' edges are the origin and every whole number of band widths from it. It's refused if an edge is inside a bucket that has seconds, and an empty bucket may be cut.

@@ -61,7 +61,10 @@ the rest can be at 983
 ```
 
 - **Pass the reports as they are.** Each second stays in its own report's bucket, so one coarse monitor doesn't blur the others, as it does in a merge. Any widths and starts will do, and there's no size limit or origin. Reports with no seconds have no effect.
-- **An allowance's reports mustn't overlap in time.** It takes their total as the time that has passed. If two monitors report the same minutes, it thinks that less time remains, and can give a level that's too loud.
+- **An allowance's reports must cover each second so far exactly once.** It takes their total as the time that has passed, and can't tell if one is missing or repeated. A gap or an overlap can each give a "safe" level that breaks the limit.
+  - **With a gap,** such as a lost report, it leaves out those seconds' sound, and thinks that they're still to come. Under the licence above, five minutes at 900 to 905 and five at 1035 to 1040 allow 957, but the first five alone give 1015.
+  - **With an overlap,** such as two monitors that report the same minutes, it counts those seconds twice, and thinks that less time remains. The first five minutes, sent twice, give 1044 in place of 1015.
+  - **To fill a gap,** put the missing seconds in one bucket that spans every level that they could have had. For five minutes anywhere from 30 dB up to 104 dB, add `Histogram(start: 300, width: 740, counts: [u16(300)])` to the reports, and the answer is 957 again. If they could have been loud enough to break the limit, no level is safe. Compare the reports' total with your own clock to see how many are missing.
 - **The bounds** are the Leq with every second at its bucket's lower edge, rounded down, and at its upper edge, rounded up. If such a figure is within a thousandth of a unit of a whole number, its bound may be one unit wider. Neither is outside the edges of the buckets that have seconds.
 - **`:safe(level)`** is the highest whole level within ±10^18 at which all the remaining seconds can be spent, with those so far at their upper edges. With no seconds so far, it's the limit.
 - **`:broken`** means that even at their lower edges, the seconds so far have the energy of a whole period at the limit, or more.
@@ -106,7 +109,7 @@ from 850 by 50: [20, 310, 230]
 | `percentile(percent)` | Returns the edges of the bucket that holds the nearest-rank percentile, or none if there are no seconds. It takes up to six decimal places. The L10 of acoustics is `percentile(90)`. |
 | `histogram.leq(units_per_decibel)` | Returns `at_least` and `below` for the Leq, or none if there are no seconds. |
 | `leq(reports, units_per_decibel)` | The same for a list of reports, without merging them. |
-| `allowance(reports, units_per_decibel, limit, period)` | Returns `:safe(level)`, `:broken` or `:no_promise`. Here `limit` is a level, and `period` is the whole period's length in seconds. |
+| `allowance(reports, units_per_decibel, limit, period)` | Returns `:safe(level)`, `:broken` or `:no_promise`. Here `limit` is a level, and `period` is the whole period's length in seconds. The reports must cover each second so far exactly once. |
 | `start()`, `width()`, `size()`, `counts()`, `total_seconds()` | Read the buckets. Save `start()`, `width()` and `counts()` to make the same histogram later. |
 | `counter_bits()` | Returns the smallest of 8, 16, 32 and 64 bits that holds every count. Counts are stored in that many, or in fewer if they're packed. |
 | `Histogram.empty()` | Has no seconds, and so no effect on a merge. A running total can start from it. |
@@ -181,7 +184,7 @@ These hold for every input, through the packing, the vector code, the running to
 
 **The Leq and the allowance**
 - The Leq of the buckets' lower edges is at least the lower bound, and that of their upper edges is at most the upper one. So the true Leq, which is between those two, is within the bounds. Neither bound is outside the edges of the buckets that have seconds, and there's no answer only if there are no seconds.
-- Spending the rest of the period at a safe level keeps to the limit, even if the seconds so far were at their upper edges. The rest is the period less the reports' total. With no seconds so far, the safe level is the limit.
+- Spending the rest of the period at a safe level keeps to the limit, even if the seconds so far were at their upper edges. The rest is the period less the reports' total, so it's up to you that they cover each second so far exactly once. With no seconds so far, the safe level is the limit.
 - "Broken" is only said if the seconds so far, at their lower edges, already have the energy of a whole period at the limit.
 - The same reports in any order give exactly the same bounds and allowance.
 - Reports are refused exactly when their total passes 64 bits, or an allowance has no seconds left, and the reason tells the two apart.
@@ -200,6 +203,7 @@ The prover has no real numbers, so it proves two things about energies: each sec
 - That histograms with the same buckets are `==`, which depends on packing each one that can be packed. That includes bands, and the histogram that's made from their start, width and counts.
 - Which reason a merge or `in_bands` gives when several are true, that `add` gives the same reason as `merge`, and the reasons' wording.
 - That the Leq's bounds are the closest ones, a safe level is the highest one, and a broken limit is called broken, each to within a thousandth of a unit in the Leq. tests/leq_model.tests compares them with the formulas in floating point, and test/leq.stet tries both sides of that thousandth in every unit.
+- That an allowance with a gap filled in is true of the report that was lost.
 - That the Leq of a list of one is that histogram's, and that reports with no seconds don't change an Leq or an allowance.
 
 The tests also compare generated merges and refusals with a plain version (tests/model.tests), do the same for bands (tests/bands_model.tests), try every shift, lane and counter size (counters.tests, packed.tests and batch.tests), and try both sides of the limits of a short report, a batch and a chunk (tests/merge.tests).

@@ -73,6 +73,10 @@ AllowanceError is Shown {
 // the seconds so far at their upper edges, and `broken` goes by their lower edges. Rounding may
 // give a lower level or `no_promise`, as far as an error of a thousandth of a unit in the Leq
 // would.
+//
+// The reports' total is the time that has passed, so they must cover each second so far exactly
+// once. A gap or an overlap can give a level that breaks the limit. To fill a gap, put the missing
+// seconds in one bucket that spans every level that they could have had.
 pub fn allowance(
   reports: [Histogram],
   units_per_decibel: UnitsPerDecibel,

@@ -110,6 +110,19 @@ test left_after {
   [report(1020, 5, [600])] => :broken
 }
 
+test "the reports' total is the time that has passed, so a gap or an overlap changes the level" {
+  (quiet, loud) = (report(900, 5, [300]), report(1035, 5, [300]))
+  expect left_after([quiet, loud]) == :safe(957)
+  expect left_after([quiet]) == :safe(1015)
+  expect left_after([quiet, quiet]) == :safe(1044)
+}
+
+test "a gap is filled by one bucket that spans the levels that it could have had" {
+  quiet = report(900, 5, [300])
+  expect left_after([quiet, report(300, 740, [300])]) == :safe(957)
+  expect left_after([quiet, report(300, 900, [300])]) == :no_promise
+}
+
 test "a period can use exactly its limit" {
   expect left_after([report(995, 5, [600])]) == :safe(1000)
 

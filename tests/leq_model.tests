@@ -96,6 +96,26 @@ test "an allowance is true, and gives up at most a thousandth" (seed: Int, units
   }
 }
 
+test "filling a gap keeps an allowance true" (seed: Int, units: UnitsPerDecibel) {
+  var rng = random.new(seed)
+  heard = draw_reports(edit rng, units)
+  (limit, period) = draw_licence(edit rng, heard, units)
+  left = period - heard.sum(report => report.total_seconds())
+  for index, lost in heard {
+    low = max(lost.start() - rng.below(30 * units), -max_level)
+    high = min(lost.start() + lost.size() * lost.width() + rng.below(3), max_level)
+    filler = Histogram(low, max(high - low, 1), [lost.total_seconds()])
+    match allowance(heard[..index] + [filler] + heard[index + 1..], units, limit, period) {
+      :safe(level) => {
+        rest = Spell { seconds: left, level }
+        expect excess(spells_at(heard, 1) + [rest], period, limit, units) <= noise
+      }
+      :broken => expect excess(spells_at(heard, 0), period, limit, units) >= -noise
+      :no_promise => {}
+    }
+  }
+}
+
 test "order and silent reports change no answer" (seed: Int, units: UnitsPerDecibel) {
   var rng = random.new(seed)
   reports = draw_reports(edit rng, units)
