@@ -12,7 +12,7 @@
 5. The true time above a threshold, and the true percentile, are always within the bounds that are given.
 6. Reports that can't be merged exactly are refused.
 7. The origin is a fixed edge of every merged grid. A report that doesn't line up with it is refused, even if all the reports line up with each other, and even though a freely placed grid could be finer.
-8. The size limit is the caller's memory budget. There's no largest limit, and a result isn't refused for being too large for memory.
+8. The size limit bounds the result, and a merge's working memory stays within README.md's estimate. There's no largest limit, and a result isn't refused for being too large for memory, so a stray report at a huge limit may stop the program.
 9. A second at exactly the threshold counts as above it.
 10. Empty buckets at either end of a report don't count toward the size limit, and a report with no seconds has no effect, whatever its width.
 11. The true Leq is never outside its bounds, wherever in its bucket each second's level is.

@@ -117,8 +117,19 @@ from 850 by 50: [20, 310, 230]
 - **Edges line up with `origin`.** Each report has to start a whole number of its own buckets away from it. If a monitor's 4 dB buckets start at 30 dB, pass `origin: 30`. Keep the same origin and limit when you merge in stages, and the result won't depend on the order or the grouping.
 - **A merge fails and doesn't guess** if two widths don't differ by a power of two, a report doesn't line up, the total passes 64 bits, or no grid fits. The origin stays an edge, so a limit of 1 can't hold levels on both sides of it.
 - **A report is refused** if its width is less than 1, its total passes 64 bits, or it has seconds in a bucket that reaches past ±10^18. A merged histogram has to stay in that range too.
-- **The limit is your memory budget.** Empty buckets between reports are stored, so with a huge limit, one stray report far from the rest makes a huge result. If that runs out of memory, or has more than 2^48 buckets, the program stops, and `catch` doesn't help. So don't pass `Int.max_value()` to mean no limit.
+- **The limit bounds the result,** which takes up to 8 bytes a bucket. A merge can need far more while it works, as "Memory" below says. Empty buckets between reports are stored, so with a huge limit, one stray report far from the rest makes a huge result. If that runs out of memory, or has more than 2^48 buckets, the program stops, and `catch` doesn't help. So don't pass `Int.max_value()` to mean no limit.
 - **An argument that's out of range is a panic at your call.** That's a size limit under 1, an origin or an Leq limit past ±10^18, a percent outside 0 to 100, or units per decibel outside 1 to 1,000. Check one from outside with `Limit.of`, `Level.of`, `Percent.of` or `UnitsPerDecibel.of`.
+
+## Memory
+A merge adds up the reports of each width before it folds them, over the result's whole range. So its working memory goes by **how many buckets that range has at the narrowest report's width.** To estimate it beforehand:
+
+1. Take the result's buckets. That's the limit, or the reports' whole range divided by their widest width if that's less.
+2. Take the working buckets, which are the reports' whole range divided by their narrowest width. Count no more than 16 for each of the result's buckets, and no more than 4 for each bucket in the reports, but no fewer than the result has.
+3. Beside the reports, allow **24 bytes for each working bucket, and 8 for each of the result's.** Add 8 bytes for each report, and 2 MB for each core.
+
+From the limit alone, that's at most about 400 bytes for each bucket that it allows, or 32 if the reports have the result's width. These figures are for 64-bit counters, and smaller ones take less. When `add` takes a full merge, it also copies the total and the report.
+
+For example, test/tallies.stet merges 31 MB of reports that cover 16,000,000 levels at widths from 1 to 16, at a limit of 1,000,000. That's 16,000,000 working buckets, so allow 400 MB on four cores, or 431 MB with the reports. The whole program peaks at about 350 MB, and the result takes 8 MB.
 
 ## Speed
 Shuffles shift a report into line and split odd lanes from even ones for a fold, and counters are widened just before a sum would overflow. Reports of the same width are added up first, so that their sum is folded once.
@@ -195,7 +206,7 @@ The prover has no real numbers, so it proves two things about energies: each sec
 
 **Panics.** Given arguments that are in range, making a histogram, `counts()`, `seconds_at_or_above`, `percentile`, `in_bands`, `leq` and `allowance` never panic. `merge` and `add` always end, and only panic if the result would have more than 2^48 buckets.
 
-**Where the proofs stop.** They don't cover running out of memory, which a huge limit can cause long before 2^48 buckets, and they put no limit on time. They're about the source, so the compiler's vector instructions are only tested, by test/vectors.sh, which runs test/large.stet with and without AVX-512.
+**Where the proofs stop.** They don't cover running out of memory, which a huge limit can cause long before 2^48 buckets, and they put no limit on time. The estimate of working memory is reasoned from the code, and was measured by hand. They're about the source, so the compiler's vector instructions are only tested, by test/vectors.sh, which runs test/large.stet with and without AVX-512.
 
 **Also checked on every merge,** though it's proved: the result's buckets add up to the reports' total. When a short report goes straight into a running total, that check is of the counts that are added, and the proof covers what's stored.
 
