@@ -1,8 +1,7 @@
 # Notes
 
 ## Open questions
-- **Should regrouping ever guess about a bucket that a band's edge cuts?** The ticket sends each bucket's seconds to the band in which the bucket starts. Where an edge is inside a bucket that has seconds, that breaks rules 1 and 5. In bands of 50, (940, 20, [60]) would become (900, 50, [60]), and say that there was no time at or above 950, though all of it may have been at 955. So the rules are kept, and just those histograms are refused. A guess would need a result of another type, with no bounds and no merging.
-- **Does a histogram have to line up with the bands' origin?** The ticket says that the origin "is checked as a merge's is". That's taken to mean its range, so one past ±10^18 is a panic at the call. A histogram that doesn't line up is still regrouped if no bucket with seconds is cut, since the answer is exact: (903, 5, [60]) in bands of 50 is (900, 50, [60]). The alternative is to refuse it, as rule 7 has a merge do.
+- **Should a user's own proofs be able to cite the laws in laws.stet?** They're `pub`, but aren't documented calls, so rule 19 is taken to leave them out. Most pass a proof's unlimited list or number to ordinary code, which an importer can't prove. Changing that would add a `require` to each, so they're left as they are.
 
 ## Rules that must always hold
 1. No second is lost, made up or moved: each one ends up in the bucket that holds its level.
@@ -20,9 +19,10 @@
 13. An allowance takes the reports' total as the time that has passed, and they must cover each second so far exactly once. A gap is filled with one bucket that spans every level that its seconds could have had. Keeping to a safe level then never breaks the limit, and "broken" is only said when it's so. Rounding may give a lower level or "no promise", but only as far as an error of a thousandth of a unit in the period's Leq would.
 14. The same reports in any order give exactly the same Leq bounds and allowance.
 15. The Leq and the allowance work for every level and count that a histogram can hold, in a time that goes by the number of buckets given, however far apart the reports are.
-16. Regrouping puts each bucket's seconds in the band in which the bucket starts. The bands' edges are the origin and every whole number of band widths from it. It's refused if an edge is inside a bucket that has seconds, and an empty bucket may be cut.
+16. Regrouping puts each bucket's seconds in the band in which the bucket starts. The bands' edges are the origin and every whole number of band widths from it. It never guesses, so it's refused if an edge is inside a bucket that has seconds. An empty bucket may be cut, and the histogram needn't line up with the origin.
 17. A regrouped histogram is like any other. It equals the one made from its own start, width and counts, and it can be merged and asked every question.
 18. Regrouping has no size limit, and its time goes by the histogram's number of buckets, however wide the bands are.
+19. A separate program that uses any of the documented calls, alone or together, can be proved and released. So can each example in README.md, which then prints what's shown.
 
 ## Other rules
 - A total that passes 64 bits also leaves no seconds in any period. The allowance is then refused for its total.

@@ -1,7 +1,7 @@
 # levels
 A Stet package that merges histograms of sound levels. Each noise monitor reports the seconds that it spent at each level, with its own range and bucket width. As long as the widths differ by powers of two, `merge` combines the reports exactly, at the finest resolution that fits your limit. You can then ask for percentiles, the time above a threshold and the average level (Leq), and get honest bounds. `allowance` says how loud the rest of a period may be, and `in_bands` regroups a histogram into bands of a width that you choose.
 
-Add it to your project with `stet add DIR festival/levels`, where DIR is this folder.
+Add it to your project with `stet add DIR festival/levels`, where DIR is this folder. Your first `stet prove` or `stet release` proves the package's claims that your program needs, which can take a minute or two.
 
 ```stet
 import festival/levels { Histogram, merge }
@@ -206,11 +206,12 @@ The prover has no real numbers, so it proves two things about energies: each sec
 
 **Panics.** Given arguments that are in range, making a histogram, `counts()`, `seconds_at_or_above`, `percentile`, `in_bands`, `leq` and `allowance` never panic. `merge` and `add` always end, and only panic if the result would have more than 2^48 buckets.
 
-**Where the proofs stop.** They don't cover running out of memory, which a huge limit can cause long before 2^48 buckets, and they put no limit on time. The estimate of working memory is reasoned from the code, and was measured by hand. They're about the source, so the compiler's vector instructions are only tested, by test/vectors.sh, which runs test/large.stet with and without AVX-512.
+**Where the proofs stop.** They don't cover running out of memory, which a huge limit can cause long before 2^48 buckets, and they put no limit on time. The estimate of working memory is reasoned from the code, and was measured by hand. They're about the source, so the compiler's vector instructions are only tested, by test/vectors.sh, which runs test/large.stet with and without AVX-512. Your own claims can rely on those of the calls, but a proof of yours that cites a law in laws.stet may not pass.
 
 **Also checked on every merge,** though it's proved: the result's buckets add up to the reports' total. When a short report goes straight into a running total, that check is of the counts that are added, and the proof covers what's stored.
 
 **Only tested:**
+- That a separate project can be proved and released. test/readme.sh does that for each example on this page, and checks what it prints. test/release_calls.sh and the scripts in slow/ do it for the calls, alone and together.
 - That histograms with the same buckets are `==`, which depends on packing each one that can be packed. That includes bands, and the histogram that's made from their start, width and counts.
 - Which reason a merge or `in_bands` gives when several are true, that `add` gives the same reason as `merge`, and the reasons' wording.
 - That the Leq's bounds are the closest ones, a safe level is the highest one, and a broken limit is called broken, each to within a thousandth of a unit in the Leq. tests/leq_model.tests compares them with the formulas in floating point, and test/leq.stet tries both sides of that thousandth in every unit.

@@ -1,4 +1,5 @@
 # Reviews
+The bugs below are fixed, and the owner has settled the questions. NOTES.md and README.md have today's rules.
 
 ## 2027-01-09, at 4d324c9
 No wrong answer, lost second or unexpected panic was found. One of README.md's examples didn't compile for a user.
