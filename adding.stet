@@ -131,9 +131,11 @@ simd fn fill_batch(edit pending: Batch, reports: [Histogram], target: Grid) -> S
   base = target.start - (target.end - target.start)
   var room: u64 = batch.max_seconds
   for done, report in reports {
-    // The batch has the short reports so far, and few enough seconds that no counter can wrap.
+    // The batch has few enough seconds that no counter can wrap.
     invariant pending.has_shape_of(old pending) and pending.is_foldable()
     invariant total_of(pending.list()) + room == batch.max_seconds
+
+    // It has the short reports so far.
     invariant every i in 0..target.size + 1 {
       pending.seconds_before(i) == share(reports[..done], true, target, i)
     }
@@ -224,11 +226,7 @@ fn add_up_long(reports: [Histogram], target: Grid, found: Survey) -> Counters {
   claim is_share(result, reports, false, target)
 
   var deepest = folds_between(found.narrowest(), target.width)
-  while deepest > 0 and not is_worth_a_tally(deepest, target.size, found.buckets) {
-    invariant 0 <= deepest <= 60 and target.size << deepest <= 2 * grid.max_level
-
-    deepest -= 1
-  }
+  while deepest > 0 and not is_worth_a_tally(deepest, target.size, found.buckets) { deepest -= 1 }
 
   prove target.size << deepest <= 4 * max_buckets
 

@@ -58,6 +58,7 @@ fn slow_fraction(steps: Int, side: Side) -> Fraction {
 
   var fraction: Fraction = one
   for bit in 0..step_bits {
+    // It's the fraction for the low bits so far, rounded to this side.
     invariant side.bounds(fraction, one, steps % (1 << bit), 1 << bit)
 
     decades = steps / (1 << bit) % 2

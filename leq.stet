@@ -213,6 +213,8 @@ fn exposure_of(reports: [Histogram], top: Reach, units: UnitsPerDecibel, side: S
 
     // It has the reports so far.
     invariant heard.seconds == all_seconds(reports[..index])
+
+    // Their energy is an exact sum, so their order can't matter.
     invariant heard.energy() == all_energy(reports[..index], top, units, side)
 
     heard = report.added_to(heard)

@@ -140,7 +140,6 @@ proof fn in_its_decade(side: Side, fraction: Int, steps: Int, depth: Int, decade
 
   spec all = Int(10).power(max_decades)
   exact_decades(side, shifted, decades, steps_per_decade)
-  power_of_sum(10, max_decades - decades, decades)
   product(
     side,
     fraction,

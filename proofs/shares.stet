@@ -320,7 +320,6 @@ proof fn has_a_place(report: Histogram, span: Grid) {
   if report.nests_in(span) and span.width <= 64 * width {
     is_placed(report, span, distance / width, folds)
     prove folds <= max_block_folds
-    prove span.width >> folds == width
   }
 }
 
