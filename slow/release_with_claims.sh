@@ -3,6 +3,9 @@
 # that it needs, so this reaches more of the package's. Run it from the package's folder.
 . test/user/project.sh
 
+# A new user has no proofs left over from earlier versions of the package.
+export STET_CACHE="$folder/cache"
+
 released_prints with_claims '36 [900, 50, 2, 2, 8, 20, 1000, 985]
 true' <<'END'
 import festival/levels { Histogram, Level, Limit, Percent, UnitsPerDecibel, allowance, leq, merge }

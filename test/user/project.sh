@@ -7,9 +7,6 @@ package_name=$(sed -n 's/.*`stet add DIR \([^`]*\)`.*/\1/p' README.md)
 folder=$(mktemp -d)
 trap 'rm -rf "$folder"' EXIT
 
-# A new user has no proofs left over from earlier versions of the package.
-export STET_CACHE="$folder/cache"
-
 # released_prints NAME OUTPUT < PROGRAM
 # Makes a new project of the program, adds the package as README.md says, and proves and releases
 # it. The released program has to print OUTPUT.
