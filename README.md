@@ -218,4 +218,4 @@ The prover has no real numbers, so it proves two things about energies: each sec
 - That an allowance with a gap filled in is true of the report that was lost.
 - That the Leq of a list of one is that histogram's, and that reports with no seconds don't change an Leq or an allowance.
 
-The tests also compare generated merges and refusals with a plain version (tests/model.tests), do the same for bands (tests/bands_model.tests), try every shift, lane and counter size (counters.tests, packed.tests and batch.tests), and try both sides of the limits of a short report, a batch and a chunk (tests/merge.tests).
+The tests also compare generated merges and refusals with a plain version (tests/merge_model.tests), do the same for bands (tests/bands_model.tests), try every shift, lane and counter size (counters.tests, packed.tests and batch.tests), and try both sides of the limits of a short report, a batch and a chunk (tests/merge.tests).

@@ -1,4 +1,5 @@
-import ./grid { max_level }
+import ./tests/helpers { record }
+import ./tests/range { max_level }
 
 test "empty buckets at the ends are dropped, and those between are kept" {
   report = Histogram(300, 10, [u8(0), 0, 7, 0, 5, 0])
@@ -89,18 +90,11 @@ test "the empty histogram has no time above any level" (threshold: Int) {
 
 type SmallWidth = Int where 1 <= it <= 40
 
-// Measures one level each second, as a monitor does. Every level is above `start`.
-fn record(readings: [u8], start: Int, width: Int) -> Histogram {
-  var counts = List.filled((256 - start) / width + 1, u32(0))
-  for level in readings { counts[(level - start) / width] += 1 }
-  Histogram(start, width, counts)
-}
-
 test "the true time above a threshold is within its bounds" (
   readings: List<u8>,
   width: SmallWidth,
 ) {
-  report = record(readings, -3, width)
+  report = record(readings, width, origin: -3)
   for threshold in -5..260 {
     bounds = report.seconds_at_or_above(threshold)
     truth = u64(readings.count(level => level >= threshold))
@@ -146,7 +140,7 @@ test "each second is found among many buckets, with counters of every size" {
 }
 
 test "the true percentile is within its bounds" (readings: List<u8>, width: SmallWidth) {
-  report = record(readings, -3, width)
+  report = record(readings, width, origin: -3)
   for percent in 0..=100 {
     truth = readings.sorted().first_where(level => {
       readings.count(other => other <= level) * 100 >= percent * readings.size

@@ -1,8 +1,8 @@
 // Regroups millions of buckets, into bands from their own width to the whole range of levels.
 
 import levels { Histogram }
+import /tests/range { max_level }
 
-const max_level = 1_000_000_000_000_000_000
 const size = 6_000_000
 
 fn main() {

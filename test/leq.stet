@@ -2,8 +2,7 @@
 // millions of buckets.
 
 import levels { Histogram, LevelBounds, allowance, leq }
-
-const max_level = 1_000_000_000_000_000_000
+import /tests/range { max_level }
 
 // Splits 2^62 seconds between the levels 0 and `-gap`, so that their Leq is `offset` away from
 // `-depth`, or a little further. The buckets have a width of 1, so the upper edges' Leq is 1 more.

@@ -1,10 +1,6 @@
 import levels { BandError, Histogram, LevelBounds, TimeBounds, merge }
-
-const max_level = 1_000_000_000_000_000_000
-
-fn report(start: Int, width: Int, counts: [u64]) -> Histogram {
-  Histogram(start, width, counts) catch e { panic("{e}") }
-}
+import ./helpers { report }
+import ./range { max_level }
 
 fn fine_report() -> Histogram {
   report(900, 5, [10, 20, 30, 40, 50, 60, 70, 80, 90, 100, 110, 120])

@@ -1,13 +1,12 @@
-// Compares regrouping with a slow version that's written from the ticket, and with the readings
+// Compares regrouping with a slow version that's written from README.md, and with the readings
 // that a histogram was made from. Neither shares any code with the package.
 
 import levels { BandError, Histogram, Level }
 import random
+import ./helpers { Buckets, buckets, pick, record }
+import ./range { max_level }
 
-const max_level = 1_000_000_000_000_000_000
-
-data Report { start: Int, width: Int, counts: List<u64> }
-type Outcome = bands(Report) | refused(BandError)
+type Outcome = bands(Buckets) | refused(BandError)
 
 // The lower edge of the band that holds a level.
 fn band_of(level: Int, width: Int, origin: Int) -> i128 {
@@ -15,7 +14,7 @@ fn band_of(level: Int, width: Int, origin: Int) -> i128 {
 }
 
 // Drops each count into the band in which its bucket starts, unless the bucket ends in another.
-fn plain_bands(report: Report, width: Int, origin: Int) -> Outcome {
+fn plain_bands(report: Buckets, width: Int, origin: Int) -> Outcome {
   if width < report.width { return :refused(:too_narrow) }
 
   var seconds = Map<Int, u64>(), split_edges = List<Int>()
@@ -31,23 +30,19 @@ fn plain_bands(report: Report, width: Int, origin: Int) -> Outcome {
 
   if split_edges.min() is some(edge) { return :refused(:splits_a_bucket(edge)) }
 
-  first = seconds.keys().min() else return :bands(Report { start: 0, width: 1, counts: [] })
+  first = seconds.keys().min() else return :bands(Buckets { start: 0, width: 1, counts: [] })
   last = seconds.keys().max() else panic("there's a first")
   counts = List.filled_by((last - first) / width + 1, i => seconds.get(first + i * width) else 0)
-  :bands(Report { start: first, width, counts })
-}
-
-fn report_of(histogram: Histogram) -> Report {
-  Report { start: histogram.start(), width: histogram.width(), counts: histogram.counts() }
+  :bands(Buckets { start: first, width, counts })
 }
 
 fn expect_plain_outcome(histogram: Histogram, width: Int, origin: Level) {
-  match plain_bands(report_of(histogram), width, origin) {
+  match plain_bands(buckets(histogram), width, origin) {
     :refused(expected) => expect histogram.in_bands(width, origin) fails why and why == expected
     :bands(expected) => {
       bands = histogram.in_bands(width, origin)
-      expect report_of(bands) == expected
-      expect bands == Histogram(expected.start, expected.width, expected.counts)
+      expect buckets(bands) == expected
+      expect bands == expected.histogram()
     }
   }
 }
@@ -62,8 +57,6 @@ test "each small histogram is regrouped, or refused, as in the plain version" {
     }
   }
 }
-
-fn pick<n>(edit rng: random.Rng, choices: [Int; n]) -> Int { choices[rng.below(n)] }
 
 // The sizes and counts are on both sides of what can be packed, and of each size of counter. Most
 // buckets that an edge cuts are left empty, or nearly every odd width would be refused.
@@ -103,30 +96,21 @@ test "extreme levels and widths give the plain version's outcome" (
   }
 }
 
-// Measures one level each second, as a monitor whose buckets line up with `origin` does.
-fn record(readings: [u8], width: Int, origin: Int) -> Histogram {
-  start = Int(band_of(0, width, origin))
-  var counts = List.filled((255 - start) / width + 1, u32(0))
-  for level in readings { counts[(level - start) / width] += 1 }
-  Histogram(start, width, counts)
-}
-
-type SmallWidth = Int where 1 <= it <= 12
-
 test "bands are what a monitor with those buckets would have reported" (
   readings: List<u8>,
-  own_width: SmallWidth,
   origin: i8,
 ) {
-  fine = record(readings, own_width, 0)
-  for width in own_width..=60 {
-    bands = fine.in_bands(width, origin) catch :splits_a_bucket(edge) {
-      // The buckets really don't say how many seconds were above that edge.
-      above = fine.seconds_at_or_above(edge)
-      expect (edge - origin) % width == 0 and above.at_least < above.at_most
-      continue
-    }
+  for own_width in 1..=12 {
+    fine = record(readings, own_width, 0)
+    for width in own_width..=60 {
+      bands = fine.in_bands(width, origin) catch :splits_a_bucket(edge) {
+        // The buckets really don't say how many seconds were above that edge.
+        above = fine.seconds_at_or_above(edge)
+        expect (edge - origin) % width == 0 and above.at_least < above.at_most
+        continue
+      }
 
-    expect bands == record(readings, width, origin)
+      expect bands == record(readings, width, origin)
+    }
   }
 }

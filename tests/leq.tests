@@ -1,10 +1,6 @@
 import levels { Allowance, Histogram, Level, LevelBounds, UnitsPerDecibel, allowance, leq, merge }
-
-const max_level = 1_000_000_000_000_000_000
-
-fn report(start: Int, width: Int, counts: [u64]) -> Histogram {
-  Histogram(start, width, counts) catch e { panic("{e}") }
-}
+import ./helpers { report }
+import ./range { max_level }
 
 fn leq_of(start: Int, width: Int, counts: [u64], units: UnitsPerDecibel) -> (Int, Int)? {
   report(start, width, counts).leq(units).map(bounds => (bounds.at_least, bounds.below))

@@ -3,8 +3,7 @@
 
 import levels { Histogram, UnitsPerDecibel, allowance, leq }
 import random
-
-const max_level = 1_000_000_000_000_000_000
+import ./range { max_level }
 
 data Spell { seconds: u64, level: Int }
 

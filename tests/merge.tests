@@ -1,26 +1,22 @@
 import levels { Histogram, merge }
-
-const max_level = 1_000_000_000_000_000_000
-
-fn buckets(histogram: Histogram) -> (Int, Int, List<u64>) {
-  (histogram.start(), histogram.width(), histogram.counts())
-}
+import ./helpers { Buckets, buckets }
+import ./range { max_level }
 
 test "reports of one width are shifted into line" {
   merged = merge([Histogram(30, 5, [u8(1), 2, 3]), Histogram(40, 5, [u8(10), 0, 0, 20])], 100)
-  expect buckets(merged) == (30, 5, [1, 2, 13, 0, 0, 20])
+  expect buckets(merged) == Buckets(30, 5, [1, 2, 13, 0, 0, 20])
 }
 
 test "a finer report is folded to the widest one's buckets" {
   merged = merge([Histogram(35, 5, [u8(1), 2, 3, 4, 5, 6]), Histogram(40, 20, [u8(100)])], 100)
-  expect buckets(merged) == (20, 20, [1, 114, 6])
+  expect buckets(merged) == Buckets(20, 20, [1, 114, 6])
 }
 
 test "buckets are only folded as far as the limit needs" {
   reports = [Histogram(-3, 1, [u8(1), 2, 3, 4, 5, 6])]
   expect merge(reports, 6) == reports[0]
-  expect buckets(merge(reports, 5)) == (-4, 2, [1, 5, 9, 6])
-  expect buckets(merge(reports, 3)) == (-4, 4, [6, 15])
+  expect buckets(merge(reports, 5)) == Buckets(-4, 2, [1, 5, 9, 6])
+  expect buckets(merge(reports, 3)) == Buckets(-4, 4, [6, 15])
 }
 
 test "reports with no seconds have no effect" {
@@ -56,13 +52,13 @@ test "a bucket's seconds are all counted on either side of a byte's and a batch'
   single = Histogram(start, 1, [u16(seconds)])
   for count in [1, 2, 5, 65_535 / seconds, 65_535 / seconds + 1, 400, 512] {
     total = u64(count * seconds)
-    expect buckets(merge(List.filled(count, report), 1)) == (start, 2, [total])
-    expect buckets(merge(List.filled(count, single), 1)) == (start, 1, [total])
+    expect buckets(merge(List.filled(count, report), 1)) == Buckets(start, 2, [total])
+    expect buckets(merge(List.filled(count, single), 1)) == Buckets(start, 1, [total])
   }
 
   var running = Histogram(start, 2, [u16(1000)])
   running.add(report, 1)
-  expect buckets(running) == (start, 2, [u64(1000 + seconds)])
+  expect buckets(running) == Buckets(start, 2, [u64(1000 + seconds)])
 }
 
 test "thousands of reports are only folded as far as the limit needs" {
@@ -70,7 +66,7 @@ test "thousands of reports are only folded as far as the limit needs" {
   ends = [Histogram(0, 1, [u8(1)]), Histogram(limit - 1, 1, [u8(1)])]
   reports = List.filled_by(9000, i => ends[i % 2])
   counts = List.filled_by(limit, i => u64(if i == 0 or i == limit - 1 { 4500 } else { 0 }))
-  expect buckets(merge(reports, limit)) == (0, 1, counts)
+  expect buckets(merge(reports, limit)) == Buckets(0, 1, counts)
   expect merge(reports, limit - 1).width() == 2
 }
 
@@ -101,7 +97,7 @@ test "widths that don't differ by a power of two are refused" {
 test "a report that doesn't line up with the origin is refused" {
   reports = [Histogram(31, 1, [u8(1), 2, 3, 4]), Histogram(30, 4, [u8(10)])]
   expect merge(reports, 100) fails :off_grid(1)
-  expect buckets(merge(reports, 100, origin: 30)) == (30, 4, [16, 4])
+  expect buckets(merge(reports, 100, origin: 30)) == Buckets(30, 4, [16, 4])
 }
 
 test "a total can fill 64 bits, and no more" {
@@ -117,7 +113,7 @@ test "one bucket can't reach across the origin" {
 
 test "reports that are far apart take no more room than the limit" {
   reports = [Histogram(-(1 << 59), 1, [u8(1), 2]), Histogram((1 << 59) - 1, 1, [u8(4)])]
-  expect buckets(merge(reports, 4)) == (-(1 << 59), 1 << 58, [3, 0, 0, 4])
+  expect buckets(merge(reports, 4)) == Buckets(-(1 << 59), 1 << 58, [3, 0, 0, 4])
   expect merge([Histogram(max_level - 1, 1, [u8(1)]), reports[0]], 2) fails :no_grid_fits
 }
 
@@ -152,20 +148,22 @@ test "a report that's refused leaves a running total as it was" {
 
 test "a short report can still make a total longer or coarser" {
   total = Histogram(0, 2, [u16(1000), 2000, 3000])
-  expect buckets(merge([total, Histogram(5, 1, [u8(1)])], 9)) == (0, 2, [1000, 2000, 3001])
-  expect buckets(merge([total, Histogram(5, 1, [u8(1), 1])], 9)) == (0, 2, [1000, 2000, 3001, 1])
-  expect buckets(merge([total, Histogram(-1, 1, [u8(1)])], 9)) == (-2, 2, [1, 1000, 2000, 3000])
-  expect buckets(merge([total, Histogram(0, 4, [u8(1)])], 9)) == (0, 4, [3001, 3000])
-  expect buckets(merge([total, Histogram(5, 1, [u8(1)])], 2)) == (0, 4, [3000, 3001])
+  expect buckets(merge([total, Histogram(5, 1, [u8(1)])], 9)) == Buckets(0, 2, [1000, 2000, 3001])
+  expect buckets(merge([total, Histogram(5, 1, [u8(1), 1])], 9))
+    == Buckets(0, 2, [1000, 2000, 3001, 1])
+  expect buckets(merge([total, Histogram(-1, 1, [u8(1)])], 9))
+    == Buckets(-2, 2, [1, 1000, 2000, 3000])
+  expect buckets(merge([total, Histogram(0, 4, [u8(1)])], 9)) == Buckets(0, 4, [3001, 3000])
+  expect buckets(merge([total, Histogram(5, 1, [u8(1)])], 2)) == Buckets(0, 4, [3000, 3001])
 }
 
 test "a report with no seconds still holds a total to the limit and the origin" {
   var total = Histogram(0, 2, [u16(1000), 2000, 3000])
   expect total.add(Histogram.empty(), 3, origin: 1) fails :off_grid(0)
   total.add(Histogram.empty(), 3)
-  expect buckets(total) == (0, 2, [1000, 2000, 3000])
+  expect buckets(total) == Buckets(0, 2, [1000, 2000, 3000])
   total.add(Histogram.empty(), 2)
-  expect buckets(total) == (0, 4, [3000, 3000])
+  expect buckets(total) == Buckets(0, 4, [3000, 3000])
 }
 
 test "a refusal names the right reports, however many there are" {

@@ -1,16 +1,15 @@
-// Compares the package with a slow version that's written from the spec, and shares no code with
-// it.
+// Compares `merge` and `add` with a slow version that's written from the spec, and shares no code
+// with the package.
 
 import levels { Histogram, Level, MergeError, merge }
 import random
-
-data Report { start: Int, width: Int, counts: List<u64> }
+import ./helpers { Buckets, buckets, pick }
 
 // Tries each width in turn, and drops every count into the bucket that holds its level.
-fn plain_merge(reports: [Report], limit: Int, origin: Int) -> Report {
+fn plain_merge(reports: [Buckets], limit: Int, origin: Int) -> Buckets {
   used = reports.filter(report => report.counts.any(count => count > 0))
   var width = used.map(report => report.width).max()
-    else return Report { start: 0, width: 1, counts: [] }
+    else return Buckets { start: 0, width: 1, counts: [] }
 
   loop {
     var seconds = Map<Int, u64>()
@@ -27,7 +26,7 @@ fn plain_merge(reports: [Report], limit: Int, origin: Int) -> Report {
     last = seconds.keys().max() else panic("some report has seconds")
     if last - first < limit {
       counts = List.filled_by(last - first + 1, i => seconds.get(first + i) else 0)
-      return Report { start: origin + first * width, width, counts }
+      return Buckets { start: origin + first * width, width, counts }
     }
 
     width *= 2
@@ -35,7 +34,7 @@ fn plain_merge(reports: [Report], limit: Int, origin: Int) -> Report {
 }
 
 // Why the reports can't be merged, if their total is small and their levels are far from the ends.
-fn plain_refusal(reports: [Report], limit: Int, origin: Int) -> MergeError? {
+fn plain_refusal(reports: [Buckets], limit: Int, origin: Int) -> MergeError? {
   first = try reports.find_where(report => report.counts.any(count => count > 0))
   var levels_heard = List<Int>()
   for index, report in reports {
@@ -62,7 +61,7 @@ fn bits_needed(counts: [u64]) -> Int {
   [8, 16, 32].first_where(bits => counts.all(count => count < 1 << bits)) else 64
 }
 
-data Festival { reports: List<Report>, limit: Int, origin: Int }
+data Festival { reports: List<Buckets>, limit: Int, origin: Int }
 
 // Reports that can be merged. They may overlap or be far apart, and their counts are often near
 // the most that a counter holds. A limit of 1 can fail, so merge.tests has that case.
@@ -77,7 +76,7 @@ fn any_festival(seed: Int) -> Festival {
     width = unit << rng.below(doublings)
     top = 1 << pick(edit rng, [1, top_bits / 2, top_bits - 1, top_bits])
     size = rng.below(pick(edit rng, [4, 40, 200]))
-    Report {
+    Buckets {
       start: origin + (rng.below(2 * spread) - spread) * width,
       width,
       counts: List.filled_by(size, _ => u64(pick(edit rng, [0, top - 1, rng.below(top)]))),
@@ -90,7 +89,7 @@ fn any_festival(seed: Int) -> Festival {
 // Reports like a minute's: a few seconds among many empty buckets. Some have just too many seconds
 // or buckets to be short, and a first one may cover the range with counters that are nearly full.
 fn any_short_reports(seed: Int) -> Festival {
-  var rng = random.new(seed), reports = List<Report>()
+  var rng = random.new(seed), reports = List<Buckets>()
   origin = pick(edit rng, [0, 0, 7, -1000, 1 << 23, 1 << 40])
   unit = pick(edit rng, [1, 1, 5, 4096])
   doublings = pick(edit rng, [1, 3, 5, 9])
@@ -99,7 +98,7 @@ fn any_short_reports(seed: Int) -> Festival {
     full = (1 << pick(edit rng, [2, 8, 16, 32])) - 1 - rng.below(3)
     folds = rng.below(doublings) + range / 5000
     counts = List.filled(range.ceil_div(1 << folds), u64(full))
-    reports.push(Report { start: origin, width: unit << folds, counts })
+    reports.push(Buckets { start: origin, width: unit << folds, counts })
   }
 
   for _ in 0..rng.below(pick(edit rng, [4, 12, 30])) {
@@ -112,7 +111,7 @@ fn any_short_reports(seed: Int) -> Festival {
     }
 
     width = unit << folds
-    reports.push(Report { start: origin + rng.below(room - size + 1) * width, width, counts })
+    reports.push(Buckets { start: origin + rng.below(room - size + 1) * width, width, counts })
   }
 
   Festival { reports, limit: 2 + rng.below(pick(edit rng, [3, 70, 2000])), origin }
@@ -122,18 +121,13 @@ fn any_kind_of_festival(seed: Int) -> Festival {
   if seed % 2 == 0 { any_festival(seed) } else { any_short_reports(seed) }
 }
 
-fn pick<n>(edit rng: random.Rng, choices: [Int; n]) -> Int { choices[rng.below(n)] }
-
-fn Festival.histograms(self) -> List<Histogram> {
-  @reports.map(report => Histogram(report.start, report.width, report.counts))
-}
+fn Festival.histograms(self) -> List<Histogram> { @reports.map(report => report.histogram()) }
 
 test "a merge gives the plain version's buckets, in the smallest counters" (seed: Int) {
   festival = any_kind_of_festival(seed)
   merged = merge(festival.histograms(), festival.limit, festival.origin)
   expected = plain_merge(festival.reports, festival.limit, festival.origin)
-  expect Report { start: merged.start(), width: merged.width(), counts: merged.counts() }
-    == expected
+  expect buckets(merged) == expected
   expect merged.total_seconds() == festival.reports.sum(report => report.counts.sum())
   expect merged.counter_bits() == bits_needed(expected.counts)
 }
@@ -163,15 +157,15 @@ test "any order and any grouping give the same histogram" (seed: Int, shuffle_se
 test "a running total has the plain version's buckets after every report" (seed: Int) {
   festival = any_short_reports(seed)
   Festival { limit, origin, .. } = festival
-  var total = Histogram.empty(), expected = Report { start: 0, width: 1, counts: [] }
+  var total = Histogram.empty(), expected = Buckets { start: 0, width: 1, counts: [] }
   for index, report in festival.histograms() {
     expected = plain_merge([expected, festival.reports[index]], limit, origin)
     merged = merge([total, report], limit, origin)
     swapped = merge([report, total], limit, origin)
     total.add(report, limit, origin)
-    expect Report { start: total.start(), width: total.width(), counts: total.counts() } == expected
+    expect buckets(total) == expected
     expect total.counter_bits() == bits_needed(expected.counts)
-    expect total == Histogram(expected.start, expected.width, expected.counts)
+    expect total == expected.histogram()
     expect total == merged and total == swapped
   }
 }
@@ -199,18 +193,18 @@ fn Festival.expect_plain_outcome(self) {
   } else {
     plain = plain_merge(@reports, @limit, @origin)
     total.add(histograms[1], @limit, @origin)
-    expect total == Histogram(plain.start, plain.width, plain.counts)
+    expect total == plain.histogram()
     expect merge(histograms, @limit, @origin) == total
   }
 }
 
 test "each small report is added to each small total, or refused, as in the plain version" {
-  total = Report { start: 0, width: each(1, 2, 3, 4, 6, 12), counts: [1000, 0, 1000] }
+  total = Buckets { start: 0, width: each(1, 2, 3, 4, 6, 12), counts: [1000, 0, 1000] }
   limit = each(1, 2, 3, 9)
   for origin in -12..=12 {
     for width in [1, 2, 3, 4, 6, 12, 24] {
       for start in [-12, -1, 0, 2, 3, 4, 6, 12, 33] {
-        report = Report { start, width, counts: [1, 2] }
+        report = Buckets { start, width, counts: [1, 2] }
         Festival { reports: [total, report], limit, origin }.expect_plain_outcome()
       }
     }
@@ -220,9 +214,9 @@ test "each small report is added to each small total, or refused, as in the plai
 test "the longest short report is folded into a total from every shift" {
   folds = each(1..=7)
   counts = List.filled_by(256, i => u64(if i % 2 == 1 or i == 0 { 1 } else { 0 }))
-  total = Report { start: 0, width: 1 << folds, counts: List.filled(200, u64(1000)) }
+  total = Buckets { start: 0, width: 1 << folds, counts: List.filled(200, u64(1000)) }
   for start in 0..1 << folds {
-    report = Report { start, width: 1, counts }
+    report = Buckets { start, width: 1, counts }
     Festival { reports: [total, report], limit: 200, origin: 0 }.expect_plain_outcome()
   }
 }
@@ -236,25 +230,24 @@ test "extreme levels and widths are merged, or refused only if the result is out
   limit: FewBuckets,
   origin: Level,
 ) {
-  var reports = List<Report>()
+  var reports = List<Buckets>()
   for one in far {
     width = 1 << one.doublings
     start = one.near - (one.near - origin).floor_mod(width)
-    report = Report { start, width, counts: one.counts.map(count => u64(count)) }
+    report = Buckets { start, width, counts: one.counts.map(count => u64(count)) }
     if is_in_range(report) { reports.push(report) }
   }
 
   histograms = Festival { reports, limit, origin }.histograms()
   expected = plain_merge(reports, limit, origin)
   if is_in_range(expected) {
-    expect merge(histograms, limit, origin)
-      == Histogram(expected.start, expected.width, expected.counts)
+    expect merge(histograms, limit, origin) == expected.histogram()
   } else {
     expect merge(histograms, limit, origin) fails :no_grid_fits
   }
 }
 
-fn is_in_range(report: Report) -> Bool {
+fn is_in_range(report: Buckets) -> Bool {
   Level.of(report.start) is not none
     and Level.of(report.start + report.width * report.counts.size) is not none
 }
