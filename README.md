@@ -31,7 +31,7 @@ the median is 92 to 96 dB
 demo/main.stet is a longer example, which draws a chart. Build it with `stet build demo/main.stet -o tmp/demo`.
 
 ## The average level, and what's left of a limit
-A licence usually limits the Leq, which is the level whose energy is the mean of the seconds' energies. You say how many units of level make a decibel, and with u of them, a second at level x has the energy 10^(x / 10u). This is demo/licence.stet:
+A licence usually limits the Leq, which is the level whose energy is the mean of the seconds' energies. You say how many units of level make a decibel, and with u of them, a second at level x has the energy 10^(x / 10u).
 
 ```stet
 import festival/levels { Histogram, allowance, leq }
@@ -72,7 +72,7 @@ the rest can be at 983
 - **A list whose total passes 64 bits is refused** with `:too_many_seconds`. Otherwise `allowance` fails with `:no_seconds_remain` if the reports fill the period or overrun it.
 
 ## Bands of a chosen width
-A merge only doubles the width. For any other, such as the 5 dB bands of a noise report, regroup the histogram. This is demo/bands.stet:
+A merge only doubles the width. For any other, such as the 5 dB bands of a noise report, regroup the histogram.
 
 ```stet
 import festival/levels { Histogram, merge }
