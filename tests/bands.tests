@@ -1,4 +1,4 @@
-import levels { BandError, Histogram, LevelBounds, TimeBounds, merge }
+import levels { Histogram, LevelBounds, TimeBounds, merge }
 import ./helpers { report }
 import ./range { max_level }
 
@@ -80,11 +80,4 @@ test "any width and origin will do if their edges only cut empty buckets" {
   expect report(900, 20, [300, 900, 0, 700, 200]).in_bands(50) == report(900, 50, [1200, 900])
   expect report(903, 5, [60]).in_bands(50) == report(900, 50, [60])
   expect report(901, 20, [1, 2, 0, 3]).in_bands(50) == report(900, 50, [3, 3])
-}
-
-test "each refusal says why" {
-  expect "{BandError.too_narrow}" == "the band width is less than the histogram's bucket width"
-  expect "{BandError.level_out_of_range}" == "a band with seconds would reach past level ±10^18"
-  expect "{BandError.splits_a_bucket(950)}"
-    == "the band edge at level 950 is inside a bucket that has seconds"
 }

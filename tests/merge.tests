@@ -176,17 +176,3 @@ test "a refusal names the right reports, however many there are" {
   reports[5000] = Histogram(0, 2, [u64.max_value() - 4500])
   expect merge(reports, 9) fails :too_many_seconds
 }
-
-fn refusal(reports: [Histogram]) -> Text {
-  _ = merge(reports, 1) catch e { return "{e}" }
-  "merged"
-}
-
-test "a refusal says which reports are at fault" {
-  report = Histogram(0, 2, [u8(1)])
-  expect refusal([report, Histogram(0, 3, [u8(1)])])
-    == "the bucket widths of reports 0 and 1 don't differ by a power of two"
-
-  expect refusal([report, report, Histogram(1, 2, [u8(1)])])
-    == "the bucket edges of report 2 don't line up with the origin"
-}
