@@ -50,6 +50,17 @@ test "a histogram doesn't depend on the type that its counts came in" (counts: L
   expect Histogram(report.start(), report.width(), report.counts()) == report
 }
 
+test "a limit, a level and a percent from outside can be checked" {
+  expect Limit.of(0) is none and Limit.of(1) == 1
+  for sign in [-1, 1] {
+    expect Level.of(sign * (max_level + 1)) is none
+    expect Level.of(sign * max_level) == sign * max_level
+  }
+
+  expect Percent.of(-1) is none and Percent.of(101) is none
+  expect Percent.of(0) == Percent(0) and Percent.of(100) == Percent(100)
+}
+
 test "a width has to be positive" {
   expect Histogram(0, each(0, -1, Int.min_value()), [u8(1)]) fails :width_not_positive
 }

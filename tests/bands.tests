@@ -26,6 +26,18 @@ test "bands can be merged with a report that the buckets can't" {
   expect total == report(850, 50, [20, 590, 230])
 }
 
+test "bands can be regrouped again, unless a new edge is inside one" {
+  fine = report(935, 5, [80, 90, 100, 110, 120])
+  tens = fine.in_bands(10)
+  expect tens == report(930, 10, [80, 190, 230])
+  expect tens.in_bands(50) == report(900, 50, [270, 230])
+  expect tens.in_bands(50) == fine.in_bands(50)
+
+  twenties = fine.in_bands(20)
+  expect twenties == report(920, 20, [80, 420])
+  expect twenties.in_bands(50) fails :splits_a_bucket(950)
+}
+
 test "empty bands between others are kept, and the origin places the edges" {
   gappy = report(830, 10, [5, 6, 7, 0, 0, 0, 0, 0, 0, 0, 0, 0, 8])
   expect gappy.in_bands(50) == report(800, 50, [11, 7, 0, 8])

@@ -113,6 +113,18 @@ test "the reports' total is the time that has passed, so a gap or an overlap cha
   expect left_after([quiet, quiet]) == :safe(1044)
 }
 
+test "a merge gives a lower safe level than its reports once it has to fold them" {
+  reports = [report(900, 5, [300]), report(1035, 5, [300])]
+  expect left_after(reports) == :safe(957)
+  expect left_after([merge(reports, 32)]) == :safe(957)
+
+  in_four = merge(reports, 4)
+  expect in_four == report(880, 40, [300, 0, 0, 300]) and left_after([in_four]) == :safe(951)
+
+  in_two = merge(reports, 2)
+  expect in_two == report(880, 80, [300, 300]) and left_after([in_two]) == :safe(895)
+}
+
 test "a gap is filled by one bucket that spans the levels that it could have had" {
   quiet = report(900, 5, [300])
   expect left_after([quiet, report(300, 740, [300])]) == :safe(957)

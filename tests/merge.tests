@@ -166,6 +166,28 @@ test "a report with no seconds still holds a total to the limit and the origin" 
   expect buckets(total) == Buckets(0, 4, [3000, 3000])
 }
 
+test "a running total can be added to itself" {
+  var total = Histogram(900, 5, [u8(100), 0, 130])
+  expect total.counter_bits() == 8
+  total.add(copy total, 8)
+  expect buckets(total) == Buckets(900, 5, [200, 0, 260]) and total.counter_bits() == 16
+  total.add(copy total, 8)
+  expect buckets(total) == Buckets(900, 5, [400, 0, 520])
+  total.add(copy total, 2)
+  expect buckets(total) == Buckets(900, 10, [800, 1040])
+}
+
+test "a running total follows a limit and an origin that change" {
+  var total = Histogram(900, 10, [u16(300), 400, 500, 600])
+  report = Histogram(915, 5, [u8(10), 20])
+  total.add(report, 4)
+  expect buckets(total) == Buckets(900, 10, [300, 410, 520, 600])
+  total.add(report, 1, origin: 900)
+  expect buckets(total) == Buckets(900, 40, [1860])
+  expect total.add(report, 8, origin: 0) fails :off_grid(0)
+  expect buckets(total) == Buckets(900, 40, [1860])
+}
+
 test "a refusal names the right reports, however many there are" {
   var reports = List.filled(9000, Histogram(0, 2, [u8(1)]))
   reports[0] = Histogram.empty()
