@@ -121,18 +121,6 @@ pub spec fn is_finest(found: Grid?, needs: Needs, width: Int) -> Bool {
 // Finds the finest grid that meets the needs, among those whose width is `width` doubled any number
 // of times. Returns none if there's no such grid within the range of levels.
 pub fn finest_grid(needs: Needs, width: Width) -> Grid? {
-  claim if result is some(found) {
-    found.meets(needs) and any folds in 0..62 { found.width == width << folds }
-  }
-
-  claim every other: Grid {
-    every folds in 0..62 {
-      if other.meets(needs) and other.width == width << folds {
-        result is some(found) and found.width <= other.width
-      }
-    }
-  }
-
   claim is_finest(result, needs, width)
   claim if result is some(found) {
     needs.low < found.start + found.width and found.end - found.width < needs.high

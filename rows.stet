@@ -59,10 +59,6 @@ pub spec fn values<C: Counter>(counts: [C]) -> [u64] {
   counts.map(count => count.to_u64())
 }
 
-// Returns where the counts that aren't zero begin and end, or none if they're all zero.
-//
-// It reads every count, and has no branch that depends on one. Stopping at the first from each end
-// would read fewer, but the processor can't predict where that is.
 pub spec fn is_used_range<C: Counter>(counts: [C], range: (Size, Size)?) -> Bool {
   (first, end) = range else return every count in counts { count == 0 }
   first < end <= counts.size
@@ -71,6 +67,10 @@ pub spec fn is_used_range<C: Counter>(counts: [C], range: (Size, Size)?) -> Bool
     and every i in 0..counts.size { first <= i < end or counts[i] == 0 }
 }
 
+// Returns where the counts that aren't zero begin and end, or none if they're all zero.
+//
+// It reads every count, and has no branch that depends on one. Stopping at the first from each end
+// would read fewer, but the processor can't predict where that is.
 pub inline fn used_range<C: Counter>(counts: [C]) -> (Size, Size)? {
   claim is_used_range(counts, result)
 

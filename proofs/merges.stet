@@ -371,7 +371,7 @@ proof fn agrees_on_a_coarser_grid(
   claim agree_on(span, [merged], reports, limit, origin)
 
   has_no_seconds(reports)
-  if merged.size() == 0 {} else {
+  if merged.size() > 0 {
     if span.holds(merged.grid()) {
       prove every report in reports { report.size() == 0 or span.holds(report.grid()) } by {
         if report.size() > 0 {
@@ -452,7 +452,7 @@ proof fn chunks_stand_for_all(
   claim stands_for(chunks[..count], reports[..min(count * chunk_size, reports.size)], limit, origin)
   decreases count
 
-  if count == 0 {} else {
+  if count > 0 {
     last = count - 1
     chunks_stand_for_all(chunks, reports, last, limit, origin)
     merge_stands_for_its_reports(chunks[last], chunk_of(reports, last), limit, origin)
@@ -570,7 +570,7 @@ proof fn heard_below_an_edge(report: Histogram, readings: [Int], target: Grid, b
 
   level = target.edge(bucket)
   readings_below_a_level(report, readings, level)
-  if report.size() == 0 {} else {
+  if report.size() > 0 {
     folds = target.width.trailing_zeros() - report.grid().width.trailing_zeros()
     at = (report.start() - target.start) / report.width()
     is_placed(report, target, at, folds)

@@ -24,11 +24,6 @@ pub proof fn sums_stop(counts: [u64], end: Int, index: Int) {
   claim sum_before(counts, index) == total_of(counts)
 }
 
-pub proof fn sums_start(counts: [u64], index: Int) {
-  require every i in 0..counts.size { i >= index or counts[i] == 0 }
-  claim sum_before(counts, index) == 0
-}
-
 pub proof fn count_is_within_total(counts: [u64]) {
   claim every i in 0..counts.size { counts[i] <= total_of(counts) }
 }
