@@ -34,6 +34,17 @@ pub type Packed {
   claim 1 <= @total <= max_total
 
 // How many counts share a byte.
+table Layers | bits_each: Int {
+  one        | 8
+  two        | 4
+  four       | 2
+}
+
+inline fn Layers.for_size(size: Size) -> Layers {
+  if size <= block_size { :one } else if size <= 2 * block_size { :two } else { :four }
+}
+
+// The same number for claims. It's worked out again, so that they don't share a slip with the code.
 spec fn layers_for(size: Int) -> Int {
   if size <= block_size { 1 } else if size <= 2 * block_size { 2 } else { 4 }
 }
@@ -91,12 +102,10 @@ pub inline fn pack<C: Counter>(
   size = end - first
   if size > max_size or width > max_width or not (-max_start <= start <= max_start) { return none }
 
-  (block, total) = try if size <= block_size {
-    interleave<C, 1>(counts, first)
-  } else if size <= 2 * block_size {
-    interleave<C, 2>(counts, first)
-  } else {
-    interleave<C, 4>(counts, first)
+  (block, total) = try match Layers.for_size(size) {
+    :one => interleave<C, 1>(counts, first)
+    :two => interleave<C, 2>(counts, first)
+    :four => interleave<C, 4>(counts, first)
   }
 
   spec unpacked = counts_in(block, layers_for(size))
@@ -168,7 +177,7 @@ pub inline fn Packed.get(self, index: Size) -> u64 {
   require index < @size()
   claim result == @list()[index]
 
-  bits = if @size() <= block_size { 8 } else if @size() <= 2 * block_size { 4 } else { 2 }
+  bits = Layers.for_size(@size()).bits_each
   (@block[index % block_size] >> (index / block_size * bits)) & u8((1 << bits) - 1)
 }
 
@@ -191,12 +200,10 @@ pub simd fn Packed.unpacked(self) -> [u8; max_size] {
   claim values(result) == @list()
 
   var counts = [u8(0); max_size]
-  if @size() <= block_size {
-    unpack<1>(@block, edit counts)
-  } else if @size() <= 2 * block_size {
-    unpack<2>(@block, edit counts)
-  } else {
-    unpack<4>(@block, edit counts)
+  match Layers.for_size(@size()) {
+    :one => unpack<1>(@block, edit counts)
+    :two => unpack<2>(@block, edit counts)
+    :four => unpack<4>(@block, edit counts)
   }
 
   counts
@@ -206,12 +213,10 @@ pub simd fn Packed.unpacked(self) -> [u8; max_size] {
 // all the counts that share a byte.
 pub inline fn Packed.each_shifted_block(self, shift: blocks.Shift, visit: fn(Int, Block)) {
   rotated = blocks.rotated(@block, shift)
-  if @size() <= block_size {
-    blocks.each_shifted<1>(shift, _ => rotated, visit)
-  } else if @size() <= 2 * block_size {
-    blocks.each_shifted<2>(shift, layer => layer_of<2>(rotated, layer), visit)
-  } else {
-    blocks.each_shifted<4>(shift, layer => layer_of<4>(rotated, layer), visit)
+  match Layers.for_size(@size()) {
+    :one => blocks.each_shifted<1>(shift, _ => rotated, visit)
+    :two => blocks.each_shifted<2>(shift, layer => layer_of<2>(rotated, layer), visit)
+    :four => blocks.each_shifted<4>(shift, layer => layer_of<4>(rotated, layer), visit)
   }
 }
 
