@@ -141,11 +141,14 @@ simd fn fill_batch(edit pending: Batch, reports: [Histogram], target: Grid) -> S
     }
 
     proof share_grows(reports, done, true, target)
+
+    // Each form has its own arm for speed, as in `survey`. With one arm in both, a merge of short
+    // reports runs about an eighth more instructions.
     match report.form {
-      :packed(short) => {
-        if short.total() > room { return done }
-        room -= short.total()
-        report.add_to_batch(edit pending, short.grid(), base, proof_only(target))
+      :packed(packed) => {
+        if packed.total() > room { return done }
+        room -= packed.total()
+        report.add_to_batch(edit pending, packed.grid(), base, proof_only(target))
       }
       :listed(listed) => if listed.is_short() {
         if listed.total > room { return done }

@@ -250,11 +250,7 @@ fn Histogram.added_to(self, before: Exposure) -> Exposure {
       })
 
     proof seconds.sums_grow(@list(), bucket, bucket + 1)
-    count = match @form {
-      :packed(short) => short.get(bucket)
-      :listed(listed) => listed.counters.get(bucket)
-    }
-
+    count = @seconds_at(bucket)
     if count != 0 { after = after.plus(count, @edge_on(before.side, bucket)) }
   }
 

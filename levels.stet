@@ -24,7 +24,7 @@ import ./counters { Counters }
 import ./energy { Side, rounded_energy }
 import ./exposure { Exposure, Reach }
 import ./grid { Grid, Needs, Width }
-import ./packed { Packed }
+import ./packed as packing { Packed }
 import ./rows { Counter, values }
 import ./seconds { count_at, sum_before, total_of }
 
@@ -96,8 +96,8 @@ pub simd fn Histogram.new<C: Counter>(start: Int, width: Int, counts: [C]) -> Hi
   proof seconds.count_is_within_total(given)
   prove given[first] != 0 and given[end - 1] != 0
   low = i128(start) + i128(first) * width
-  if packed.pack(low, width, counts, first, end) is some(short) {
-    return Histogram { form: :packed(short) }
+  if packing.pack(low, width, counts, first, end) is some(packed) {
+    return Histogram { form: :packed(packed) }
   }
 
   used = counts[first..end]
@@ -137,7 +137,7 @@ inline fn Histogram.grid(self) -> Grid {
   claim never panics
 
   match @form {
-    :packed(short) => short.grid()
+    :packed(packed) => packed.grid()
     :listed(listed) => listed.grid()
   }
 }
@@ -156,7 +156,7 @@ inline fn Histogram.is_short(self) -> Bool {
 }
 
 inline fn Listed.is_short(self) -> Bool {
-  1 <= @total <= packed.max_total and @size <= packed.max_size
+  1 <= @total <= packing.max_total and @size <= packing.max_size
 }
 
 // Visits a short histogram's counts with `shift` zeros in front, in up to five blocks.
@@ -171,7 +171,7 @@ inline fn Listed.each_shifted_block(self, shift: blocks.Shift, visit: fn(Int, Bl
 
 inline fn Histogram.each_shifted_block(self, shift: blocks.Shift, visit: fn(Int, Block)) {
   match @form {
-    :packed(short) => short.each_shifted_block(shift, visit)
+    :packed(packed) => packed.each_shifted_block(shift, visit)
     :listed(listed) => listed.each_shifted_block(shift, visit)
   }
 }
@@ -184,14 +184,14 @@ pub fn Histogram.width(self) -> Int { @grid().width }
 // The number of buckets.
 pub fn Histogram.size(self) -> Int {
   match @form {
-    :packed(short) => short.size()
+    :packed(packed) => packed.size()
     :listed(listed) => listed.size
   }
 }
 
 pub fn Histogram.total_seconds(self) -> u64 {
   match @form {
-    :packed(short) => short.total()
+    :packed(packed) => packed.total()
     :listed(listed) => listed.total
   }
 }
@@ -205,7 +205,7 @@ pub fn Histogram.counts(self) -> List<u64> {
 
   proof counts_add_up(self)
   match @form {
-    :packed(short) => short.unpacked()[..short.size()].map(count => u64(count))
+    :packed(packed) => packed.unpacked()[..packed.size()].map(count => u64(count))
     :listed(listed) => List.filled_by(listed.size, i => listed.counters.get(i))
   }
 }
@@ -222,6 +222,17 @@ pub fn Histogram.counter_bits(self) -> Int {
   }
 }
 
+// The seconds in one bucket.
+inline fn Histogram.seconds_at(self, bucket: Size) -> u64 {
+  proved require bucket < @size()
+  claim result == @count(bucket)
+
+  match @form {
+    :packed(packed) => packed.get(bucket)
+    :listed(listed) => listed.counters.get(bucket)
+  }
+}
+
 // The seconds in the buckets `from..to`.
 fn Histogram.seconds_in(self, from: Size, to: Size) -> u64 {
   proved require from <= to <= @size()
@@ -231,7 +242,7 @@ fn Histogram.seconds_in(self, from: Size, to: Size) -> u64 {
   if to - from == @size() { return @total_seconds() }
 
   match @form {
-    :packed(short) => short.sum(from, to)
+    :packed(packed) => packed.sum(from, to)
     :listed(listed) => listed.counters.sum(from, to)
   }
 }
@@ -242,7 +253,7 @@ fn Histogram.find_rank(self, rank: u64) -> Size? {
   claim seconds.is_rank_at(@list(), rank, result)
 
   match @form {
-    :packed(short) => short.find_rank(rank)
+    :packed(packed) => packed.find_rank(rank)
     :listed(listed) => listed.counters.find_rank(rank)
   }
 }

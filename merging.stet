@@ -179,10 +179,10 @@ simd fn Histogram.of_sums(span: Grid, take sums: Counters, total: u64) -> Histog
   claim result.size() == span.size and result.grid() == span and result.total_seconds() == total
   claim every i in 0..span.size { result.count(i) == sums.list()[i] }
 
-  if total <= packed.max_total
+  if total <= packing.max_total
       and sums is :bits8(counts)
-      and packed.pack(span.start, span.width, counts, 0, span.size) is some(short) {
-    return Histogram { form: :packed(short) }
+      and packing.pack(span.start, span.width, counts, 0, span.size) is some(packed) {
+    return Histogram { form: :packed(packed) }
   }
 
   Histogram.listed(span, sums, total)
@@ -248,8 +248,11 @@ simd fn survey(reports: [Histogram], origin: Level) -> Survey? fails MergeError 
     proof totals_grow(reports, index)
     proof grid.doubling_by_parts(model.width, report.grid().width)
     proof grid.doubling_by_parts(report.grid().width, model.width)
+
+    // Each form has its own arm for speed. Asking the report for its grid, total and shortness
+    // would test its form three times, and a packed one needs neither of the other arm's tests.
     match report.form {
-      :packed(short) => found.include(short.grid(), short.total(), origin, first, index)
+      :packed(packed) => found.include(packed.grid(), packed.total(), origin, first, index)
       :listed(listed) => if listed.total != 0 {
         found.include(listed.grid(), listed.total, origin, first, index)
         if not listed.is_short() { found.long_total += listed.total }

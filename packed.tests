@@ -12,11 +12,11 @@ test "counts come back from wherever they were in the report" {
   for before in [0, 1, 20, 33, 70] {
     for after in [0, 1, 20, 33, 70] {
       counts = scattered(before, size, after)
-      short = pack(-7, 3, counts, before, before + size) else panic("these counts fit")
-      expect short.unpacked().map(count => u16(count)) == scattered(0, size, max_size - size)
-      expect List.filled_by(size, i => u16(short.get(i))) == scattered(0, size, 0)
-      expect short.total() == counts.sum(count => u64(count))
-      expect short.grid() == Grid { start: -7, width: 3, end: -7 + 3 * size, size }
+      packed = pack(-7, 3, counts, before, before + size) else panic("these counts fit")
+      expect packed.unpacked().map(count => u16(count)) == scattered(0, size, max_size - size)
+      expect List.filled_by(size, i => u16(packed.get(i))) == scattered(0, size, 0)
+      expect packed.total() == counts.sum(count => u64(count))
+      expect packed.grid() == Grid { start: -7, width: 3, end: -7 + 3 * size, size }
     }
   }
 }

@@ -5,7 +5,7 @@ part of levels
 // The stored counts, and then zeros.
 spec fn Histogram.list(self) -> [u64] {
   match @form {
-    :packed(short) => short.list()
+    :packed(packed) => packed.list()
     :listed(listed) => listed.counters.list()
   }
 }
