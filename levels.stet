@@ -7,6 +7,9 @@ pub module
 
 part merging
 part adding
+part batching
+part tallying
+part folding
 part running
 part leq
 part bands
