@@ -3,6 +3,10 @@ part of levels
 // Adds up reports that are known to fit a grid. Short ones are handled in blocks of bytes, either
 // one by one or by batching.stet. Long ones go to tallying.stet, in rows of counters of any size.
 
+// A batch or a tally is mostly zeros if the reports are far apart. So it's only used if it has no
+// more than about this many counters for each of their buckets.
+const max_sparseness = 4
+
 // The seconds in each of the target's buckets. A counter is only widened for a count that's part of
 // one of those, so they end up as small as they can be.
 fn add_up(reports: [Histogram], target: Grid, found: Survey) -> Counters {

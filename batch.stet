@@ -2,7 +2,7 @@
 
 part proofs/heap
 
-import ./blocks { Block, block_size }
+import ./blocks { Block, block_size, shifted_blocks }
 import ./counters { Counters }
 import ./rows { values }
 import ./seconds { count_at, sum_before, total_of }
@@ -33,7 +33,7 @@ pub spec fn Batch.is_foldable(self) -> Bool {
   1 <= @size
     and 2 * @size <= @end
     and @end % 2 == 0
-    and @end + 5 * block_size <= @sums.size
+    and @end + shifted_blocks * block_size <= @sums.size
     and seconds.ends_by(@list(), @end)
     and total_of(@list()) <= u16.max_value()
 }
@@ -57,8 +57,8 @@ pub fn Batch.new(size: Size, folds: Size) -> Batch {
 
   end = size << (folds + 1)
 
-  // A report's blocks can end in up to five blocks of zeros.
-  sums = List.filled(end.round_up(block_size) + 5 * block_size, u16(0))
+  // All of a report's blocks are added, so its zeros can reach this far past the last counter.
+  sums = List.filled(end.round_up(block_size) + shifted_blocks * block_size, u16(0))
   Batch { sums, size, end }
 }
 

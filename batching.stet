@@ -2,12 +2,21 @@ part of levels
 
 // Adds up many short reports in a Batch, so that their sum is only folded once.
 
-// A batch has to be cleared and folded, which only pays for several reports that aren't far apart.
+// A batch has to be allocated and folded, which this many reports are too few to pay for.
+const few_reports = 4
+
+// Each of a batch's counters is cleared and folded, even if no report reaches it. This many at its
+// finest width cost little, and any more have to be in proportion to the reports' own buckets.
+const cheap_batch_size = 2048
+
+// A batch only pays for several reports that aren't far apart. The answer is the same either way.
 fn is_worth_a_batch(reports: Size, folds: Int, target_size: Int, report_buckets: Int) -> Bool {
   proved require 0 <= folds <= 60
   claim if result { target_size << folds <= batch.max_size } by { cases folds }
 
-  reports > 4 and target_size <= min(batch.max_size, 2048 + 4 * report_buckets) >> folds
+  reports > few_reports
+    and target_size
+      <= min(batch.max_size, cheap_batch_size + max_sparseness * report_buckets) >> folds
 }
 
 // The sum of the short reports, in batches.
@@ -53,7 +62,9 @@ simd fn fill_batch(edit pending: Batch, reports: [Histogram], target: Grid) -> S
 
   proof batch.empty_has_no_seconds(pending)
 
-  // A report's place in the batch is its distance from here, in its own buckets.
+  // The counters for a report that's `n` folds away start at `target.size << n`, which is the
+  // target's range in that report's buckets. So a report's distance from a whole range below the
+  // target is its place in the batch, whatever its width, and `n` needn't be worked out.
   base = target.start - (target.end - target.start)
   var room: u64 = batch.max_seconds
   for done, report in reports {
@@ -124,7 +135,7 @@ inline fn Histogram.add_to_batch(
 inline fn Histogram.add_blocks_to(self, edit pending: Batch, at: Int) {
   spec before = (old pending).list()
 
-  proved require at + 5 * block_size <= before.size
+  proved require at + shifted_blocks * block_size <= before.size
   proved require @is_short(), 0 <= at, total_of(before) + @total_seconds() <= u16.max_value()
   claim never panics
   claim pending.has_shape_of(old pending) and seconds.is_sum(pending.list(), before, @list(), at)

@@ -144,16 +144,23 @@ pub inline fn add_to(edit sums: Block, more: Block) {
   proof seconds.sums_add(values(sums), before, values(more), 0, 0)
 }
 
-// A short report's counts, with up to a block of zeros in front.
-pub type Parts = [Block; 5]
+// A short report's counts take at most this many blocks. Shifting them into line puts up to a block
+// of zeros in front, so they can reach into one more.
+pub const short_blocks = 4
+pub const shifted_blocks = short_blocks + 1
+
+// A short report's shifted counts.
+pub type Parts = [Block; shifted_blocks]
 
 pub spec fn joined(parts: Parts) -> [u64] {
   opaque
 
-  claim result.size == 5 * block_size
-  claim every i in 0..5 * block_size { result[i] == parts[i / block_size][i % block_size] }
+  claim result.size == shifted_blocks * block_size
+  claim every i in 0..shifted_blocks * block_size {
+    result[i] == parts[i / block_size][i % block_size]
+  }
 
-  range_list(0, 5 * block_size).map(i => u64(parts[i / block_size][i % block_size]))
+  range_list(0, shifted_blocks * block_size).map(i => u64(parts[i / block_size][i % block_size]))
 }
 
 pub inline fn fold_parts(edit parts: Parts) {
@@ -163,7 +170,7 @@ pub inline fn fold_parts(edit parts: Parts) {
   claim seconds.is_fold(joined(parts), before)
 
   proof seconds.pairs_are_within_total(before)
-  prove every part in 0..5 {
+  prove every part in 0..shifted_blocks {
     every k in 0..half {
       pair_at(values(parts[part]), k) == pair_at(before, part * half + k)
     }

@@ -50,11 +50,11 @@ inline fn Histogram.add_short_to(self, edit sums: Counters, at: Size, folds: Siz
 inline fn Histogram.shifted_parts(self, shift: blocks.Shift) -> Parts {
   proved require @is_short()
   claim never panics
-  claim every i in 0..5 * block_size { blocks.joined(result)[i] == @count(i - shift) }
+  claim every i in 0..shifted_blocks * block_size { blocks.joined(result)[i] == @count(i - shift) }
 
-  var parts = [blocks.zeros; 5]
+  var parts = [blocks.zeros; shifted_blocks]
   @each_shifted_block(shift, (index, block) => {
-    invariant every part in 0..5 {
+    invariant every part in 0..shifted_blocks {
       every k in 0..block_size {
         parts[part][k] == if part < index { @count(part * block_size + k - shift) } else { 0 }
       }
@@ -67,12 +67,12 @@ inline fn Histogram.shifted_parts(self, shift: blocks.Shift) -> Parts {
   parts
 }
 
-// Adds up to four blocks to the counters in `first..end`, and returns the seconds that it added.
+// Adds folded blocks to the counters in `first..end`, and returns the seconds that it added.
 inline fn add_parts(edit sums: Counters, parts: Parts, first: Size, end: Size) -> u64 {
   spec before = (old sums).list()
   spec more = blocks.joined(parts)
 
-  proved require sums.is_tidy(), first < end <= min(before.size, first + 4 * block_size)
+  proved require sums.is_tidy(), first < end <= min(before.size, first + short_blocks * block_size)
   proved require seconds.ends_by(more, end - first),
     total_of(before) + total_of(more) <= u64.max_value(),
     total_of(more) <= u8.max_value()
@@ -92,15 +92,18 @@ inline fn add_parts(edit sums: Counters, parts: Parts, first: Size, end: Size) -
     }
 
     invariant total_of(values(added)) == sum_before(more, done * block_size)
-    invariant every part in 0..4 - done { left[part] == parts[part + done] }
+    invariant every part in 0..short_blocks - done { left[part] == parts[part + done] }
 
-    prove done < 4 and left[0] == parts[done]
+    prove done < short_blocks and left[0] == parts[done]
     prove every k in 0..block_size { left[0][k] == more[next - first + k] }
     sums.add_block(left[0], next)
     proof seconds.sums_of_part(more, values(left[0]), done * block_size, block_size)
     proof seconds.sums_grow(more, 0, (done + 1) * block_size)
     blocks.add_to(edit added, left[0])
-    for index in 0..3 { left[index] = left[index + 1] }
+
+    // The next block moves down to the front. Picking it by a variable index would put all the
+    // blocks in memory, and this way they can stay in registers.
+    for index in 0..short_blocks - 1 { left[index] = left[index + 1] }
     spec done += 1
   }
 

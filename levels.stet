@@ -22,7 +22,7 @@ part proofs/orders
 part proofs/regrouping
 
 import ./batch { Batch }
-import ./blocks { Block, Parts, block_size }
+import ./blocks { Block, Parts, block_size, shifted_blocks, short_blocks }
 import ./counters { Counters }
 import ./energy { Side, rounded_energy }
 import ./exposure { Exposure, Reach }
@@ -162,10 +162,10 @@ inline fn Listed.is_short(self) -> Bool {
   1 <= @total <= packing.max_total and @size <= packing.max_size
 }
 
-// Visits a short histogram's counts with `shift` zeros in front, in up to five blocks.
+// Visits a short histogram's counts with `shift` zeros in front, a block at a time.
 inline fn Listed.each_shifted_block(self, shift: blocks.Shift, visit: fn(Int, Block)) {
   :bits8(counts) = @counters else panic("a short histogram's counts fit in bytes")
-  blocks.each_shifted<4>(
+  blocks.each_shifted<short_blocks>(
     shift,
     index => blocks.rotated(blocks.load(counts, index * block_size), shift),
     visit,

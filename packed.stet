@@ -10,7 +10,7 @@ import ./grid { Grid }
 import ./rows { Counter, values }
 import ./seconds { count_at, sum_before, total_of }
 
-pub const max_size = 4 * block_size
+pub const max_size = blocks.short_blocks * block_size
 
 // Any sum of the counts fits in a byte. 255 is left to stand for a count that doesn't.
 pub const max_total = 254

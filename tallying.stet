@@ -2,6 +2,10 @@ part of levels
 
 // Adds up the long reports, which are those that have seconds and aren't short.
 
+// Each report's counters are in an allocation of their own, so the processor can't guess where the
+// next are. Asking for them this many reports early gives them time to arrive.
+const prefetch_distance = 4
+
 // The sum of the reports that aren't short, of which there has to be one.
 //
 // Reports of one width are added up before they're folded. `tallies[n]` covers the whole target at
@@ -15,7 +19,7 @@ fn add_up_long(reports: [Histogram], target: Grid, found: Survey) -> Counters {
   var deepest = folds_between(found.narrowest(), target.width)
   while deepest > 0 and not is_worth_a_tally(deepest, target.size, found.buckets) { deepest -= 1 }
 
-  prove target.size << deepest <= 4 * max_buckets
+  prove target.size << deepest <= max_sparseness * max_buckets
 
   var tallies = List<Counters?>.filled(deepest + 1, none)
   prove every i in 0..target.size + 1 { tallied(tallies, deepest + 1, i) == 0 } by {
@@ -40,7 +44,10 @@ fn add_up_long(reports: [Histogram], target: Grid, found: Survey) -> Counters {
       }
     }
 
-    if reports.get(index + 4)?.form is some(:listed(upcoming)) { upcoming.counters.prefetch() }
+    if reports.get(index + prefetch_distance)?.form is some(:listed(upcoming)) {
+      upcoming.counters.prefetch()
+    }
+
     :listed(long) = report.form else continue
     if long.total == 0 or long.is_short() { continue }
 
@@ -74,12 +81,15 @@ fn add_up_long(reports: [Histogram], target: Grid, found: Survey) -> Counters {
 // About what stays in a processor's second cache.
 const cached_counters = 1 << 16
 
-// A tally is mostly zeros if the reports are far apart, so it's never allowed to be much larger
-// than they are. And once a run fills a couple of rows, summing it beats a trip through main
-// memory.
+// Beyond this many folds, a wide bucket's run of narrow ones fills two rows or more.
+const max_uncached_folds = 4
+
+// Summing such runs straight from the report beats a trip through main memory, so their tally has
+// to stay in the cache. README.md's estimate of working memory follows from these limits.
 fn is_worth_a_tally(folds: Int, target_size: Int, report_buckets: Int) -> Bool {
   size = target_size << folds
-  size <= 4 * report_buckets and (folds <= 4 or size <= cached_counters)
+  size <= max_sparseness * report_buckets
+    and (folds <= max_uncached_folds or size <= cached_counters)
 }
 
 // Adds counts to the tally that's `folds` folds away from a target of `size` buckets.
@@ -94,7 +104,7 @@ inline fn add_to(
   spec before = old tallies
 
   require folds < tallies.size
-  proved require folds <= 60, size << folds <= 4 * max_buckets
+  proved require folds <= 60, size << folds <= max_sparseness * max_buckets
   proved require are_tallies(tallies, size),
     more.is_tidy(),
     more.fits((size << folds).round_up(rows.lanes), at)
