@@ -162,6 +162,22 @@ inline fn Listed.is_short(self) -> Bool {
   1 <= @total <= packing.max_total and @size <= packing.max_size
 }
 
+// Returns what's stored if the histogram is long, which is when it has seconds and isn't short.
+inline fn Histogram.if_long(self) -> read Listed? {
+  claim (result is not none) == (@total_seconds() > 0 and not @is_short())
+  claim if result is some(listed) {
+    @list() == listed.counters.list() and @grid() == listed.grid()
+  }
+
+  :listed(listed) = @form else return none
+  if listed.total == 0 or listed.is_short() { none } else { listed }
+}
+
+// Starts loading the counts, if they aren't stored in place.
+inline fn Histogram.prefetch(self) {
+  if @form is :listed(listed) { listed.counters.prefetch() }
+}
+
 // Visits a short histogram's counts with `shift` zeros in front, a block at a time.
 inline fn Listed.each_shifted_block(self, shift: blocks.Shift, visit: fn(Int, Block)) {
   :bits8(counts) = @counters else panic("a short histogram's counts fit in bytes")

@@ -126,3 +126,16 @@ proof fn below_is_within_total(report: Histogram, level: Int) {
   split_at(report, level, split)
   if split >= 1 { seconds.sums_grow(report.list(), 1, split) }
 }
+
+proof fn below_the_edges(report: Histogram, target: Grid) {
+  require report.nests_in(target)
+  claim report.seconds_below(target.edge(target.size)) == report.total_seconds()
+  claim every i in 0..target.size + 1 {
+    0 <= report.seconds_below(target.edge(i)) <= report.total_seconds()
+  } by {
+    below_is_within_total(report, target.edge(i))
+  }
+
+  is_well_formed(report)
+  below_is_within_total(report, target.edge(target.size))
+}
