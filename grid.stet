@@ -1,5 +1,6 @@
 // Where a histogram's buckets are. Nothing here knows what they hold.
 
+part widths
 part proofs/widths
 
 // This leaves room in an Int for the distance between any two levels, and for doubling it.
@@ -11,15 +12,6 @@ pub type Width = Int where 1 <= it <= 2 * max_level
 // Bucket i holds the levels from `start + i * width` up to, but not including, the next bucket's.
 pub data Grid { start: Level, width: Width, end: Level, size: Int }
   where size >= 0 and end - start == size * width
-
-// Whether one width is the other doubled any number of times, which may be none.
-pub spec fn is_doubling(wide: Int, narrow: Int) -> Bool {
-  opaque
-
-  any folds in 0..62 { wide == narrow << folds }
-}
-
-pub spec fn odd_factor(width: Width) -> Int { width >> width.trailing_zeros() }
 
 pub spec fn Grid.edge(self, bucket: Int) -> Int { @start + bucket * @width }
 

@@ -6,6 +6,7 @@
 pub module
 
 part merging
+part survey
 part adding
 part batching
 part tallying
@@ -26,7 +27,7 @@ import ./blocks { Block, Parts, block_size, shifted_blocks, short_blocks }
 import ./counters { Counters }
 import ./energy { Side, rounded_energy }
 import ./exposure { Exposure, Reach }
-import ./grid { Grid, Needs, Width }
+import ./grid { Grid, Needs, Width, buckets_in, folds_between, whole_buckets }
 import ./packed as packing { Packed }
 import ./rows { Counter, values }
 import ./seconds { count_at, sum_before, total_of }
@@ -124,6 +125,24 @@ fn Histogram.listed(span: Grid, take counts: Counters, total: u64) -> Histogram 
 
   listed = Listed { start: span.start, width: span.width, size: span.size, total, counters: counts }
   Histogram { form: :listed(listed) }
+}
+
+// Stores sums whose first and last aren't zero, packed if they can be.
+simd fn Histogram.of_sums(span: Grid, take sums: Counters, total: u64) -> Histogram {
+  proved require span.size >= 1,
+    sums.has_size(span.size),
+    seconds.is_trimmed(sums.list(), span.size, total)
+  claim never panics
+  claim result.size() == span.size and result.grid() == span and result.total_seconds() == total
+  claim every i in 0..span.size { result.count(i) == sums.list()[i] }
+
+  if total <= packing.max_total
+      and sums is :bits8(counts)
+      and packing.pack(span.start, span.width, counts, 0, span.size) is some(packed) {
+    return Histogram { form: :packed(packed) }
+  }
+
+  Histogram.listed(span, sums, total)
 }
 
 // The histogram with no seconds. It has no buckets, a start of 0 and a width of 1.
