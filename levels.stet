@@ -7,6 +7,7 @@ pub module
 
 part merging
 part survey
+part chunks
 part adding
 part batching
 part tallying

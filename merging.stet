@@ -1,7 +1,5 @@
 part of levels
 
-import parallel
-
 // Why reports can't be merged exactly. A number is a position in the list of reports.
 pub type MergeError =
   // The two reports' widths don't differ by a power of two.
@@ -40,8 +38,9 @@ pub fn merge(reports: [Histogram], limit: Limit, origin: Level = 0) -> Histogram
   claim if succeeds { result.is_merge_of(reports, limit, origin) }
   claim if fails reason { reason.is_true_of(reports, limit, origin) }
 
-  if reports.size > 2 * chunk_size and limit <= chunk_size {
-    return merge_in_chunks(reports, limit, origin)
+  if is_worth_chunks(reports.size, limit)
+      and merge_in_chunks(reports, limit, origin) is some(merged) {
+    return merged
   }
 
   [first, second] = reports else return merge_any(reports, limit, origin)
@@ -53,56 +52,6 @@ pub fn merge(reports: [Histogram], limit: Limit, origin: Level = 0) -> Histogram
   } else {
     merge_pair(reports, second, first, limit, origin)
   }
-}
-
-// This many reports stay in a processor's second cache between the survey and the sum. The limit
-// can't be larger, or the chunks' results could take more time and memory than the reports do.
-const chunk_size = 4096
-
-// Merges chunks of the reports on several cores, and then merges the results. If anything is
-// refused it starts again, so that the failure names the right reports.
-fn merge_in_chunks(reports: [Histogram], limit: Limit, origin: Level) -> Histogram
-    fails MergeError {
-  proved require limit <= chunk_size
-  claim never panics except [too_large_for_memory]
-  claim before too_large_for_memory(target) { is_too_large(target, reports, limit, origin) }
-  claim if succeeds { result.size() <= limit }
-  claim if succeeds { result.is_merge_of(reports, limit, origin) }
-  claim if fails reason { reason.is_true_of(reports, limit, origin) }
-
-  chunks = merge_each_chunk(reports, limit, origin) catch _ {
-    return merge_any(reports, limit, origin)
-  }
-
-  proof chunks_stand_for_all(chunks, reports, chunks.size, limit, origin)
-  merged = merge_any(chunks, limit, origin) catch _ { return merge_any(reports, limit, origin) }
-  proof stand_ins_merge_alike(merged, chunks, reports, limit, origin)
-  merged
-}
-
-fn merge_each_chunk(reports: [Histogram], limit: Limit, origin: Level) -> List<Histogram>
-    fails MergeError {
-  proved require limit <= chunk_size
-  claim never panics
-  claim if succeeds {
-    result.size == reports.size.ceil_div(chunk_size) and every index, chunk in result {
-      chunk.is_merge_of(chunk_of(reports, index), limit, origin)
-    }
-  }
-
-  parallel.filled_by(reports.size.ceil_div(chunk_size), index => {
-    merge_chunk(reports.chunk_up_to(index, chunk_size), limit, origin)
-  })
-}
-
-// Like `merge_any`, for a limit that's too small to need its test of the result's size.
-fn merge_chunk(reports: [Histogram], limit: Limit, origin: Level) -> Histogram fails MergeError {
-  proved require limit <= chunk_size
-  claim never panics
-  claim if succeeds { result.is_merge_of(reports, limit, origin) }
-
-  plan = plan_merge(reports, limit, origin) else return Histogram.empty()
-  plan.carry_out(reports)
 }
 
 fn merge_any(reports: [Histogram], limit: Limit, origin: Level) -> Histogram fails MergeError {
