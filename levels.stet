@@ -156,6 +156,14 @@ pub fn Histogram.empty() -> Histogram {
   Histogram.listed(Grid { start: 0, width: 1, end: 0, size: 0 }, :bits8([]), 0)
 }
 
+// The same as `copy`, and quicker for a listed histogram.
+inline fn Histogram.copied(self) -> Histogram {
+  claim result == self
+
+  :listed(listed) = @form else return self
+  Histogram.listed(listed.grid(), listed.counters.copied(), listed.total)
+}
+
 inline fn Histogram.grid(self) -> Grid {
   claim never panics
 

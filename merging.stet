@@ -43,17 +43,20 @@ pub fn merge(reports: [Histogram], limit: Limit, origin: Level = 0) -> Histogram
     return merged
   }
 
-  [first, second] = reports else return merge_any(reports, limit, origin)
-
   // Two calls are faster than one with chosen arguments, since the processor can guess the branch
   // and start copying the total while the report is still being made.
-  if first.total_seconds() >= second.total_seconds() {
-    merge_pair(reports, first, second, limit, origin)
-  } else {
-    merge_pair(reports, second, first, limit, origin)
+  if reports is [first, second] {
+    if first.total_seconds() >= second.total_seconds() {
+      if first.plus(second, limit, origin) is some(sum) { return sum }
+    } else {
+      if second.plus(first, limit, origin) is some(sum) { return sum }
+    }
   }
+
+  merge_any(reports, limit, origin)
 }
 
+// The full merge, which takes no shortcut.
 fn merge_any(reports: [Histogram], limit: Limit, origin: Level) -> Histogram fails MergeError {
   claim never panics except [too_large_for_memory]
   claim before too_large_for_memory(target) { is_too_large(target, reports, limit, origin) }

@@ -25,9 +25,8 @@ pub simd fn Histogram.add(edit self, report: Histogram, limit: Limit, origin: Le
     merge_any never called
   }
 
-  if edit @form is :listed(total) and total.place(report, limit, origin) is some(placement) {
-    total.add(report, placement)
-    proof stays_on_its_grid(self, old self, report, [old self, report], limit, origin)
+  if @place(report, limit, origin) is some(placement) {
+    @add_at(placement, report, proof_only(limit), proof_only(origin))
     return
   }
 
@@ -41,37 +40,28 @@ pub simd fn Histogram.add(edit self, report: Histogram, limit: Limit, origin: Le
   proof grid_had_room(self, old self, report, limit, origin)
 }
 
-// Merges `pair`, which has `total` and `report` in either order.
-simd fn merge_pair(
-  pair: [Histogram],
+// The same shortcut for `merge`, on a copy of the total. Returns none if it doesn't apply.
+simd fn Histogram.plus(self, report: Histogram, limit: Limit, origin: Level) -> Histogram? {
+  claim never panics
+  claim if result is some(sum) { sum.is_sum_of(self, report, limit, origin) }
+
+  placement = try @place(report, limit, origin)
+  var sum = @copied()
+  sum.add_at(placement, report, proof_only(limit), proof_only(origin))
+  sum
+}
+
+// Whether this is the merge of the two, in either order.
+spec fn Histogram.is_sum_of(
+  self,
   total: Histogram,
   report: Histogram,
-  limit: Limit,
-  origin: Level,
-) -> Histogram fails MergeError {
-  proved require pair == [total, report] or pair == [report, total]
-  claim never panics except [too_large_for_memory]
-  claim before too_large_for_memory(target) { is_too_large(target, pair, limit, origin) }
-  claim if succeeds { result.size() <= limit }
-  claim if succeeds { result.is_merge_of(pair, limit, origin) }
-  claim if fails reason { reason.is_true_of(pair, limit, origin) }
-
-  if total.form is :listed(listed) and listed.place(report, limit, origin) is some(placement) {
-    var sum = Listed {
-      start: listed.start,
-      width: listed.width,
-      size: listed.size,
-      total: listed.total,
-      counters: listed.counters.copied(),
-    }
-
-    sum.add(report, placement)
-    merged = Histogram { form: :listed(sum) }
-    proof stays_on_its_grid(merged, total, report, pair, limit, origin)
-    return merged
-  }
-
-  merge_any(pair, limit, origin)
+  limit: Int,
+  origin: Int,
+) -> Bool {
+  @size() <= limit
+    and @is_merge_of([total, report], limit, origin)
+    and @is_merge_of([report, total], limit, origin)
 }
 
 // Whether a total can keep its grid. It may have been made with another limit or origin, or none.
@@ -85,7 +75,7 @@ inline fn is_allowed(span: Grid, limit: Limit, origin: Level) -> Bool {
 // the grid's width.
 data Placement { at: Size, folds: Size }
 
-spec fn Placement.is_for(self, report: Histogram, span: Grid) -> Bool {
+spec fn Placement.is_on(self, span: Grid, report: Histogram) -> Bool {
   report.is_short()
     and @folds <= max_block_folds
     and report.nests_in(span)
@@ -93,45 +83,80 @@ spec fn Placement.is_for(self, report: Histogram, span: Grid) -> Bool {
     and @folds == span.width.trailing_zeros() - report.grid().width.trailing_zeros()
 }
 
-// Returns where `report` goes, if it's short and merging it would leave this grid as it is. Returns
-// none for anything else, which includes all that a merge would refuse.
-inline fn Listed.place(self, report: Histogram, limit: Limit, origin: Level) -> Placement? {
-  claim never panics
-  claim if result is some(placement) {
-    placement.is_for(report, @grid())
-      and @size <= limit
-      and @grid().lines_up_with(origin)
-      and @total + report.total_seconds() <= u64.max_value()
-  }
+// Whether the report goes here on the total's grid, and merging the two would keep that grid.
+spec fn Placement.is_for(
+  self,
+  total: Histogram,
+  report: Histogram,
+  limit: Int,
+  origin: Int,
+) -> Bool {
+  span = total.grid()
+  total.form is :listed(_)
+    and span.size <= limit
+    and span.lines_up_with(origin)
+    and total.total_seconds() + report.total_seconds() <= u64.max_value()
+    and @is_on(span, report)
+}
 
-  claim if report.is_short()
+// Returns where `report` goes, if it's short and merging it would leave this grid as it is. Returns
+// none for anything else, which includes all that a merge would refuse. A packed total has no list
+// of counters to add to, so it has no place for any report.
+inline fn Histogram.place(self, report: Histogram, limit: Limit, origin: Level) -> Placement? {
+  claim never panics
+  claim if result is some(placement) { placement.is_for(self, report, limit, origin) }
+  claim if @form is :listed(_)
+      and report.is_short()
       and report.nests_in(@grid())
-      and @width <= 64 * report.width()
+      and @width() <= 64 * report.width()
       and is_allowed(@grid(), limit, origin)
-      and @total + report.total_seconds() <= u64.max_value() {
+      and @total_seconds() + report.total_seconds() <= u64.max_value() {
     result is not none
   }
 
-  if not report.is_short() or not is_allowed(@grid(), limit, origin) { return none }
-  if @total.checked_add(report.total_seconds()) is none { return none }
+  :listed(listed) = @form else return none
+  if not report.is_short() or not is_allowed(listed.grid(), limit, origin) { return none }
+  if listed.total.checked_add(report.total_seconds()) is none { return none }
 
   span = report.grid()
   proof has_a_place(report, @grid())
-  folds = folds_between(span.width, @width)
-  if not (0 <= folds <= max_block_folds and @width >> folds == span.width) { return none }
+  folds = folds_between(span.width, listed.width)
+  if not (0 <= folds <= max_block_folds and listed.width >> folds == span.width) { return none }
 
-  at = try whole_buckets(span.start - @start, span.width)
-  proof grid.is_a_multiple(span.start - @start, at, span.width)
-  if at < 0 or (at + span.size - 1) >> folds >= @size { return none }
+  at = try whole_buckets(span.start - listed.start, span.width)
+  proof grid.is_a_multiple(span.start - listed.start, at, span.width)
+  if at < 0 or (at + span.size - 1) >> folds >= listed.size { return none }
   proof fits_in_place(report, @grid(), at, folds)
   Placement { at, folds }
+}
+
+// Adds a report at the place that was found for it.
+inline fn Histogram.add_at(
+  edit self,
+  placement: Placement,
+  report: Histogram,
+  limit: ProofOnly<Limit>,
+  origin: ProofOnly<Level>,
+) {
+  proved require placement.is_for(self, report, limit, origin)
+  claim never panics
+  claim @is_sum_of(old self, report, limit, origin)
+
+  if edit @form is :listed(listed) {
+    listed.add(report, placement)
+  } else {
+    panic("only a listed total has a place for a report")
+  }
+
+  proof stays_on_its_grid(self, old self, report, [old self, report], limit, origin)
+  proof stays_on_its_grid(self, old self, report, [report, old self], limit, origin)
 }
 
 inline fn Listed.add(edit self, report: Histogram, placement: Placement) {
   spec before = (old @counters).list()
   spec span = (old self).grid()
 
-  proved require placement.is_for(report, span), @total + report.total_seconds() <= u64.max_value()
+  proved require placement.is_on(span, report), @total + report.total_seconds() <= u64.max_value()
   claim never panics
   claim @grid() == span and @total == old @total + report.total_seconds()
   claim every i in 0..span.size + 1 {
