@@ -19,7 +19,9 @@ part rules
 part laws
 part proofs/buckets
 part proofs/shares
+part proofs/survey
 part proofs/merges
+part proofs/running
 part proofs/orders
 part proofs/regrouping
 

@@ -1,42 +1,6 @@
 part of levels
 
-// Lemmas about the grid of a merge, and about merging in stages.
-
-// What a survey has found once it has seen the first `done` reports.
-spec fn Survey.describes(self, reports: [Histogram], done: Int, origin: Int) -> Bool {
-  0 <= done <= reports.size
-    and @total == all_seconds(reports[..done])
-    and @long_total == share_total(reports[..done], false)
-    and @odd % 2 == 1
-    and @powers >= 0
-    and 0 <= @buckets <= max_buckets
-    and (every i in 0..done {
-      reports[i].size() == 0 or @includes(reports[i].grid(), origin)
-    })
-    and (any report in reports { report.size() > 0 and report.start() == @low })
-    and (any report in reports { report.size() > 0 and report.grid().end == @high })
-    and (@powers == 0
-      or any report in reports { report.size() > 0 and @is_widest(report.grid().width) })
-}
-
-spec fn Survey.includes(self, span: Grid, origin: Int) -> Bool {
-  span.lines_up_with(origin)
-    and @low <= span.start
-    and span.end <= @high
-    and grid.odd_factor(span.width) == @odd
-    and @powers > 0
-    and @powers.trailing_zeros() <= span.width.trailing_zeros() < @powers.bit_width()
-}
-
-spec fn Survey.is_widest(self, width: Width) -> Bool {
-  @powers > 0
-    and grid.odd_factor(width) == @odd
-    and width.trailing_zeros() == @powers.bit_width() - 1
-}
-
-spec fn Survey.has_widths(self) -> Bool {
-  @odd % 2 == 1 and @powers > 0 and @odd << (@powers.bit_width() - 1) <= 2 * grid.max_level
-}
+// Lemmas about one merge: that its sums make a histogram, and that no other answer is right.
 
 // All that adding up the reports needs. The quietest and the loudest reach the target's end
 // buckets.
@@ -55,101 +19,9 @@ spec fn Plan.is_for(self, reports: [Histogram]) -> Bool {
     })
 }
 
-proof fn has_a_widest(found: Survey, reports: [Histogram], origin: Int) {
-  require found.describes(reports, reports.size, origin)
-  claim found.has_widths()
-
-  if reports.first_where(report => report.size() > 0 and found.is_widest(report.grid().width))
-      is some(widest) {
-    grid.width_splits(widest.grid().width)
-  }
-}
-
-proof fn one_more_power(powers: Int, twos: Int) {
-  require 0 <= powers <= Int.max_value(), 0 <= twos <= 60
-
-  spec more = powers | (1 << twos)
-  claim more > 0
-  claim more.bit_width() == max(powers.bit_width(), twos + 1)
-  claim more.trailing_zeros() == if powers == 0 { twos } else { min(powers.trailing_zeros(), twos) }
-}
-
-proof fn totals_grow(reports: [Histogram], done: Int) {
-  require 0 <= done < reports.size
-
-  spec report = reports[done]
-  claim all_seconds(reports[..done + 1]) == all_seconds(reports[..done]) + report.total_seconds()
-  claim all_seconds(reports[..done + 1]) <= all_seconds(reports)
-  claim share_total(reports[..done + 1], false)
-    == share_total(reports[..done], false)
-      + if report.is_short() { 0 } else { report.total_seconds() }
-}
-
 proof fn has_no_seconds(reports: [Histogram]) {
   claim (all_seconds(reports) == 0) == every report in reports { report.size() == 0 }
   claim all_seconds(reports) >= 0
-}
-
-// A grid has room for the reports exactly when it covers their range at a doubling of the widest.
-proof fn fits_by_survey(
-  span: Grid,
-  reports: [Histogram],
-  found: Survey,
-  widest: Width,
-  needs: Needs,
-) {
-  require found.describes(reports, reports.size, needs.origin), found.is_widest(widest)
-  require needs.low == found.low, needs.high == found.high
-  claim has_room_for(span, reports, needs.limit, needs.origin)
-    == (span.meets(needs) and grid.is_doubling(span.width, widest))
-
-  grid.doubling_by_parts(span.width, widest)
-  prove every report in reports {
-    grid.is_doubling(span.width, report.grid().width)
-      == (grid.odd_factor(span.width) == grid.odd_factor(report.grid().width)
-        and span.width.trailing_zeros() >= report.grid().width.trailing_zeros())
-  } by {
-    grid.doubling_by_parts(span.width, report.grid().width)
-  }
-}
-
-proof fn finest_by_survey(
-  target: Grid?,
-  reports: [Histogram],
-  found: Survey,
-  widest: Width,
-  needs: Needs,
-) {
-  require found.describes(reports, reports.size, needs.origin), found.is_widest(widest)
-  require needs.low == found.low, needs.high == found.high
-  require grid.is_finest(target, needs, widest)
-  claim if target is some(span) {
-    is_finest_for(span, reports, needs.limit, needs.origin)
-  } else {
-    every other: Grid { not has_room_for(other, reports, needs.limit, needs.origin) }
-  }
-
-  if target is some(span) { fits_by_survey(span, reports, found, widest, needs) }
-}
-
-proof fn survey_suits(
-  found: Survey,
-  reports: [Histogram],
-  target: Grid,
-  widest: Width,
-  origin: Int,
-) {
-  require found.describes(reports, reports.size, origin),
-    found.has_widths(),
-    found.is_widest(widest)
-  require grid.is_doubling(target.width, widest)
-  claim found.suits(reports, target)
-
-  grid.doubling_by_parts(target.width, widest)
-  grid.width_splits(target.width)
-  twos = target.width.trailing_zeros()
-  folds = twos - found.powers.trailing_zeros()
-  seconds.shift_grows(target.size, folds, twos)
 }
 
 proof fn all_nest(target: Grid, reports: [Histogram], limit: Int, origin: Int) {
@@ -248,77 +120,6 @@ proof fn has_the_sums(merged: Histogram, sums: [u64], reports: [Histogram]) {
   } by {
     below_an_edge(merged, i)
     seconds.sums_of_part(sums, merged.list(), 0, i)
-  }
-}
-
-// A total whose grid has room for a report is on the finest grid for the two.
-proof fn stays_on_its_grid(
-  sum: Histogram,
-  total: Histogram,
-  report: Histogram,
-  pair: [Histogram],
-  limit: Int,
-  origin: Int,
-) {
-  spec span = total.grid()
-
-  require pair.size == 2,
-    (pair[0] == total and pair[1] == report) or (pair[0] == report and pair[1] == total)
-  require report.size() > 0, report.nests_in(span), span.size <= limit, span.lines_up_with(origin)
-  require sum.grid() == span, sum.total_seconds() == total.total_seconds() + report.total_seconds()
-  require every i in 0..span.size + 1 {
-    sum_before(sum.list(), i) == sum_before(total.list(), i) + report.seconds_below(span.edge(i))
-  }
-
-  claim sum.is_merge_of(pair, limit, origin)
-
-  grid.edges_are_shared(span, report.grid(), origin)
-  grid.doubling_by_parts(span.width, span.width)
-  prove every i in 0..span.size + 1 {
-    sum_before(sum.list(), i) == all_seconds_below(pair, span.edge(i))
-  } by {
-    below_an_edge(total, i)
-    prove total.edge(i) == span.edge(i)
-  }
-
-  has_the_sums(sum, sum.list(), pair)
-  prove is_finest_for(span, pair, limit, origin)
-  prove all_line_up(pair, origin)
-  prove all_seconds(pair) == sum.total_seconds()
-  unfold sum.is_merge_of(pair, limit, origin)
-}
-
-// A total is its own merge with a report that has no seconds, if its grid is allowed.
-proof fn nothing_is_added(total: Histogram, report: Histogram, limit: Int, origin: Int) {
-  spec span = total.grid()
-
-  require report.size() == 0, span.size <= limit, span.lines_up_with(origin)
-
-  claim total.is_merge_of([total, report], limit, origin)
-}
-
-// A merge only leaves a total's grid as it was if that's allowed, and has room for the report.
-proof fn grid_had_room(
-  sum: Histogram,
-  total: Histogram,
-  report: Histogram,
-  limit: Int,
-  origin: Int,
-) {
-  spec span = total.grid()
-
-  require sum.is_merge_of([total, report], limit, origin)
-
-  claim if sum.grid() == span and total.total_seconds() > 0 {
-    span.size <= limit
-      and span.lines_up_with(origin)
-      and report.nests_in(span)
-      and total.total_seconds() + report.total_seconds() <= u64.max_value()
-  }
-
-  is_well_formed(sum)
-  if sum.grid() == span and total.total_seconds() > 0 and report.size() > 0 {
-    grid.edges_are_shared(span, report.grid(), origin)
   }
 }
 

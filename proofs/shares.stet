@@ -29,16 +29,6 @@ spec fn can_add_up(reports: [Histogram], target: Grid, total: Int) -> Bool {
     and every report in reports { report.nests_in(target) }
 }
 
-// Whether no report is narrower than the survey says, and the target's range suits that width.
-spec fn Survey.suits(self, reports: [Histogram], target: Grid) -> Bool {
-  @has_widths()
-    and 0 <= @buckets <= max_buckets
-    and 0 <= target.width.trailing_zeros() - @powers.trailing_zeros() <= 60
-    and target.size << (target.width.trailing_zeros() - @powers.trailing_zeros())
-      <= 2 * grid.max_level
-    and is_within_folds(reports, target, target.width.trailing_zeros() - @powers.trailing_zeros())
-}
-
 // Whether no report that has seconds takes more folds than this to get to the target's width.
 spec fn is_within_folds(reports: [Histogram], target: Grid, folds: Int) -> Bool {
   every report in reports {
@@ -280,64 +270,4 @@ proof fn runs_add_up(
     if high >= report.size() { seconds.sums_stop(report.list(), report.size(), high) }
     if index > sums.size { prove sums.size << folds <= (index - 1) << folds }
   }
-}
-
-proof fn stays_trimmed(
-  sums: [u64],
-  before: [u64],
-  size: Int,
-  report: Histogram,
-  at: Int,
-  folds: Int,
-) {
-  require 0 <= at, 0 <= folds, report.size() >= 1, at + report.size() <= size << folds
-  require seconds.is_trimmed(before, size, total_of(before)), sums.size == before.size
-  require total_of(sums) == total_of(before) + report.total_seconds()
-  require every i in 0..before.size + 1 {
-    sum_before(sums, i) == sum_before(before, i) + sum_before(report.list(), (i << folds) - at)
-  }
-
-  claim seconds.is_trimmed(sums, size, total_of(sums))
-
-  is_well_formed(report)
-  prove size >= 1
-  seconds.sums_stop(before, size, size)
-  seconds.sums_stop(report.list(), report.size(), (size << folds) - at)
-  seconds.ends_at_its_total(sums, size)
-  prove sum_before(sums, 1) >= sum_before(before, 1)
-}
-
-proof fn has_a_place(report: Histogram, span: Grid) {
-  spec width = report.grid().width
-  spec folds = span.width.trailing_zeros() - width.trailing_zeros()
-  spec distance = report.start() - span.start
-
-  require report.size() >= 1
-
-  claim if report.nests_in(span) and span.width <= 64 * width {
-    0 <= folds <= max_block_folds
-      and span.width >> folds == width
-      and distance % width == 0
-      and distance / width >= 0
-      and (distance / width + report.size() - 1) >> folds < span.size
-  }
-
-  if report.nests_in(span) and span.width <= 64 * width {
-    is_placed(report, span, distance / width, folds)
-    prove folds <= max_block_folds
-  }
-}
-
-proof fn fits_in_place(report: Histogram, span: Grid, at: Int, folds: Int) {
-  require report.size() >= 1, 0 <= folds <= max_block_folds, span.width >> folds == report.width()
-  require folds == span.width.trailing_zeros() - report.grid().width.trailing_zeros()
-  require at >= 0,
-    at * report.width() == report.start() - span.start,
-    (at + report.size() - 1) >> folds < span.size
-  claim report.nests_in(span)
-
-  prove span.width == report.width() << folds
-
-  mul_monotonic(at + report.size(), span.size << folds, report.width())
-  grid.is_a_multiple(report.start() - span.start, at, report.width())
 }
