@@ -21,7 +21,9 @@ part proofs/buckets
 part proofs/shares
 part proofs/survey
 part proofs/merges
+part proofs/stages
 part proofs/running
+part proofs/readings
 part proofs/orders
 part proofs/regrouping
 

@@ -36,52 +36,6 @@ proof fn below_an_edge(report: Histogram, bucket: Int) {
   split_at(report, report.edge(bucket), bucket)
 }
 
-proof fn readings_below_an_edge(report: Histogram, readings: [Int], bucket: Int) {
-  require report.describes(readings), 0 <= bucket <= report.size()
-  claim quieter(readings, report.edge(bucket)) == sum_before(report.list(), bucket)
-  decreases bucket
-
-  if bucket > 0 { readings_below_an_edge(report, readings, bucket - 1) }
-}
-
-proof fn quieter_grows(readings: [Int], low: Int, high: Int) {
-  require low <= high
-  claim quieter(readings, high)
-    == quieter(readings, low) + readings.count(level => low <= level < high)
-}
-
-proof fn readings_are_the_total(report: Histogram, readings: [Int]) {
-  require report.describes(readings)
-  claim readings.size == report.total_seconds()
-
-  is_well_formed(report)
-  readings_below_an_edge(report, readings, report.size())
-}
-
-// A bucket that starts below a level may have readings above it, but one that ends below it can't.
-proof fn readings_below_a_level(report: Histogram, readings: [Int], level: Int) {
-  require report.describes(readings)
-  claim quieter(readings, level) <= report.seconds_below(level)
-  claim quieter(readings, level) >= report.seconds_below(level - (report.width() - 1))
-
-  is_well_formed(report)
-  readings_are_the_total(report, readings)
-  if level <= report.edge(0) {
-    split_at(report, level, 0)
-  } else {
-    if level >= report.edge(report.size()) {
-      split_at(report, level - (report.width() - 1), report.size())
-    } else {
-      low = (level - report.start()) / report.width()
-      high = if report.edge(low) == level { low } else { low + 1 }
-      prove report.edge(low) <= level < report.edge(low + 1)
-      split_at(report, level, high)
-      split_at(report, level - (report.width() - 1), low)
-      readings_below_an_edge(report, readings, low)
-    }
-  }
-}
-
 // Whether each of its buckets is inside one of the target's.
 spec fn Histogram.nests_in(self, target: Grid) -> Bool {
   @size() == 0 or (target.holds(@grid()) and @grid().lines_up_with(target.start))

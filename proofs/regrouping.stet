@@ -77,37 +77,3 @@ proof fn has_the_band_sums(regrouped: Histogram, sums: [u64], report: Histogram)
     band_sums_add_up(sums, report, bands, i)
   }
 }
-
-// The buckets say exactly how many readings are below a level that doesn't split one.
-proof fn readings_below_a_clean_cut(report: Histogram, readings: [Int], level: Level) {
-  require report.describes(readings), not report.is_split_at(level)
-  claim quieter(readings, level) == report.seconds_below(level)
-
-  cut = report.grid().cut_at(level)
-  splits_by_cut(report, level, cut.possibly, cut.surely)
-  split_at(report, level - (report.width() - 1), cut.possibly)
-  readings_below_a_level(report, readings, level)
-}
-
-proof fn bands_describe(
-  bands: Histogram,
-  report: Histogram,
-  readings: [Int],
-  width: Int,
-  origin: Int,
-) {
-  require report.describes(readings), bands.is_bands_of(report, width, origin)
-  claim bands.describes(readings)
-
-  readings_are_the_total(report, readings)
-  if bands.size() > 0 {
-    prove every i in 0..bands.size() + 1 {
-      quieter(readings, bands.edge(i)) == sum_before(bands.list(), i)
-    } by {
-      readings_below_a_clean_cut(report, readings, bands.edge(i))
-      below_an_edge(bands, i)
-    }
-  }
-
-  describes_by_edges(bands, readings)
-}
