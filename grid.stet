@@ -170,10 +170,3 @@ fn tightest_grid(needs: Needs, width: Int) -> Grid? {
   if start < -max_level or end > max_level { return none }
   Grid { start, width, end, size: (end - start) / width }
 }
-
-proof fn doubling_gives_a_multiple(width: Width, fewer: Int, more: Int) {
-  require 0 <= fewer <= more < 62
-  claim (width << more) % (width << fewer) == 0
-
-  prove width << more == (width << fewer) * (1 << (more - fewer))
-}

@@ -19,6 +19,8 @@ part rules
 part laws
 part proofs/buckets
 part proofs/shares
+part proofs/tallies
+part proofs/runs
 part proofs/survey
 part proofs/merges
 part proofs/stages

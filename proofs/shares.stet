@@ -130,144 +130,3 @@ proof fn total_is_at_the_end(sums: Counters, size: Int) {
   require sums.has_size(size)
   claim total_of(sums.list()) == sum_before(sums.list(), size)
 }
-
-proof fn runs_are_in_place(report: Histogram, runs: [u64], at: Int, folds: Int, size: Int) {
-  require 0 <= at <= 2 * grid.max_level,
-    0 <= folds <= 60,
-    0 <= size,
-    report.size() >= 1,
-    at + report.size() <= size << folds
-  require seconds.is_folded(runs, report.list(), at & ((1 << folds) - 1), folds)
-  claim at >> folds <= (at + report.size() - 1) >> folds < size
-  claim seconds.ends_by(runs, size - (at >> folds)) and total_of(runs) == report.total_seconds()
-  claim every i in 0..size + 1 {
-    sum_before(runs, i - (at >> folds)) == sum_before(report.list(), (i << folds) - at)
-  }
-
-  seconds.position_splits(at, folds)
-  seconds.folded_in_place(runs, report.list(), at >> folds, at & ((1 << folds) - 1), folds, size)
-}
-
-spec fn tally_before(tally: Counters?, index: Int) -> Int {
-  if tally is some(sums) { sum_before(sums.list(), index) } else { 0 }
-}
-
-spec fn is_tally(tally: Counters?, size: Int) -> Bool {
-  if tally is some(sums) { sums.has_size(size) } else { true }
-}
-
-spec fn are_tallies(tallies: [Counters?], size: Int) -> Bool {
-  every folds in 0..tallies.size { is_tally(tallies[folds], size << folds) }
-}
-
-// Whether there's a tally for the target's width, and the finest one isn't too large to allocate.
-spec fn are_small_enough(count: Int, size: Int) -> Bool {
-  size >= 1 and 0 <= count - 1 <= 60 and size << (count - 1) <= max_sparseness * max_buckets
-}
-
-// The seconds that the first `count` tallies have before one of the target's buckets.
-spec fn tallied(tallies: [Counters?], count: Int, bucket: Int) -> Int {
-  claim result >= 0
-  decreases max(count, 0)
-
-  if count <= 0 or count > tallies.size { return 0 }
-  tallied(tallies, count - 1, bucket) + tally_before(tallies[count - 1], bucket << (count - 1))
-}
-
-proof fn nothing_tallied(tallies: [Counters?], count: Int, bucket: Int) {
-  require every folds in 0..tallies.size { tallies[folds] is none }
-  claim tallied(tallies, count, bucket) == 0
-  decreases max(count, 0)
-
-  if count > 0 { nothing_tallied(tallies, count - 1, bucket) }
-}
-
-proof fn tally_is_within(tallies: [Counters?], count: Int, folds: Int, bucket: Int) {
-  require 0 <= folds < count <= tallies.size
-  claim tally_before(tallies[folds], bucket << folds) <= tallied(tallies, count, bucket)
-  decreases count
-
-  if folds < count - 1 { tally_is_within(tallies, count - 1, folds, bucket) }
-}
-
-proof fn one_tally_changes(
-  tallies: [Counters?],
-  before: [Counters?],
-  count: Int,
-  folds: Int,
-  bucket: Int,
-) {
-  require 0 <= count <= tallies.size, tallies.size == before.size, 0 <= folds < tallies.size
-  require every other in 0..count { other == folds or tallies[other] == before[other] }
-  claim tallied(tallies, count, bucket)
-    == tallied(before, count, bucket)
-      + if folds >= count {
-        0
-      } else {
-        tally_before(tallies[folds], bucket << folds) - tally_before(before[folds], bucket << folds)
-      }
-
-  decreases count
-
-  if count > 0 { one_tally_changes(tallies, before, count - 1, folds, bucket) }
-}
-
-proof fn tally_folds(coarse: Counters, finer: Counters, size: Int, folds: Int) {
-  require 0 <= size, 0 <= folds, finer.has_size(size << (folds + 1)), coarse.is_tidy()
-  require coarse.list().size == (finer.list().size / 2).round_up(rows.lanes),
-    seconds.is_fold(coarse.list(), finer.list())
-  claim coarse.has_size(size << folds)
-  claim every i in 0..size + 1 {
-    sum_before(coarse.list(), i << folds) == sum_before(finer.list(), i << (folds + 1))
-  } by {
-    seconds.sums_fold(coarse.list(), finer.list(), i << folds)
-  }
-}
-
-proof fn runs_are_folded(report: Histogram, sums: [u64], padded: [u64], skipped: Int, folds: Int) {
-  require 0 <= folds, 0 <= skipped, skipped + report.size() <= sums.size << folds
-  require every i in 0..sums.size {
-    sums[i]
-      == sum_before(report.list(), min((i + 1) * (1 << folds) - skipped, report.size()))
-        - sum_before(report.list(), max(i * (1 << folds) - skipped, 0))
-  }
-
-  require padded.size >= sums.size, every i in 0..padded.size { padded[i] == count_at(sums, i) }
-  claim seconds.is_folded(padded, report.list(), skipped, folds)
-
-  is_well_formed(report)
-  prove every i in 0..padded.size + 1 {
-    sum_before(padded, i) == sum_before(report.list(), (i << folds) - skipped)
-  } by {
-    runs_add_up(report, sums, padded, skipped, folds, i)
-  }
-}
-
-proof fn runs_add_up(
-  report: Histogram,
-  sums: [u64],
-  padded: [u64],
-  skipped: Int,
-  folds: Int,
-  index: Int,
-) {
-  require 0 <= folds, 0 <= skipped, skipped + report.size() <= sums.size << folds
-  require every i in 0..sums.size {
-    sums[i]
-      == sum_before(report.list(), min((i + 1) * (1 << folds) - skipped, report.size()))
-        - sum_before(report.list(), max(i * (1 << folds) - skipped, 0))
-  }
-
-  require padded.size >= sums.size, every i in 0..padded.size { padded[i] == count_at(sums, i) }
-  require 0 <= index <= padded.size
-  claim sum_before(padded, index) == sum_before(report.list(), (index << folds) - skipped)
-  decreases index
-
-  is_well_formed(report)
-  if index > 0 {
-    runs_add_up(report, sums, padded, skipped, folds, index - 1)
-    high = (index << folds) - skipped
-    if high >= report.size() { seconds.sums_stop(report.list(), report.size(), high) }
-    if index > sums.size { prove sums.size << folds <= (index - 1) << folds }
-  }
-}

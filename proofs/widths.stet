@@ -99,6 +99,13 @@ pub proof fn edges_are_shared(wide: Grid, narrow: Grid, origin: Int) {
   claim narrow.lines_up_with(origin) == narrow.lines_up_with(wide.start)
 }
 
+proof fn doubling_gives_a_multiple(width: Width, fewer: Int, more: Int) {
+  require 0 <= fewer <= more < 62
+  claim (width << more) % (width << fewer) == 0
+
+  prove width << more == (width << fewer) * (1 << (more - fewer))
+}
+
 proof fn is_at_least_as_coarse(wide: Width, width: Width, done: Int) {
   require 0 <= done < 62,
     is_doubling(wide, width),
