@@ -4,6 +4,7 @@ part proofs/heap
 
 import ./blocks { Block, block_size, shifted_blocks }
 import ./counters { Counters }
+import ./grid { max_folds }
 import ./rows { values }
 import ./seconds { count_at, sum_before, total_of }
 
@@ -50,7 +51,7 @@ const group = block_size / 2
 
 // A batch for a result of `size` buckets, and reports that are up to `folds` folds away from it.
 pub fn Batch.new(size: Size, folds: Size) -> Batch {
-  proved require size >= 1, folds <= 60, size << folds <= max_size
+  proved require size >= 1, folds <= max_folds, size << folds <= max_size
   claim never panics
   claim result.is_foldable() and result.is_empty() and result.result_size() == size
   claim every fewer in 0..folds + 1 { result.reaches(fewer) }

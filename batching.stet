@@ -11,7 +11,7 @@ const cheap_batch_size = 2048
 
 // A batch only pays for several reports that aren't far apart. The answer is the same either way.
 fn is_worth_a_batch(reports: Size, folds: Int, target_size: Int, report_buckets: Int) -> Bool {
-  proved require 0 <= folds <= 60
+  proved require 0 <= folds <= max_folds
   claim if result { target_size << folds <= batch.max_size } by { cases folds }
 
   reports > few_reports
@@ -22,7 +22,7 @@ fn is_worth_a_batch(reports: Size, folds: Int, target_size: Int, report_buckets:
 // The sum of the short reports, in batches.
 fn add_up_in_batches(reports: [Histogram], target: Grid, folds: Size, total: u64) -> Counters {
   proved require can_add_up(reports, target, total), is_within_folds(reports, target, folds)
-  proved require folds <= 60, target.size << folds <= batch.max_size
+  proved require folds <= max_folds, target.size << folds <= batch.max_size
   claim never panics
   claim is_share(result, reports, true, target)
 

@@ -114,7 +114,7 @@ inline fn add_parts(edit sums: Counters, parts: Parts, first: Size, end: Size) -
 // Does all of a report's folds at once, by adding up the run of its buckets that goes in each wide
 // one. Its first bucket is `at` of its own widths past the edge of some wide bucket.
 fn Histogram.sums_of_runs(self, at: Int, folds: Int) -> Counters {
-  proved require 0 <= at <= 2 * grid.max_level, 0 <= folds <= 60, @size() >= 1
+  proved require 0 <= at <= 2 * grid.max_level, 0 <= folds <= max_folds, @size() >= 1
   claim never panics
   claim result.has_size(((at + @size() - 1) >> folds) - (at >> folds) + 1)
     and seconds.is_folded(result.list(), @list(), at & ((1 << folds) - 1), folds)

@@ -121,7 +121,8 @@ pub fn finest_grid(needs: Needs, width: Width) -> Grid? {
   spec var done = 0
   var next: Int = width
   loop {
-    invariant 0 <= done < 62 and next == width << done and 1 <= next <= 4 * max_level
+    // `next` can be doubled once past the widest Width, and then it has no grid.
+    invariant 0 <= done <= max_folds + 1 and next == width << done and 1 <= next <= 4 * max_level
     invariant every other: Grid {
       every folds in 0..done { not (other.meets(needs) and other.width == width << folds) }
     }

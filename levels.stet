@@ -34,7 +34,7 @@ import ./blocks { Block, Parts, block_size, shifted_blocks, short_blocks }
 import ./counters { Counters }
 import ./energy { Side, rounded_energy }
 import ./exposure { Exposure, Reach }
-import ./grid { Grid, Needs, Width, buckets_in, folds_between, whole_buckets }
+import ./grid { Grid, Needs, Width, buckets_in, folds_between, max_folds, whole_buckets }
 import ./packed as packing { Packed }
 import ./rows { Counter, values }
 import ./seconds { count_at, sum_before, total_of }

@@ -2,6 +2,8 @@
 
 part proofs/sums
 
+import ./grid { max_folds }
+
 // A count, or zero outside the list.
 pub spec fn count_at(counts: [u64], index: Int) -> Int {
   if 0 <= index < counts.size { counts[index] } else { 0 }

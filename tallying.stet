@@ -25,7 +25,7 @@ fn add_up_long(reports: [Histogram], target: Grid, found: Survey) -> Counters {
 // The most folds that get a tally, when the narrowest report takes `needed`.
 inline fn deepest_tally(needed: Size, target_size: Int, report_buckets: Int) -> Size {
   proved require 1 <= target_size <= max_buckets, 0 <= report_buckets <= max_buckets
-  proved require needed <= 60, target_size << needed <= 2 * grid.max_level
+  proved require needed <= max_folds, target_size << needed <= 2 * grid.max_level
   claim never panics
   claim result <= needed and target_size << result <= max_sparseness * max_buckets
 
@@ -131,7 +131,7 @@ inline fn add_to_tally(
   spec before = old tallies
 
   require folds < tallies.size
-  proved require folds <= 60, size << folds <= max_sparseness * max_buckets
+  proved require folds <= max_folds, size << folds <= max_sparseness * max_buckets
   proved require are_tallies(tallies, size),
     more.is_tidy(),
     more.fits((size << folds).round_up(rows.lanes), at)

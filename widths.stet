@@ -2,11 +2,14 @@ part of grid
 
 // Arithmetic on bucket widths that differ by powers of two.
 
+// The most times that one Width can be doubled to make another, since 2^61 is wider than any.
+pub const max_folds = 60
+
 // Whether one width is the other doubled any number of times, which may be none.
 pub spec fn is_doubling(wide: Int, narrow: Int) -> Bool {
   opaque
 
-  any folds in 0..62 { wide == narrow << folds }
+  any folds in 0..max_folds + 1 { wide == narrow << folds }
 }
 
 pub spec fn odd_factor(width: Width) -> Int { width >> width.trailing_zeros() }

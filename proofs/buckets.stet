@@ -46,7 +46,7 @@ proof fn is_placed(report: Histogram, target: Grid, at: Int, folds: Int) {
   require report.size() > 0, report.nests_in(target)
   require folds == target.width.trailing_zeros() - report.grid().width.trailing_zeros()
   require at * report.width() == report.start() - target.start
-  claim 0 <= folds <= 60
+  claim 0 <= folds <= max_folds
     and 0 <= at <= 2 * grid.max_level
     and at + report.size() <= target.size << folds
   claim target.width == report.width() << folds and target.size << folds <= 2 * grid.max_level

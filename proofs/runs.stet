@@ -4,7 +4,7 @@ part of levels
 
 proof fn runs_are_in_place(report: Histogram, runs: [u64], at: Int, folds: Int, size: Int) {
   require 0 <= at <= 2 * grid.max_level,
-    0 <= folds <= 60,
+    0 <= folds <= max_folds,
     0 <= size,
     report.size() >= 1,
     at + report.size() <= size << folds

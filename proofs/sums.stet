@@ -130,7 +130,7 @@ pub proof fn folded_again(next: [u64], coarse: [u64], fine: [u64], skipped: Int,
 
 // A position is a whole number of runs, and some counts that are left over.
 pub proof fn position_splits(at: Int, folds: Int) {
-  require 0 <= at <= 1 << 62, 0 <= folds <= 60
+  require 0 <= at <= 1 << 62, 0 <= folds <= max_folds
   claim at == ((at >> folds) << folds) + (at & ((1 << folds) - 1))
   claim 0 <= at & ((1 << folds) - 1) < 1 << folds and 0 <= at >> folds <= at
 }

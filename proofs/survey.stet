@@ -42,7 +42,7 @@ spec fn Survey.has_widths(self) -> Bool {
 spec fn Survey.suits(self, reports: [Histogram], target: Grid) -> Bool {
   @has_widths()
     and 0 <= @buckets <= max_buckets
-    and 0 <= target.width.trailing_zeros() - @powers.trailing_zeros() <= 60
+    and 0 <= target.width.trailing_zeros() - @powers.trailing_zeros() <= max_folds
     and target.size << (target.width.trailing_zeros() - @powers.trailing_zeros())
       <= 2 * grid.max_level
     and is_within_folds(reports, target, target.width.trailing_zeros() - @powers.trailing_zeros())
@@ -59,7 +59,7 @@ proof fn has_a_widest(found: Survey, reports: [Histogram], origin: Int) {
 }
 
 proof fn one_more_power(powers: Int, twos: Int) {
-  require 0 <= powers <= Int.max_value(), 0 <= twos <= 60
+  require 0 <= powers <= Int.max_value(), 0 <= twos <= max_folds
 
   spec more = powers | (1 << twos)
   claim more > 0

@@ -16,7 +16,7 @@ spec fn are_tallies(tallies: [Counters?], size: Int) -> Bool {
 
 // Whether there's a tally for the target's width, and the finest one isn't too large to allocate.
 spec fn are_small_enough(count: Int, size: Int) -> Bool {
-  size >= 1 and 0 <= count - 1 <= 60 and size << (count - 1) <= max_sparseness * max_buckets
+  size >= 1 and 0 <= count - 1 <= max_folds and size << (count - 1) <= max_sparseness * max_buckets
 }
 
 // The seconds that the first `count` tallies have before one of the target's buckets.

@@ -4,13 +4,13 @@ part of grid
 
 pub proof fn width_splits(width: Width) {
   spec twos = width.trailing_zeros()
-  claim 0 <= twos <= 60 and width == odd_factor(width) << twos
+  claim 0 <= twos <= max_folds and width == odd_factor(width) << twos
   claim odd_factor(width) % 2 == 1 and 1 <= odd_factor(width) <= width
   claim width & -width == 1 << twos
 }
 
 pub proof fn doubling_adds_zeros(wide: Width, narrow: Width, folds: Int) {
-  require 0 <= folds < 62, wide == narrow << folds
+  require 0 <= folds <= max_folds, wide == narrow << folds
   claim wide.trailing_zeros() == narrow.trailing_zeros() + folds
   claim odd_factor(wide) == odd_factor(narrow)
   decreases folds
@@ -31,12 +31,12 @@ pub proof fn doubling_by_parts(wide: Width, narrow: Width) {
   spec folds = wide.trailing_zeros() - narrow.trailing_zeros()
   claim is_doubling(wide, narrow) == (odd_factor(wide) == odd_factor(narrow) and folds >= 0)
   claim if is_doubling(wide, narrow) {
-    0 <= folds <= 60 and wide == narrow << folds and narrow <= wide and wide % narrow == 0
+    0 <= folds <= max_folds and wide == narrow << folds and narrow <= wide and wide % narrow == 0
   }
 
   width_splits(wide)
   width_splits(narrow)
-  prove every k in 0..62 {
+  prove every k in 0..max_folds + 1 {
     if wide == narrow << k { k == folds and odd_factor(wide) == odd_factor(narrow) }
   } by {
     doubling_adds_zeros(wide, narrow, k)
@@ -100,14 +100,14 @@ pub proof fn edges_are_shared(wide: Grid, narrow: Grid, origin: Int) {
 }
 
 proof fn doubling_gives_a_multiple(width: Width, fewer: Int, more: Int) {
-  require 0 <= fewer <= more < 62
+  require 0 <= fewer <= more <= max_folds
   claim (width << more) % (width << fewer) == 0
 
   prove width << more == (width << fewer) * (1 << (more - fewer))
 }
 
 proof fn is_at_least_as_coarse(wide: Width, width: Width, done: Int) {
-  require 0 <= done < 62,
+  require 0 <= done <= max_folds + 1,
     is_doubling(wide, width),
     every folds in 0..done { wide != width << folds }
   claim is_doubling(wide, width << done) and wide % (width << done) == 0
