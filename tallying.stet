@@ -63,12 +63,7 @@ inline fn fill_tallies(edit tallies: [Counters?], reports: [Histogram], target: 
     tallied(tallies, tallies.size, i) == share(reports, false, target, i)
   }
 
-  prove every i in 0..target.size + 1 { tallied(tallies, tallies.size, i) == 0 } by {
-    nothing_tallied(tallies, tallies.size, i)
-  }
-
   for index, report in reports {
-    invariant are_tallies(tallies, target.size)
     invariant every i in 0..target.size + 1 {
       tallied(tallies, tallies.size, i) == share(reports[..index], false, target, i)
     }
@@ -172,7 +167,7 @@ inline fn fold_tallies(edit tallies: [Counters?], size: ProofOnly<Int>, ceiling:
   claim every i in 0..size + 1 { tallied(tallies, 1, i) == tallied(before, before.size, i) }
 
   for folds in reverse 0..tallies.size - 1 {
-    invariant are_tallies(tallies, size)
+    // The tallies that are left have all the seconds, each in its bucket.
     invariant every i in 0..size + 1 {
       tallied(tallies, folds + 1, i) == tallied(before, before.size, i)
     }

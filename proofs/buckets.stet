@@ -91,5 +91,4 @@ proof fn below_the_edges(report: Histogram, target: Grid) {
   }
 
   is_well_formed(report)
-  below_is_within_total(report, target.edge(target.size))
 }

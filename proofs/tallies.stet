@@ -28,14 +28,6 @@ spec fn tallied(tallies: [Counters?], count: Int, bucket: Int) -> Int {
   tallied(tallies, count - 1, bucket) + tally_before(tallies[count - 1], bucket << (count - 1))
 }
 
-proof fn nothing_tallied(tallies: [Counters?], count: Int, bucket: Int) {
-  require every folds in 0..tallies.size { tallies[folds] is none }
-  claim tallied(tallies, count, bucket) == 0
-  decreases max(count, 0)
-
-  if count > 0 { nothing_tallied(tallies, count - 1, bucket) }
-}
-
 proof fn tally_is_within(tallies: [Counters?], count: Int, folds: Int, bucket: Int) {
   require 0 <= folds < count <= tallies.size
   claim tally_before(tallies[folds], bucket << folds) <= tallied(tallies, count, bucket)
